@@ -1,0 +1,68 @@
+// The flutes, and the first rule: a flute sounds only when the air across it is within its range.
+
+// Airspeeds are whole centimeters a second, so that the rules about them are exact.
+pub type Airspeed = Int where 0 <= it <= 3000
+
+// The seven small flutes are named for the notes of the Vietnamese scale. The two large ones hum
+// beneath them, and turn a note into a chord.
+pub table Flute | label: Str | pitch: Str | hertz: F64 | slowest: Airspeed | fastest: Airspeed {
+  ho            | "Hò"       | "C4"       | 261.63     | 395               | 605
+  xu            | "Xự"       | "D4"       | 293.66     | 535               | 745
+  xang          | "Xang"     | "F4"       | 349.23     | 675               | 885
+  xe            | "Xê"       | "G4"       | 392.0      | 815               | 1025
+  cong          | "Cống"     | "A4"       | 440.0      | 955               | 1165
+  liu           | "Líu"      | "C5"       | 523.25     | 1095              | 1305
+  u             | "Ú"        | "D5"       | 587.33     | 1235              | 1445
+  mother        | "Mother"   | "F3"       | 174.61     | 260               | 1000
+  father        | "Father"   | "D3"       | 146.83     | 880               | 1700
+}
+
+// These are the flutes that a player chooses from, lowest first.
+pub const rack: List<Flute> = [:ho, :xu, :xang, :xe, :cong, :liu, :u]
+pub const most_fitted = 5
+
+pub fn Flute.is_drone(self) -> Bool { self is :mother | :father }
+pub fn Flute.sweet_spot(self) -> Airspeed { (@slowest + @fastest) / 2 }
+pub fn Flute.speaks_at(self, airspeed: Airspeed) -> Bool { @slowest <= airspeed <= @fastest }
+
+// The flutes on a kite. The two drones are built in, and the player fits the others.
+pub type Kit { pub readonly fitted: List<Flute> }
+  claim @fitted.size <= most_fitted
+
+pub fn Kit.new(flutes: [Flute]) -> Kit {
+  var fitted = rack.filter(flute => flutes.has(flute))
+  fitted.truncate(most_fitted)
+  Kit { fitted }
+}
+
+pub fn Kit.carries(self, flute: Flute) -> Bool { flute.is_drone() or @fitted.has(flute) }
+pub fn Kit.is_full(self) -> Bool { @fitted.size == most_fitted }
+
+// Takes a flute off, or fits it if there's room.
+pub fn Kit.toggled(self, flute: Flute) -> Kit {
+  if @fitted.has(flute) { return Kit(@fitted.filter(other => other != flute)) }
+  if @is_full() { self } else { Kit(@fitted + [flute]) }
+}
+
+// How loudly a flute sounds, from 0 to 100. It swells toward the middle of its range.
+pub fn Kit.loudness(self, flute: Flute, airspeed: Airspeed) -> Int {
+  claim (result > 0) == (@carries(flute) and flute.slowest <= airspeed <= flute.fastest)
+  claim 0 <= result <= 100
+
+  if not @carries(flute) or not flute.speaks_at(airspeed) { return 0 }
+  width = flute.fastest - flute.slowest
+  1 + 396 * (airspeed - flute.slowest) * (flute.fastest - airspeed) / (width * width)
+}
+
+pub fn Kit.chord(self, airspeed: Airspeed) -> List<Flute> {
+  claim every flute: Flute { result.has(flute) == (@loudness(flute, airspeed) > 0) }
+
+  Flute.all.filter(flute => @loudness(flute, airspeed) > 0)
+}
+
+// The loudest of the fitted flutes, if any of them is sounding.
+pub fn Kit.lead(self, airspeed: Airspeed) -> Flute? {
+  @fitted.filter(flute => flute.speaks_at(airspeed)).max_by(flute => @loudness(flute, airspeed))
+}
+
+pub fn in_meters_a_second(speed: Int) -> Text { (F64(speed) / 100.0).to_fixed(1) }
