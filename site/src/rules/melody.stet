@@ -1,0 +1,74 @@
+// The second rule: a melody uses only notes that the fitted flutes can reach in the evening's wind.
+import ./flutes { Flute, Kit }
+import ./wind {
+  Gust, Line, Pose, Wind, holds_note, line_for, pose_for, reach, steady_airspeed, steepest_held,
+}
+
+// With fewer flutes than this there would be no tune to speak of.
+pub const fewest_flutes = 3
+
+pub table Length | hold_ms: Int {
+  short          | 1000
+  long           | 1600
+}
+
+// A tune is written in phrases, with no thought for the kite or the wind. Each ends on a long note.
+pub type Phrase = List<Flute>
+
+// A note carries the pose that sounds it, which is the evidence that it can be reached.
+pub data Note { flute: Flute, length: Length, pose: Pose }
+
+pub type Melody { pub readonly kit: Kit, pub readonly wind: Wind, pub readonly notes: List<Note> }
+  claim every note in @notes {
+    @kit.fitted.has(note.flute) and holds_note(@wind, note.pose, note.flute)
+  }
+
+// Nobody is asked for a note that they can't play: flown as its ribbon shows, it's heard in any
+// gust.
+pub proof fn every_note_can_be_heard(melody: Melody, index: Int, gust: Gust) {
+  require 0 <= index < melody.notes.size
+
+  spec note = melody.notes[index]
+  claim note.pose.dive.abs() <= steepest_held
+  claim melody.kit.loudness(note.flute, steady_airspeed(melody.wind, note.pose, gust: gust)) > 0
+}
+
+pub fn playable(kit: Kit, wind: Wind) -> List<Flute> {
+  kit.fitted.filter(flute => reach(wind, flute) == :within)
+}
+
+// A free flight has no notes to follow.
+pub fn Melody.empty(kit: Kit, wind: Wind) -> Melody { Melody { kit, wind, notes: [] } }
+
+// Sets a tune for this kite and this wind, by moving each note to the nearest that can be played.
+pub fn arrange(tune: [Phrase], kit: Kit, wind: Wind) -> Melody? {
+  claim if result is some(melody) { melody.kit == kit and melody.wind == wind }
+
+  choices = playable(kit, wind)
+  if choices.size < fewest_flutes { return none }
+
+  var notes = List<Note>()
+  for written in tune {
+    phrase = written.filter_map(flute => nearest(flute, choices))
+
+    // On this line, the phrase's climbs make up for its dives.
+    var line: Line =
+      line_for(wind, phrase.sum(flute => Int(flute.sweet_spot())) / max(phrase.size, 1))
+    for index, flute in phrase {
+      pose = try pose_for(wind, flute, line)
+      notes.push(Note {
+        flute,
+        length: if index == phrase.size - 1 { :long } else { :short },
+        pose,
+      })
+
+      line = pose.line
+    }
+  }
+
+  Melody { kit, wind, notes }
+}
+
+fn nearest(wanted: Flute, choices: [Flute]) -> Flute? {
+  choices.min_by(flute => (Int(flute) - Int(wanted)).abs())
+}

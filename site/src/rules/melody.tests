@@ -1,0 +1,35 @@
+const tune: List<Phrase> = [[:ho, :xang, :xe], [:u, :xu]]
+
+fn flutes_of(melody: Melody?) -> List<Flute> { (melody?.notes else []).map(note => note.flute) }
+
+test "a tune that can be played is left as it's written" {
+  melody = arrange(tune, Kit([:ho, :xu, :xang, :xe, :u]), 680) else panic("it's playable")
+  expect flutes_of(melody) == [:ho, :xang, :xe, :u, :xu]
+  expect melody.notes.map(note => note.length) == [:short, :short, :long, :short, :long]
+}
+
+test "a note moves to the nearest flute that's fitted" {
+  expect flutes_of(arrange(tune, Kit([:xu, :xe, :liu]), 680)) == [:xu, :xu, :xe, :liu, :xu]
+}
+
+test "a fitted flute isn't used if the wind can't reach it" {
+  kit = Kit([:ho, :xu, :xang, :xe, :u])
+  expect flutes_of(arrange(tune, kit, 400)) == [:ho, :xang, :xe, :xe, :xu]
+  expect flutes_of(arrange(tune, kit, 850)) == [:xang, :xang, :xe, :u, :xang]
+}
+
+test "there's no melody for two flutes" {
+  expect arrange(tune, Kit([:ho, :xu, :liu, :u]), 400) is none
+}
+
+test "with three flutes in reach, no note is dropped" (
+  written: List<Phrase>,
+  flutes: List<Flute>,
+  wind: Wind,
+) {
+  kit = Kit(flutes)
+  match arrange(written, kit, wind) {
+    some(melody) => expect melody.notes.size == written.sum(phrase => phrase.size)
+    none => expect playable(kit, wind).size < 3
+  }
+}
