@@ -1,0 +1,137 @@
+// Hangs a melody in the sky. Each note becomes a ribbon whose slope gives the airspeed that sounds
+// it, and the ribbons are joined by turns that a kite can make.
+import math { pi, tau }
+import ./geometry { Vector, along, at }
+import ./kite { pace_at, reel_rate }
+import ./melody { Melody, Note }
+import ./sky { Sky }
+import ./wind { steady_airspeed }
+
+// A kite is on a ribbon while it's this close to the ribbon's center line.
+pub const ribbon_reach = 50.0
+
+pub const launch_point = at(800.0, 690.0)
+pub const launch_heading = -pi / 2.0
+
+const turn_radius = 78.0
+const point_spacing = 22.0
+
+// A straight run before each ribbon lets the airspeed settle.
+const lead_in = 66.0
+
+// A ribbon takes this much longer to fly than its note has to be held.
+const spare_seconds = 1.0
+
+// The approach is the way to this ribbon from the end of the one before.
+pub data Ribbon { from: Vector, to: Vector, approach: List<Vector> }
+
+pub fn Ribbon.touches(self, point: Vector) -> Bool {
+  point.distance_to_segment(@from, @to) <= ribbon_reach
+}
+
+pub fn Ribbon.heading(self) -> F64 { (@to - @from).heading() }
+pub fn Ribbon.point_at(self, share: F64) -> Vector { @from + (@to - @from) * share }
+
+pub fn lay_out(melody: Melody, air: Sky) -> List<Ribbon> {
+  claim result.size == melody.notes.size
+
+  var ribbons = List<Ribbon>()
+  for index, note in melody.notes {
+    pace = pace_at(F64(steady_airspeed(melody.wind, note.pose)))
+    line_change = (note.pose.line - melody.notes[max(index - 1, 0)].pose.line).abs()
+    wish = Wish {
+      slope: (F64(note.pose.dive) / 100.0).asin(),
+      length: pace * (F64(note.length.hold_ms) / 1000.0 + spare_seconds),
+      // Working the line takes time, and so does getting ready at the start.
+      least_approach: if index == 0 {
+        420.0
+      } else {
+        120.0 + 1.5 * pace * F64(line_change) / reel_rate
+      },
+    }
+
+    ribbons.push(best_ribbon(wish, ribbons, air))
+  }
+
+  ribbons
+}
+
+// What a note asks of its ribbon. It may run either to the left or to the right.
+data Wish { slope: F64, length: F64, least_approach: F64 }
+
+fn best_ribbon(wish: Wish, earlier: [Ribbon], air: Sky) -> Ribbon {
+  start = match earlier.last() {
+    some(last) => Path { end: last.to, heading: last.heading() }
+    none => Path { end: launch_point + at(0.0, -50.0), heading: launch_heading }
+  }
+
+  neighbors = earlier[max(earlier.size - 2, 0)..]
+  candidates(start, wish).min_by(ribbon => cost(ribbon, wish, neighbors, air).to_int_clamped())
+    else panic("there's always a candidate")
+}
+
+// Every approach is a turn, a straight run, and a second turn onto the ribbon.
+fn candidates(start: Path, wish: Wish) -> List<Ribbon> {
+  var found = List<Ribbon>()
+  for eighths in -8..=8 {
+    for run in [0.0, 110.0, 240.0, 420.0] {
+      halfway = start.turned(F64(eighths) * pi / 8.0).continued(run)
+      for heading in [wish.slope, pi - wish.slope] {
+        clockwise = (heading - halfway.heading).floor_mod(tau)
+        for turn in [clockwise, clockwise - tau] {
+          if turn.abs() > 1.4 * pi { continue }
+          path = halfway.turned(turn).continued(lead_in)
+          found.push(Ribbon {
+            from: path.end,
+            to: path.end + along(heading) * wish.length,
+            approach: path.points,
+          })
+        }
+      }
+    }
+  }
+
+  found
+}
+
+// A good ribbon comes soon, is safe to reach and to leave, and doesn't lie over its neighbors.
+fn cost(ribbon: Ribbon, wish: Wish, neighbors: [Ribbon], air: Sky) -> F64 {
+  distance = F64(ribbon.approach.size) * point_spacing
+  body = Path { end: ribbon.from, heading: ribbon.heading() }.continued(wish.length)
+  onward = Path { end: body.end, heading: body.heading }
+  exit_danger = min(danger(onward.turned(pi).points, air), danger(onward.turned(-pi).points, air))
+  crowding = body.points.sum(point => {
+    neighbors.sum(other => max(0.0, 110.0 - point.distance_to_segment(other.from, other.to)))
+  })
+
+  distance
+    + 4.0 * max(0.0, wish.least_approach - distance)
+    + 200.0 * danger(body.points, air)
+    + 30.0 * (danger(ribbon.approach, air) + exit_danger)
+    + 0.5 * crowding
+    + 0.15 * ribbon.to.distance_to(sky.middle)
+}
+
+// How far these points stray toward a tree, a calm pocket or the edge of the sky.
+fn danger(points: [Vector], air: Sky) -> F64 {
+  points.sum(
+    point => max(0.0, ribbon_reach - air.clearance_at(point)) + max(0.0, 12.0 - sky.room_at(point))
+  )
+}
+
+data Path { end: Vector, heading: F64, points: List<Vector> = [] }
+
+fn Path.turned(self, angle: F64) -> Path { @extended(angle.abs() * turn_radius, angle) }
+fn Path.continued(self, length: F64) -> Path { @extended(length, 0.0) }
+
+fn Path.extended(self, length: F64, angle: F64) -> Path {
+  var path = self
+  steps = (length / point_spacing).ceil()
+  for _ in 0..steps.to_int_clamped(0, 1000) {
+    path.end += along(path.heading + angle / steps / 2.0) * (length / steps)
+    path.heading += angle / steps
+    path.points.push(path.end)
+  }
+
+  path
+}

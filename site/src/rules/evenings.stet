@@ -1,0 +1,133 @@
+// The evenings that can be flown: five that are written by hand, and one that changes every day.
+import random { Rng }
+import ./flutes { Flute, Kit, rack }
+import ./geometry { Circle, at }
+import ./melody { Phrase }
+import ./sky { Sky, Species, Tree }
+import ./wind { Wind, reach }
+
+pub table Evening | title: Str         | story: Str {
+  breeze          | "First Breeze"     | "An open sky and a short tune. Learn what a dive and a climb sound like."
+  buffalo         | "The Buffalo Path" | "The air is barely moving, and old trees line the way home."
+  lotus           | "Lotus Pond"       | "Still air pools above the water. Stray into it and the flutes fall silent."
+  rain            | "Before the Rain"  | "A hard, gusting wind that only the small, high flutes can stand."
+  moon            | "Harvest Moon"     | "The whole village is out on the dike, and the tune leaps from low to high."
+  tonight         | "Tonight"          | "A new wind and a new tune every day, the same for everyone."
+}
+
+// The kit is the one that the tune was written for.
+pub data Setting { sky: Sky, tune: List<Phrase>, kit: Kit }
+
+// The day is any number that changes daily, and matters only to :tonight.
+pub fn Evening.setting(self, day: Int) -> Setting {
+  match self {
+    :breeze => Setting {
+      sky: Sky { wind: 500, gustiness: 0.2, trees: [tree(:banyan, 150.0, 650.0, 95.0)] },
+      tune: [[:xu, :xang, :xe, :xang], [:xang, :xu, :ho]],
+      kit: Kit([:ho, :xu, :xang, :xe]),
+    }
+    :buffalo => Setting {
+      sky: Sky {
+        wind: 430,
+        gustiness: 0.4,
+        trees: [
+          tree(:banyan, 400.0, 620.0, 120.0), tree(:palm, 1130.0, 520.0, 62.0),
+          tree(:palm, 1240.0, 585.0, 54.0),
+        ],
+      },
+      tune: [[:ho, :xu, :xang, :xang], [:xe, :xang, :xu], [:xang, :xu, :ho]],
+      kit: Kit([:ho, :xu, :xang, :xe]),
+    }
+    :lotus => Setting {
+      sky: Sky {
+        wind: 600,
+        gustiness: 0.5,
+        trees: [tree(:kapok, 1430.0, 590.0, 100.0)],
+        calms: [calm(450.0, 400.0, 80.0), calm(1090.0, 300.0, 70.0)],
+      },
+      tune: [[:cong, :xe, :xang, :xe], [:cong, :liu, :cong, :xe], [:xang, :xe, :xang, :xu]],
+      kit: Kit([:xu, :xang, :xe, :cong, :liu]),
+    }
+    :rain => Setting {
+      sky: Sky {
+        wind: 850,
+        gustiness: 1.0,
+        trees: [tree(:palm, 200.0, 520.0, 64.0), tree(:banyan, 1180.0, 635.0, 110.0)],
+        calms: [calm(640.0, 200.0, 65.0)],
+      },
+      tune: [
+        [:cong, :liu, :u, :u],
+        [:liu, :cong, :xe, :cong],
+        [:u, :liu, :cong],
+        [:xe, :cong, :xang],
+      ],
+      kit: Kit([:xang, :xe, :cong, :liu, :u]),
+    }
+    :moon => Setting {
+      sky: Sky {
+        wind: 680,
+        gustiness: 0.8,
+        trees: [
+          tree(:kapok, 300.0, 585.0, 105.0), tree(:palm, 1080.0, 560.0, 58.0),
+          tree(:banyan, 1450.0, 640.0, 100.0),
+        ],
+        calms: [calm(560.0, 290.0, 65.0), calm(1330.0, 210.0, 70.0)],
+      },
+      tune: [
+        [:xu, :cong, :xe, :cong],
+        [:u, :cong, :xe, :xang],
+        [:xe, :cong, :xang, :xu],
+        [:xang, :xe, :xang, :xu],
+      ],
+      kit: Kit([:xu, :xang, :xe, :cong, :u]),
+    }
+    :tonight => invent_setting(day)
+  }
+}
+
+fn tree(species: Species, x: F64, y: F64, radius: F64) -> Tree {
+  Tree { species, crown: Circle { center: at(x, y), radius } }
+}
+
+fn calm(x: F64, y: F64, radius: F64) -> Circle { Circle { center: at(x, y), radius } }
+
+fn invent_setting(day: Int) -> Setting {
+  var rng = random.new(day)
+  wind = Wind(rng.between(45, 85) * 10)
+  kit = Kit(rng.sample(rack.filter(flute => reach(wind, flute) == :within), 5))
+  Setting { sky: invent_sky(edit rng, wind), tune: compose(edit rng, kit.fitted), kit }
+}
+
+// The trees keep to the two sides, which leaves the launch clear.
+fn invent_sky(edit rng: Rng, wind: Wind) -> Sky {
+  broad = if rng.chance(0.5) { Species.banyan } else { Species.kapok }
+  side = if rng.chance(0.5) { 1.0 } else { -1.0 }
+  Sky {
+    wind,
+    gustiness: 0.3 + 0.6 * rng.float(),
+    trees: [
+      tree(broad, 800.0 + side * (330.0 + 320.0 * rng.float()), 620.0, 105.0),
+      tree(:palm, 800.0 - side * (330.0 + 320.0 * rng.float()), 550.0, 60.0),
+    ],
+    calms: [calm(800.0 + side * (250.0 + 300.0 * rng.float()), 180.0 + 100.0 * rng.float(), 70.0)],
+  }
+}
+
+// A call, an answer, and the call again, which this time comes home to the lowest flute.
+fn compose(edit rng: Rng, flutes: [Flute]) -> List<Phrase> {
+  call = wander(edit rng, flutes, 1)
+  answer = wander(edit rng, flutes, flutes.size - 2)
+  [call, answer, call[..2] + [flutes[1], flutes[0]]]
+}
+
+// Four notes that move by a step or two, and never stay where they are.
+fn wander(edit rng: Rng, flutes: [Flute], first: Int) -> Phrase {
+  var phrase: Phrase = [flutes[first]], place = first
+  while phrase.size < 4 {
+    next = place + [-2, -1, -1, 1, 1, 2][rng.below(6)]
+    phrase.push(flutes.get(next) else continue)
+    place = next
+  }
+
+  phrase
+}
