@@ -5,7 +5,7 @@ import ./geometry { Vector, along, at }
 import ./kite { pace_at, reel_rate }
 import ./melody { Melody, Note }
 import ./sky { Sky }
-import ./wind { steady_airspeed }
+import ./wind { Wind, steady_airspeed }
 
 // A kite is on a ribbon while it's this close to the ribbon's center line.
 pub const ribbon_reach = 50.0
@@ -13,11 +13,11 @@ pub const ribbon_reach = 50.0
 pub const launch_point = at(800.0, 690.0)
 pub const launch_heading = -pi / 2.0
 
-const turn_radius = 78.0
+const turn_radius = 70.0
 const point_spacing = 22.0
 
 // A straight run before each ribbon lets the airspeed settle.
-const lead_in = 66.0
+const lead_in = 60.0
 
 // A ribbon takes this much longer to fly than its note has to be held.
 const spare_seconds = 1.0
@@ -32,42 +32,67 @@ pub fn Ribbon.touches(self, point: Vector) -> Bool {
 pub fn Ribbon.heading(self) -> F64 { (@to - @from).heading() }
 pub fn Ribbon.point_at(self, share: F64) -> Vector { @from + (@to - @from) * share }
 
+// The points that lead to the ribbon, and then along it.
+pub fn Ribbon.route(self) -> List<Vector> {
+  @approach + List.filled_by(21, step => @point_at(F64(step) / 20.0))
+}
+
+// The best place for one ribbon can leave no good way to the next, so this many drafts are kept.
+const drafts_kept = 4
+
+data Draft { ribbons: List<Ribbon> = [], cost: Int = 0 }
+
 pub fn lay_out(melody: Melody, air: Sky) -> List<Ribbon> {
   claim result.size == melody.notes.size
 
-  var ribbons = List<Ribbon>()
+  var drafts: List<Draft> = [Draft {}]
   for index, note in melody.notes {
-    pace = pace_at(F64(steady_airspeed(melody.wind, note.pose)))
-    line_change = (note.pose.line - melody.notes[max(index - 1, 0)].pose.line).abs()
-    wish = Wish {
-      slope: (F64(note.pose.dive) / 100.0).asin(),
-      length: pace * (F64(note.length.hold_ms) / 1000.0 + spare_seconds),
-      // Working the line takes time, and so does getting ready at the start.
-      least_approach: if index == 0 {
-        420.0
-      } else {
-        120.0 + 1.5 * pace * F64(line_change) / reel_rate
-      },
-    }
+    invariant every draft in drafts { draft.ribbons.size == index }
 
-    ribbons.push(best_ribbon(wish, ribbons, air))
+    wish = wish_for(note, if index == 0 { none } else { melody.notes[index - 1] }, melody.wind)
+    drafts = cheapest(drafts.flat_map(draft => draft.continuations(wish, air)))
   }
 
-  ribbons
+  drafts[0].ribbons
 }
 
-// What a note asks of its ribbon. It may run either to the left or to the right.
+fn cheapest(take drafts: List<Draft>) -> List<Draft> {
+  drafts.sort_by(draft => draft.cost)
+  drafts.truncate(drafts_kept)
+  drafts
+}
+
+// What a note asks of its ribbon, which may run either to the left or to the right.
 data Wish { slope: F64, length: F64, least_approach: F64 }
 
-fn best_ribbon(wish: Wish, earlier: [Ribbon], air: Sky) -> Ribbon {
-  start = match earlier.last() {
+fn wish_for(note: Note, before: Note?, wind: Wind) -> Wish {
+  pace = pace_at(F64(steady_airspeed(wind, note.pose)))
+
+  // It takes a player time to work the line, and to get ready at the start.
+  seconds_needed =
+    before.map(it => 0.8 + 1.5 * F64((note.pose.line - it.pose.line).abs()) / reel_rate)
+  Wish {
+    slope: (F64(note.pose.dive) / 100.0).asin(),
+    length: pace * (F64(note.length.hold_ms) / 1000.0 + spare_seconds),
+    least_approach: pace * (seconds_needed else 3.5),
+  }
+}
+
+// The best few ways to add one more ribbon.
+fn Draft.continuations(self, wish: Wish, air: Sky) -> List<Draft> {
+  claim every draft in result { draft.ribbons.size == @ribbons.size + 1 }
+
+  start = match @ribbons.last() {
     some(last) => Path { end: last.to, heading: last.heading() }
     none => Path { end: launch_point + at(0.0, -50.0), heading: launch_heading }
   }
 
-  neighbors = earlier[max(earlier.size - 2, 0)..]
-  candidates(start, wish).min_by(ribbon => cost(ribbon, wish, neighbors, air).to_int_clamped())
-    else panic("there's always a candidate")
+  neighbors = @ribbons[max(@ribbons.size - 2, 0)..]
+  var priced = candidates(start, wish)
+    .map(ribbon => (cost_of(ribbon, wish, neighbors, air).to_int_clamped(), ribbon))
+  priced.sort_by(((cost, _)) => cost)
+  priced.truncate(drafts_kept - 1)
+  priced.map(((cost, ribbon)) => Draft { ribbons: @ribbons + [ribbon], cost: @cost + cost })
 }
 
 // Every approach is a turn, a straight run, and a second turn onto the ribbon.
@@ -79,7 +104,7 @@ fn candidates(start: Path, wish: Wish) -> List<Ribbon> {
       for heading in [wish.slope, pi - wish.slope] {
         clockwise = (heading - halfway.heading).floor_mod(tau)
         for turn in [clockwise, clockwise - tau] {
-          if turn.abs() > 1.4 * pi { continue }
+          if turn.abs() > 1.6 * pi { continue }
           path = halfway.turned(turn).continued(lead_in)
           found.push(Ribbon {
             from: path.end,
@@ -95,28 +120,34 @@ fn candidates(start: Path, wish: Wish) -> List<Ribbon> {
 }
 
 // A good ribbon comes soon, is safe to reach and to leave, and doesn't lie over its neighbors.
-fn cost(ribbon: Ribbon, wish: Wish, neighbors: [Ribbon], air: Sky) -> F64 {
+fn cost_of(ribbon: Ribbon, wish: Wish, neighbors: [Ribbon], air: Sky) -> F64 {
+  // Most candidates leave the sky altogether, and aren't worth measuring.
+  overshoot = -min(sky.room_at(ribbon.from), sky.room_at(ribbon.to))
+  if overshoot > 0.0 { return 1e9 + overshoot }
+
   distance = F64(ribbon.approach.size) * point_spacing
   body = Path { end: ribbon.from, heading: ribbon.heading() }.continued(wish.length)
   onward = Path { end: body.end, heading: body.heading }
-  exit_danger = min(danger(onward.turned(pi).points, air), danger(onward.turned(-pi).points, air))
+  exit_danger =
+    min(danger(onward.turned(1.3 * pi).points, air), danger(onward.turned(-1.3 * pi).points, air))
   crowding = body.points.sum(point => {
     neighbors.sum(other => max(0.0, 110.0 - point.distance_to_segment(other.from, other.to)))
   })
 
   distance
     + 4.0 * max(0.0, wish.least_approach - distance)
-    + 200.0 * danger(body.points, air)
-    + 30.0 * (danger(ribbon.approach, air) + exit_danger)
+    + 20.0 * danger(body.points, air)
+    + 2.0 * (danger(ribbon.approach, air) + exit_danger)
     + 0.5 * crowding
     + 0.15 * ribbon.to.distance_to(sky.middle)
 }
 
 // How far these points stray toward a tree, a calm pocket or the edge of the sky.
 fn danger(points: [Vector], air: Sky) -> F64 {
-  points.sum(
-    point => max(0.0, ribbon_reach - air.clearance_at(point)) + max(0.0, 12.0 - sky.room_at(point))
-  )
+  points.sum(point => {
+    depth = max(0.0, max(ribbon_reach - air.clearance_at(point), 12.0 - sky.room_at(point)))
+    depth * depth
+  })
 }
 
 data Path { end: Vector, heading: F64, points: List<Vector> = [] }

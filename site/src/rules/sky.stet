@@ -45,6 +45,19 @@ pub fn Sky.clearance_at(self, point: Vector) -> F64 {
   nearest
 }
 
+// The same sky, without any tree or calm pocket that's in the way of this route.
+pub fn Sky.cleared_for(self, route: [Vector]) -> Sky {
+  Sky {
+    ..self,
+    trees: @trees.filter(tree => is_clear_of(tree.crown, route)),
+    calms: @calms.filter(calm => is_clear_of(calm, route)),
+  }
+}
+
+fn is_clear_of(circle: Circle, route: [Vector]) -> Bool {
+  route.all(point => circle.gap_to(point) > 18.0)
+}
+
 // The nearest point that a kite can get to. It has a little way past the edges in which to turn.
 pub fn kept_in_sight(point: Vector) -> Vector {
   at(point.x.clamp(left - 70.0, right + 70.0), point.y.clamp(top - 70.0, bottom + 50.0))

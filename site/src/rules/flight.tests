@@ -1,0 +1,67 @@
+import ./evenings { Evening }
+import ./flutes { Kit }
+import ./geometry { Circle, at }
+import ./helpers { launch }
+import ./pilot { fly_through }
+import ./sky { Tree }
+
+const hands_off = Controls { line: 60 }
+
+fn free_flight(air: Sky) -> Flight { Flight(Melody.empty(Kit([:ho]), air.wind), air) }
+
+test "a flight is recorded 25 times a second, whatever the screen's rate" (steps: List<u8>) {
+  var flown = free_flight(Sky { wind: 500 })
+  for ms in steps { flown.advance(ms, hands_off) }
+  expect flown.tally.clock_ms == min(steps.sum(ms => Int(ms)), nightfall_ms)
+  expect flown.frames.size == 1 + flown.tally.clock_ms / 40
+}
+
+test "the recording gives back where the kite was, and how fast its air" {
+  var flown = launch(:breeze)
+  flown.advance(1010, hands_off)
+  then = flown.now()
+  flown.advance(3000, Controls { steering: :rudder(1.0), line: 120 })
+  expect flown.frame_at(1010).position.distance_to(then.position) < 0.1
+  expect (flown.frame_at(1010).airspeed - then.airspeed).abs() <= 1
+  expect flown.frame_at(-5) == flown.frames[0] and flown.frame_at(99_000) == flown.frames.last()
+}
+
+test "each tree and calm pocket that's met is one mishap" {
+  var flown = free_flight(Sky {
+    wind: 500,
+    trees: [Tree { species: :palm, crown: Circle { center: at(800.0, 560.0), radius: 40.0 } }],
+    calms: [Circle { center: at(800.0, 380.0), radius: 40.0 }],
+  })
+
+  flown.advance(3500, hands_off)
+  expect flown.mishaps == 1
+  flown.advance(3500, hands_off)
+  expect flown.mishaps == 2
+}
+
+test "a flight ends at nightfall, or just after its last note" {
+  var flown = free_flight(Sky { wind: 500 })
+  flown.advance(400_000, hands_off)
+  expect flown.is_over() and flown.tally.clock_ms == 300_000 and flown.finished_ms() is none
+
+  finished = fly_through(launch(:breeze))
+  expect finished.finished_ms() == finished.tally.clock_ms - 2400
+  expect finished.credited_by(finished.tally.credits[2].to_ms) == 3
+  expect finished.credited_by(finished.tally.credits[2].to_ms - 1) == 2
+}
+
+test "the recording has each credited note sounding on its ribbon for the whole hold" {
+  flown = fly_through(launch(:moon))
+  for credit in flown.tally.credits {
+    for index in credit.from_ms / 40 + 1..=credit.to_ms / 40 {
+      expect flown.tally.melody.notes[credit.note].flute.speaks_at(flown.frames[index].airspeed)
+      expect flown.ribbons[credit.note].touches(flown.frames[index].position)
+    }
+  }
+}
+
+test "with its own flutes, no written evening loses a tree or a calm pocket" {
+  for evening in Evening.all.filter(it => it != :tonight) {
+    expect launch(evening).air == evening.setting(0).sky
+  }
+}
