@@ -60,3 +60,5 @@ body { margin: 0; background: var(--land); }
   overflow: visible;
   will-change: transform;
 }
+
+.screen-flying .world { touch-action: none; cursor: crosshair; }

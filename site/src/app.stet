@@ -1,32 +1,32 @@
 // The Flute Kite's Tune. The rules are in rules/, and the drawings in picture/.
-import ./picture/landscape { Landscape }
-import ./picture/obstacles { Obstacles }
-import ./picture/ribbons { Ribbons }
-import ./rules/evenings { Evening }
-import ./rules/flight { Flight }
-import ./rules/melody { arrange }
+import ./game
+import ./hands
+import ./picture/scene { Scene }
 
-live setting = Evening.moon.setting(0)
-
-live course =
-  arrange(@setting.tune, @setting.kit, @setting.sky.wind).map(it => Flight(it, @setting.sky))
+fn hear_key(event: KeyEvent) {
+  if event.ctrl or event.meta or event.alt { return }
+  if game.screen == :flying and hands.press(event.code) { event.prevent_default() }
+}
 
 view Page() {
-  <main class="game evening-breeze">
-    shown = @course else return
+  <main
+    class="game dark evening-breeze screen-{game.screen.name}"
+    on.keydown={hear_key(event)}
+    on.keyup={hands.release(event.code)}
+    on.wheel={if game.screen == :flying { hands.turn_wheel(event.dy) }}
+  >
     <div class="stage">
-      <div class="world">
-        <Landscape dusk={0.0}/>
-        <Obstacles air={shown.air}/>
-        <svg viewBox="0 0 1600 900" role="img" aria-label="The sky">
-          <Ribbons
-            ribbons={shown.ribbons}
-            notes={shown.tally.melody.notes}
-            credited={0}
-            clock_ms={0}
-          />
-        </svg>
-      </div>
+      <Scene
+        flown={game.flown}
+        clock_ms={game.flown.tally.clock_ms}
+        frame={game.flown.now()}
+        held_share={game.flown.tally.held_share()}
+        aim={hands.aim}
+        on.aim={hands.aim_at(value)}
+      />
+      if game.screen == :home {
+        <button style.position="relative" on.click={game.launch()}>"Fly the tune"</button>
+      }
     </div>
   </main>
 }

@@ -1,0 +1,32 @@
+import test_tabs { wait }
+import ./helpers { aim, kite_at, take_off }
+import ./rules/geometry { at }
+
+with test_tabs
+
+test "left alone, the kite climbs straight up" {
+  tab = take_off()
+  wait(2s)
+  expect kite_at(tab).x == 800.0 and kite_at(tab).y < 520.0
+}
+
+test "a key turns the kite for as long as it's held" {
+  (name, direction) = each(("left", -1.0), ("a", -1.0), ("right", 1.0), ("d", 1.0))
+  tab = take_off()
+  wait(1s)
+  tab.key_down(name)
+  wait(600ms)
+  tab.key_up(name)
+  wait(2s)
+  expect (kite_at(tab).x - 800.0) * direction > 280.0
+}
+
+test "the kite flies to the pointer, until a key takes over" {
+  tab = take_off()
+  aim(tab, at(1200.0, 300.0))
+  wait(6s)
+  expect kite_at(tab).distance_to(at(1200.0, 300.0)) < 120.0
+  tab.press("left")
+  wait(2s)
+  expect kite_at(tab).distance_to(at(1200.0, 300.0)) > 150.0
+}

@@ -1,0 +1,14 @@
+.child { fill: var(--land); }
+.limb { fill: none; stroke: var(--land); stroke-width: 3; stroke-linecap: round; }
+
+.line { fill: none; stroke: #fff3dc; stroke-width: 1.1; opacity: 0.55; }
+.wing { fill: #fff4de; stroke: #5a2b2b; stroke-width: 1.5; }
+.tail, .emblem { fill: #dd4432; }
+.tail { stroke: #5a2b2b; stroke-width: 1.2; }
+.spar { fill: none; stroke: #5a2b2b; stroke-width: 1.2; }
+.pipe { fill: #8a6238; stroke: #3a2020; stroke-width: 0.7; }
+.pipe.sounding { fill: var(--tone); stroke: var(--tone); stroke-width: 2; }
+.hold { fill: none; stroke: var(--tone); stroke-width: 6; stroke-linecap: round; rotate: -90deg; }
+
+.trail path { fill: none; stroke: var(--tone); }
+.trail .flute-none { stroke-opacity: 0.25; }

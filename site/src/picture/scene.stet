@@ -1,0 +1,74 @@
+// The whole picture, at one moment of a flight.
+import ../rules/flight { Flight, Frame, nightfall_ms }
+import ../rules/geometry { Vector, at }
+import ../rules/sky
+import ./flyer { Child, Kite, Trail }
+import ./landscape { Landscape }
+import ./obstacles { Obstacles }
+import ./ribbons { Ribbons }
+import ./shapes { placed }
+
+// `on.aim` gives the point of the sky that's under the pointer, or none when a mouse leaves it.
+pub view Scene(
+  flown: Flight,
+  clock_ms: Int,
+  frame: Frame,
+  held_share: F64 = 0.0,
+  aim: Vector? = none,
+  on.aim: Vector?,
+) {
+  live credited = flown.credited_by(clock_ms)
+
+  // The sun sets as the melody goes on, or in any case by nightfall.
+  live dusk = max(
+    F64(@credited) / F64(max(flown.ribbons.size, 1)),
+    F64(clock_ms / 5000 * 5000) / F64(nightfall_ms),
+  )
+
+  // A narrow screen looks a little ahead of the kite.
+  live pan = ((frame.position.x + 70.0 * frame.heading.cos() - 350.0) / 900.0).clamp(0.0, 1.0)
+
+  <div class="world" style.--pan={@pan}>
+    <Landscape dusk={@dusk}/>
+    <Obstacles air={flown.air}/>
+    <svg
+      class="sky"
+      viewBox="0 0 {sky.width} {sky.height}"
+      role="img"
+      aria-label="The sky"
+      on.pointerdown={on.aim(point_of(event))}
+      on.pointermove={on.aim(point_of(event))}
+      on.pointerleave={if not event.touch { on.aim(none) }}
+    >
+      // This hears the pointer wherever the window is larger than the world.
+      <rect x="-3000" y="-3000" width="7600" height="6900" fill="transparent"/>
+      <Breeze wind={flown.air.wind} clock_ms={clock_ms}/>
+      <Child/>
+      <Ribbons
+        ribbons={flown.ribbons}
+        notes={flown.tally.melody.notes}
+        credited={@credited}
+        clock_ms={clock_ms}
+      />
+      <Trail flown={flown} clock_ms={clock_ms} head={frame.position}/>
+      <Kite frame={frame} kit={flown.tally.melody.kit} held_share={held_share}/>
+      if aim is some(point) { <circle class="aim" r="9" transform={placed(point)}/> }
+    </svg>
+  </div>
+}
+
+fn point_of(event: PointerEvent) -> Vector {
+  at(event.x, event.y) * (sky.width / max(event.width, 1.0))
+}
+
+// Wisps drift across the sky, as fast as the evening's wind.
+view Breeze(wind: Int, clock_ms: Int) {
+  for wisp in 0..9 {
+    drift = F64(wisp * 731) + F64(clock_ms * wind) * (0.0002 + 0.00002 * F64(wisp % 4))
+    <path
+      class="wisp"
+      transform={placed(at(drift % 2200.0 - 400.0, F64(110 + wisp * 59)))}
+      d="M0 0q40-9 80-2t90-4"
+    />
+  }
+}
