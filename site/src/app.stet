@@ -2,10 +2,17 @@
 import ./game
 import ./hands
 import ./picture/scene { Scene }
+import ./screens/cockpit { Cockpit }
 
 fn hear_key(event: KeyEvent) {
-  if event.ctrl or event.meta or event.alt { return }
-  if game.screen == :flying and hands.press(event.code) { event.prevent_default() }
+  if not game.is_flying or event.ctrl or event.meta or event.alt { return }
+  if event.key == "Escape" and not event.repeat {
+    game.pause()
+  } else if not hands.press(event.code) {
+    return
+  }
+
+  event.prevent_default()
 }
 
 view Page() {
@@ -13,7 +20,7 @@ view Page() {
     class="game dark evening-breeze screen-{game.screen.name}"
     on.keydown={hear_key(event)}
     on.keyup={hands.release(event.code)}
-    on.wheel={if game.screen == :flying { hands.turn_wheel(event.dy) }}
+    on.wheel={if game.is_flying { hands.turn_wheel(event.dy) }}
   >
     <div class="stage">
       <Scene
@@ -21,6 +28,7 @@ view Page() {
         clock_ms={game.flown.tally.clock_ms}
         frame={game.flown.now()}
         held_share={game.flown.tally.held_share()}
+        cue={game.advice.cue()}
         aim={hands.aim}
         on.aim={hands.aim_at(value)}
       />
@@ -28,5 +36,6 @@ view Page() {
         <button style.position="relative" on.click={game.launch()}>"Fly the tune"</button>
       }
     </div>
+    if game.screen == :flying { <Cockpit/> }
   </main>
 }

@@ -1,6 +1,7 @@
 // The flight that's in the air, and which screen is showing.
 import ./frames { FrameClock }
 import ./hands
+import ./rules/advice { advise }
 import ./rules/evenings { Evening }
 import ./rules/flight { Flight }
 import ./rules/melody { arrange }
@@ -9,6 +10,10 @@ pub type Screen = home | flying
 
 pub var screen = Screen.home
 pub var flown = first_flight()
+pub var is_paused = false
+
+pub live is_flying = @screen == :flying and not @is_paused
+pub live advice = advise(@flown, hands.line)
 
 fn first_flight() -> Flight {
   setting = Evening.breeze.setting(0)
@@ -22,11 +27,28 @@ pub fn launch() {
   @flown = first_flight()
   hands.let_go()
   hands.set_line(@flown.kite.line)
+  @is_paused = false
   @screen = :flying
 }
 
+// A key that's let go during a pause may never be reported, so they're all let go now.
+pub fn pause() {
+  @is_paused = true
+  hands.let_go()
+}
+
+pub fn resume() { @is_paused = false }
+pub fn land() { @screen = :home }
+
+task pause_when_away {
+  run while @is_flying
+
+  await Window.wait_for(["blur", "visibilitychange"])
+  pause()
+}
+
 task fly {
-  run while @screen == :flying
+  run while @is_flying
 
   var clock = FrameClock()
   while not @flown.is_over() {
@@ -35,5 +57,5 @@ task fly {
     @flown.advance(ms, controls)
   }
 
-  @screen = :home
+  land()
 }

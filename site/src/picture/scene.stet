@@ -14,6 +14,7 @@ pub view Scene(
   clock_ms: Int,
   frame: Frame,
   held_share: F64 = 0.0,
+  cue: Str = "",
   aim: Vector? = none,
   on.aim: Vector?,
 ) {
@@ -52,6 +53,9 @@ pub view Scene(
       />
       <Trail flown={flown} clock_ms={clock_ms} head={frame.position}/>
       <Kite frame={frame} kit={flown.tally.melody.kit} held_share={held_share}/>
+      if cue != "" {
+        <text class="cue" transform={placed(frame.position)} y="84">{cue}</text>
+      }
       if aim is some(point) { <circle class="aim" r="9" transform={placed(point)}/> }
     </svg>
   </div>

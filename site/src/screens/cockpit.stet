@@ -1,0 +1,91 @@
+// What's shown over the sky during a flight.
+import icons { Icon }
+import widgets/dialog
+import ../game
+import ../hands
+import ../rules/melody { Note }
+import ../rules/wind { longest_line, shortest_line }
+import ../words { minutes_and_seconds }
+import ./gauge { Gauge }
+
+pub view Cockpit() {
+  <header class="top-bar">
+    <Beads notes={game.flown.tally.melody.notes} credited={game.flown.tally.credits.size}/>
+    <div class="row">
+      <span role="timer">
+        {minutes_and_seconds(game.flown.finished_ms() else game.flown.tally.clock_ms)}
+      </span>
+      <button class="icon" aria-label="Pause" on.click={game.pause()}>
+        <Icon name={icons.pause}/>
+      </button>
+    </div>
+  </header>
+  <footer class="instruments">
+    <p class="advice" role="status">{game.advice.sentence()}</p>
+    <Gauge
+      kit={game.flown.tally.melody.kit}
+      airspeed={game.flown.kite.airspeed()}
+      due={game.flown.tally.due()?.flute}
+    />
+    <Reel/>
+  </footer>
+  if game.is_paused { <PauseMenu/> }
+}
+
+// The melody, with each note at the height of its pitch.
+view Beads(notes: [Note], credited: Int) {
+  <div class="melody">
+    <span class="tally">
+      if notes.is_empty() { "Free flight" } else { "{credited} of {notes.size} notes" }
+    </span>
+    <div class="beads" aria-hidden="true">
+      for index, note in notes key index {
+        <i
+          class="bead flute-{note.flute.name}"
+          class.long={note.length == :long}
+          class.won={index < credited}
+          class.due={index == credited}
+          style.--pitch={Int(note.flute)}
+        ></i>
+      }
+    </div>
+  </div>
+}
+
+view Reel() {
+  <div class="reel">
+    <div class="reading">
+      "Line " <b class="length">"{hands.line} m"</b>
+      <span class="how">"scroll, or ↑ ↓"</span>
+    </div>
+    <div class="track">
+      <input
+        type="range"
+        aria-label="Line"
+        min={shortest_line}
+        max={longest_line}
+        value={Int(hands.line)}
+        on.input={hands.set_line(F64(value))}
+      />
+      if game.flown.line_wanted() is some(wanted) {
+        <span
+          class="mark"
+          style.--share={F64(wanted - shortest_line) / F64(longest_line - shortest_line)}
+        >
+          "{wanted} m"
+        </span>
+      }
+    </div>
+  </div>
+}
+
+view PauseMenu() {
+  <dialog.Dialog aria-label="Paused" on.close={game.resume()}>
+    <div class="stack">
+      <h2>"Paused"</h2>
+      <button class="primary" autofocus on.click={game.resume()}>"Keep flying"</button>
+      <button on.click={game.launch()}>"Start over"</button>
+      <button on.click={game.land()}>"Land and listen"</button>
+    </div>
+  </dialog.Dialog>
+}
