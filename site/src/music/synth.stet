@@ -1,0 +1,94 @@
+// Makes all of the page's sound, a sample at a time. It knows nothing of the browser.
+import random { Rng }
+import ../rules/flight { Frame }
+import ../rules/flutes { Airspeed, Flute, Kit }
+import ../rules/sky
+import ./echo { Echo }
+import ./voices { Pipe, Pluck }
+
+// The air across a kite's flutes. The side is where the kite is, from -1 on the left to 1.
+pub data Breath { kit: Kit, airspeed: Airspeed, side: F64 = 0.0 }
+
+pub fn Breath.of(kit: Kit, frame: Frame) -> Breath {
+  Breath { kit, airspeed: frame.airspeed, side: 2.0 * frame.position.x / sky.width - 1.0 }
+}
+
+// A breath changes in steps, which would click if they weren't smoothed over this long.
+const glide_seconds = 0.025
+
+pub type Synth {
+  rate: F64,
+  breath: Breath,
+  is_blowing: Bool = false,
+  // These three glide after the two above.
+  airspeed: F64 = 0.0,
+  side: F64 = 0.0,
+  level: F64 = 0.0,
+  pipes: List<Pipe>,
+  plucks: List<Pluck> = [],
+  rng: Rng,
+  rush: F64 = 0.0,
+  left_echo: Echo,
+  right_echo: Echo,
+}
+
+pub fn Synth.new(rate: F64) -> Synth {
+  Synth {
+    rate,
+    breath: Breath { kit: Kit([]), airspeed: 0 },
+    pipes: Flute.all.map(flute => Pipe(flute)),
+    rng: random.new(1),
+    left_echo: Echo(rate, 1.0),
+    right_echo: Echo(rate, 1.07),
+  }
+}
+
+// With none, the sound fades where it is. Gliding to or from still air would sound every flute on
+// the way.
+pub fn Synth.blow(edit self, breath: Breath?) {
+  if breath is some(next) {
+    if not @is_blowing { @airspeed = F64(next.airspeed) }
+    @breath = next
+  }
+
+  @is_blowing = breath is not none
+}
+
+pub fn Synth.pluck(edit self, flute: Flute) { @plucks.push(Pluck(flute)) }
+
+// The samples alternate between the left ear and the right.
+pub fn Synth.fill(edit self, edit samples: [F32]) {
+  for index in 0..samples.size / 2 {
+    @glide()
+    kite = @level * @kite_sample()
+    var string = 0.0
+    for edit pluck in @plucks { string += pluck.ring(@rate) }
+    samples[2 * index] =
+      limited(kite * (1.0 - 0.5 * @side) + string + @left_echo.answer(kite + string))
+    samples[2 * index + 1] =
+      limited(kite * (1.0 + 0.5 * @side) + string + @right_echo.answer(kite + string))
+  }
+
+  @plucks.retain(pluck => not pluck.has_faded())
+}
+
+fn Synth.glide(edit self) {
+  share = 1.0 / (glide_seconds * @rate)
+  @airspeed += share * (F64(@breath.airspeed) - @airspeed)
+  @side += share * (@breath.side - @side)
+  @level = (@level + (if @is_blowing { share } else { -share }) / 3.0).clamp(0.0, 1.0)
+}
+
+fn Synth.kite_sample(edit self) -> F64 {
+  airspeed = @airspeed.round().to_int_clamped(0, 3000)
+  noise = 2.0 * @rng.float() - 1.0
+
+  // The wind itself is a rush of noise, which grows louder and brighter with speed.
+  @rush += (600.0 + 2.0 * @airspeed) / @rate * (noise - @rush)
+  var sound = @rush * (0.02 + @airspeed / 16_000.0)
+  for edit pipe in @pipes { sound += pipe.blow(@breath.kit, airspeed, noise, @rate) }
+  sound
+}
+
+// Rounds off a loud peak, so that no sample is ever clipped.
+fn limited(sample: F64) -> F32 { F32(sample / (1.0 + sample * sample).sqrt()) }
