@@ -3,6 +3,10 @@ import ./game
 import ./hands
 import ./picture/scene { Scene }
 import ./screens/cockpit { Cockpit }
+import ./speaker { Loudspeaker }
+import ./web_audio { WebAudio }
+
+with Loudspeaker = WebAudio {}
 
 fn hear_key(event: KeyEvent) {
   if not game.is_flying or event.ctrl or event.meta or event.alt { return }

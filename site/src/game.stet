@@ -1,10 +1,12 @@
 // The flight that's in the air, and which screen is showing.
 import ./frames { FrameClock }
 import ./hands
+import ./music/synth { Breath }
 import ./rules/advice { advise }
 import ./rules/evenings { Evening }
 import ./rules/flight { Flight }
 import ./rules/melody { arrange }
+import ./speaker { Loudspeaker }
 
 pub type Screen = home | flying
 
@@ -27,6 +29,7 @@ pub fn launch() {
   @flown = first_flight()
   hands.let_go()
   hands.set_line(@flown.kite.line)
+  Loudspeaker.wake()
   @is_paused = false
   @screen = :flying
 }
@@ -47,6 +50,14 @@ task pause_when_away {
   pause()
 }
 
+live breath = if @is_flying { some(Breath.of(@flown.tally.melody.kit, @flown.now())) } else { none }
+
+task sound_flutes {
+  restart on @breath, speaker.is_muted
+
+  Loudspeaker.blow(if speaker.is_muted { none } else { @breath })
+}
+
 task fly {
   run while @is_flying
 
@@ -54,7 +65,9 @@ task fly {
   while not @flown.is_over() {
     ms = clock.tick(await Window.next_frame())
     controls = hands.controls_for(ms)
+    before_ms = @flown.tally.clock_ms
     @flown.advance(ms, controls)
+    for flute in @flown.credited_between(before_ms, before_ms + ms) { speaker.pluck(flute) }
   }
 
   land()

@@ -1,8 +1,9 @@
 import test_tabs { wait }
-import ./helpers { aim, kite_at, take_off }
+import ./helpers { Silent, aim, kite_at, take_off }
 import ./rules/geometry { at }
+import ./speaker { Loudspeaker }
 
-with test_tabs
+with test_tabs, Loudspeaker = Silent {}
 
 test "left alone, the kite climbs straight up" {
   tab = take_off()

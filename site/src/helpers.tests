@@ -1,5 +1,24 @@
 import test_tabs { BrowserTab, css, open_tab }
+import ./music/synth { Breath }
+import ./rules/flutes { Flute, Kit }
 import ./rules/geometry { Vector, at }
+import ./speaker { Loudspeaker }
+
+pub data Silent {}
+
+pub Silent is Loudspeaker {
+  fn wake(self) {}
+  fn blow(self, _breath: Breath?) {}
+  fn pluck(self, _flute: Flute) {}
+}
+
+// The flutes that the loudspeaker was last told to sound.
+pub fn chord_heard() -> List<Flute> {
+  breath = Loudspeaker.blow.calls.last()?.args.breath else return []
+  Kit(breath.fitted).chord(breath.airspeed)
+}
+
+pub fn plucks_heard() -> List<Flute> { Loudspeaker.pluck.calls.map(call => call.args.flute) }
 
 // Ten frames a second are quick to test, and are the fewest at which the game keeps time.
 pub fn open_game() -> BrowserTab {

@@ -7,10 +7,14 @@ import ./echo { Echo }
 import ./voices { Pipe, Pluck }
 
 // The air across a kite's flutes. The side is where the kite is, from -1 on the left to 1.
-pub data Breath { kit: Kit, airspeed: Airspeed, side: F64 = 0.0 }
+pub data Breath { fitted: List<Flute>, airspeed: Airspeed, side: F64 = 0.0 }
 
 pub fn Breath.of(kit: Kit, frame: Frame) -> Breath {
-  Breath { kit, airspeed: frame.airspeed, side: 2.0 * frame.position.x / sky.width - 1.0 }
+  Breath {
+    fitted: kit.fitted,
+    airspeed: frame.airspeed,
+    side: 2.0 * frame.position.x / sky.width - 1.0,
+  }
 }
 
 // A breath changes in steps, which would click if they weren't smoothed over this long.
@@ -19,8 +23,9 @@ const glide_seconds = 0.025
 pub type Synth {
   rate: F64,
   breath: Breath,
+  kit: Kit,
   is_blowing: Bool = false,
-  // These three glide after the two above.
+  // These three glide toward what the breath asks for.
   airspeed: F64 = 0.0,
   side: F64 = 0.0,
   level: F64 = 0.0,
@@ -35,7 +40,8 @@ pub type Synth {
 pub fn Synth.new(rate: F64) -> Synth {
   Synth {
     rate,
-    breath: Breath { kit: Kit([]), airspeed: 0 },
+    breath: Breath { fitted: [], airspeed: 0 },
+    kit: Kit([]),
     pipes: Flute.all.map(flute => Pipe(flute)),
     rng: random.new(1),
     left_echo: Echo(rate, 1.0),
@@ -48,6 +54,7 @@ pub fn Synth.new(rate: F64) -> Synth {
 pub fn Synth.blow(edit self, breath: Breath?) {
   if breath is some(next) {
     if not @is_blowing { @airspeed = F64(next.airspeed) }
+    @kit = Kit(next.fitted)
     @breath = next
   }
 
@@ -86,7 +93,7 @@ fn Synth.kite_sample(edit self) -> F64 {
   // The wind itself is a rush of noise, which grows louder and brighter with speed.
   @rush += (600.0 + 2.0 * @airspeed) / @rate * (noise - @rush)
   var sound = @rush * (0.02 + @airspeed / 16_000.0)
-  for edit pipe in @pipes { sound += pipe.blow(@breath.kit, airspeed, noise, @rate) }
+  for edit pipe in @pipes { sound += pipe.blow(@kit, airspeed, noise, @rate) }
   sound
 }
 

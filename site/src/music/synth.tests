@@ -20,27 +20,27 @@ fn peak(samples: [F64]) -> F64 { samples.map(sample => sample.abs()).max() else 
 
 test "at its sweet spot, each flute is the loudest thing that's heard" {
   for flute in rack {
-    expect loudest_flute(sound_of(Breath { kit: Kit([flute]), airspeed: flute.sweet_spot() }), rate)
+    expect loudest_flute(sound_of(Breath { fitted: [flute], airspeed: flute.sweet_spot() }), rate)
       == flute
   }
 }
 
 test "a flute isn't heard just outside its range, or when it isn't fitted" {
-  (kit, hertz) = (Kit([:xe]), Flute.xe.hertz)
-  expect strength(sound_of(Breath { kit, airspeed: 830 }), hertz, rate) > 0.03
-  expect strength(sound_of(Breath { kit, airspeed: 814 }), hertz, rate) < 0.004
-  expect strength(sound_of(Breath { kit, airspeed: 1026 }), hertz, rate) < 0.004
-  expect strength(sound_of(Breath { kit: Kit([:ho]), airspeed: 920 }), hertz, rate) < 0.004
+  hertz = Flute.xe.hertz
+  expect strength(sound_of(Breath { fitted: [:xe], airspeed: 830 }), hertz, rate) > 0.03
+  expect strength(sound_of(Breath { fitted: [:xe], airspeed: 814 }), hertz, rate) < 0.004
+  expect strength(sound_of(Breath { fitted: [:xe], airspeed: 1026 }), hertz, rate) < 0.004
+  expect strength(sound_of(Breath { fitted: [:ho], airspeed: 920 }), hertz, rate) < 0.004
 }
 
 test "where two ranges overlap, both flutes sound over the drone" {
-  sound = sound_of(Breath { kit: Kit([:ho, :xu, :xe]), airspeed: 570 })
+  sound = sound_of(Breath { fitted: [:ho, :xu, :xe], airspeed: 570 })
   expect Flute.all.filter(flute => strength(sound, flute.hertz, rate) > 0.05) == [:ho, :xu, :mother]
 }
 
 test "the sound comes from the kite's side of the sky" {
   var synth = Synth(rate)
-  synth.blow(Breath { kit: Kit([:xe]), airspeed: 920, side: -1.0 })
+  synth.blow(Breath { fitted: [:xe], airspeed: 920, side: -1.0 })
   (left, right) = listen(edit synth)
   expect peak(left) > 1.5 * peak(right)
 }
@@ -48,7 +48,7 @@ test "the sound comes from the kite's side of the sky" {
 test "it's silent until it's blown, and dies away afterward" {
   var synth = Synth(rate)
   expect peak(listen(edit synth).0) == 0.0
-  synth.blow(Breath { kit: Kit([:xe]), airspeed: 920 })
+  synth.blow(Breath { fitted: [:xe], airspeed: 920 })
   synth.pluck(:xe)
   expect 0.2 < peak(listen(edit synth).0) < 0.8
   synth.blow(none)

@@ -1,6 +1,6 @@
 // A whole flight: the kite, the notes that it has earned, and a recording of where it went.
 import ./course { Ribbon }
-import ./flutes { Airspeed }
+import ./flutes { Airspeed, Flute }
 import ./geometry { Vector, mix }
 import ./kite { Controls, Kite }
 import ./melody { Melody }
@@ -116,4 +116,10 @@ pub fn Flight.frame_at(self, ms: Int) -> Frame {
 
 pub fn Flight.credited_by(self, ms: Int) -> Int {
   @tally.credits.count(credit => credit.to_ms <= ms)
+}
+
+// The notes that were credited after the first of these times, up to and including the second.
+pub fn Flight.credited_between(self, from_ms: Int, to_ms: Int) -> List<Flute> {
+  credits = @tally.credits.filter(credit => from_ms < credit.to_ms <= to_ms)
+  credits.map(credit => @tally.melody.notes[credit.note].flute)
 }

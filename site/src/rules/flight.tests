@@ -65,3 +65,10 @@ test "with its own flutes, no written evening loses a tree or a calm pocket" {
     expect launch(evening).air == evening.setting(0).sky
   }
 }
+
+test "however time is cut up, each credited note is announced once" {
+  (flown, step) = (fly_through(launch(:breeze)), each(1, 17, 100))
+  var heard = List<Flute>()
+  for ms in 0..flown.tally.clock_ms by step { heard.append(flown.credited_between(ms, ms + step)) }
+  expect heard == [:xu, :xang, :xe, :xang, :xang, :xu, :ho]
+}

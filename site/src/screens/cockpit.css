@@ -11,7 +11,7 @@
 }
 
 .top-bar .row { flex-wrap: nowrap; }
-.top-bar button { pointer-events: auto; }
+.top-bar :global(button) { pointer-events: auto; }
 
 .melody { display: flex; flex-wrap: wrap; align-items: center; gap: 0 1rem; min-height: 2.25rem; }
 .beads { display: flex; align-items: end; gap: 0.25rem; height: 2.25rem; }

@@ -7,6 +7,7 @@ import ../rules/melody { Note }
 import ../rules/wind { longest_line, shortest_line }
 import ../words { minutes_and_seconds }
 import ./gauge { Gauge }
+import ./mute { MuteButton }
 
 pub view Cockpit() {
   <header class="top-bar">
@@ -15,6 +16,7 @@ pub view Cockpit() {
       <span role="timer">
         {minutes_and_seconds(game.flown.finished_ms() else game.flown.tally.clock_ms)}
       </span>
+      <MuteButton/>
       <button class="icon" aria-label="Pause" on.click={game.pause()}>
         <Icon name={icons.pause}/>
       </button>

@@ -1,7 +1,8 @@
 import test_tabs { BrowserTab, css, role, wait }
-import ../helpers { kite_at, take_off }
+import ../helpers { Silent, kite_at, take_off }
+import ../speaker { Loudspeaker }
 
-with test_tabs
+with test_tabs, Loudspeaker = Silent {}
 
 fn advice(tab: BrowserTab) -> List<Text> { tab.texts(role(:status)) }
 

@@ -1,0 +1,17 @@
+import icons { Icon }
+import ../speaker
+import ../web_audio
+
+pub view MuteButton() {
+  if web_audio.has_failed {
+    <small role="alert">"This browser can’t play the flutes here."</small>
+  } else {
+    <button
+      class="icon"
+      aria-label={if speaker.is_muted { "Turn sound on" } else { "Turn sound off" }}
+      on.click={speaker.toggle_mute()}
+    >
+      <Icon name={if speaker.is_muted { icons.volume_x } else { icons.volume_2 }}/>
+    </button>
+  }
+}

@@ -1,0 +1,20 @@
+// What the page asks of its loudspeaker. It's a port so that a test can hear what's played.
+import storage
+import ./music/synth { Breath }
+import ./rules/flutes { Flute }
+
+pub port Loudspeaker {
+  // A browser allows sound only after a click or a key press, so call this from a handler.
+  wake()
+  blow(breath: Breath?)
+  pluck(flute: Flute)
+}
+
+live muting = storage.slot("muted", false)
+pub live is_muted = @muting.value
+
+pub fn toggle_mute() { @muting.set(not @is_muted) }
+
+pub fn pluck(flute: Flute) {
+  if not @is_muted { Loudspeaker.pluck(flute) }
+}

@@ -1,0 +1,96 @@
+#!/usr/bin/env node
+// Page tests fake the loudspeaker. This opens the built site in Chromium, launches the kite, and
+// listens to what really reaches the audio output.
+import { spawn } from "node:child_process";
+import { mkdtempSync, readFileSync, rmSync, writeFileSync } from "node:fs";
+import { createServer } from "node:http";
+import { tmpdir } from "node:os";
+import { extname, join } from "node:path";
+
+const types = { ".html": "text/html", ".js": "text/javascript", ".css": "text/css" };
+
+function serve(request, response) {
+  const path = new URL(request.url, "http://page").pathname.replace(/\/$/, "/index.html");
+  try {
+    const body = readFileSync(join(process.env.SITE, path));
+    response.writeHead(200, { "content-type": types[extname(path)] ?? "text/plain" }).end(body);
+  } catch {
+    response.writeHead(404).end();
+  }
+}
+
+// Returns a function that sends one DevTools command down Chromium's pipe, and awaits its answer.
+function connect(chromium) {
+  const waiting = [];
+  let unread = "";
+  chromium.stdio[4].on("data", (bytes) => {
+    const messages = (unread + bytes).split("\0");
+    unread = messages.pop();
+    for (const message of messages.map((text) => JSON.parse(text))) waiting[message.id]?.(message.result);
+  });
+  return (method, params, sessionId) =>
+    new Promise((resolve) => {
+      const id = waiting.push(resolve) - 1;
+      chromium.stdio[3].write(JSON.stringify({ id, method, params, sessionId }) + "\0");
+    });
+}
+
+// This runs in the page. A kite that climbs straight up sounds Hò, at 262 Hz, until it's paused.
+async function listen() {
+  const until = async (what, isTrue) => {
+    for (let tries = 0; tries < 600; tries++) {
+      if (isTrue()) return;
+      await new Promise((resolve) => setTimeout(resolve, 50));
+    }
+    throw new Error(`gave up waiting for ${what}`);
+  };
+  const button = (name) =>
+    [...document.querySelectorAll("button")].find((it) => (it.ariaLabel ?? it.textContent.trim()) === name);
+
+  let ear;
+  const connect = AudioNode.prototype.connect;
+  AudioNode.prototype.connect = function (target) {
+    if (target instanceof AudioDestinationNode) connect.call(this, (ear = new AnalyserNode(this.context, { fftSize: 8192 })));
+    return connect.call(this, target);
+  };
+  const loudest = () => {
+    const levels = new Float32Array(ear.frequencyBinCount);
+    ear.getFloatFrequencyData(levels);
+    const decibels = Math.max(...levels);
+    return { decibels, hertz: (levels.indexOf(decibels) * ear.context.sampleRate) / ear.fftSize };
+  };
+
+  await until("the page", () => button("Fly the tune"));
+  button("Fly the tune").click();
+  await until("the synthesizer", () => ear);
+  await until("Hò", () => Math.abs(loudest().hertz - 262) < 6 && loudest().decibels > -45);
+  button("Pause").click();
+  await until("silence", () => loudest().decibels < -90);
+  return "heard";
+}
+
+const server = createServer(serve).listen(Number(process.env.PORT), "127.0.0.1");
+const profile = mkdtempSync(join(tmpdir(), "flute-kite-"));
+const flags = ["--headless", "--no-sandbox", "--remote-debugging-pipe", `--user-data-dir=${profile}`];
+const chromium = spawn(process.env.CHROME_PATH ?? "chromium", flags, { stdio: ["ignore", "ignore", "ignore", "pipe", "pipe"] });
+const deadline = setTimeout(() => chromium.kill(), 120_000);
+process.exitCode = 1;
+
+chromium.on("error", () => {
+  writeFileSync(process.env.SKIP_FILE, "There's no Chromium.");
+  process.exit(0);
+});
+chromium.on("exit", () => {
+  clearTimeout(deadline);
+  server.close();
+  rmSync(profile, { recursive: true, force: true, maxRetries: 10 });
+});
+
+const send = connect(chromium);
+const { targetId } = await send("Target.createTarget", { url: "about:blank" });
+const { sessionId } = await send("Target.attachToTarget", { targetId, flatten: true });
+await send("Page.navigate", { url: `http://127.0.0.1:${process.env.PORT}/` }, sessionId);
+const { result } = await send("Runtime.evaluate", { expression: `(${listen})()`, awaitPromise: true, userGesture: true }, sessionId);
+console.log(result.value ?? result.description);
+if (result.value === "heard") process.exitCode = 0;
+send("Browser.close");
