@@ -61,12 +61,7 @@ body { margin: 0; background: var(--land); }
   will-change: transform;
 }
 
-.screen-flying .world { touch-action: none; cursor: crosshair; }
-
 .game button:not(.primary, .plain) { background: #ffffff14; border-color: var(--hairline); color: var(--paper); }
 .game button:not(.primary, .plain):hover:enabled { background: #ffffff2b; }
 .game dialog { width: 20rem; background: #151a33; }
 .game h1, .game h2 { font-weight: 400; }
-
-@media (max-width: 560px) { .screen-flying .stage { bottom: 12.5rem; } }
-@media (max-height: 480px) { .screen-flying .stage { bottom: 4.2rem; } }

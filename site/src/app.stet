@@ -1,8 +1,9 @@
 // The Flute Kite's Tune. The rules are in rules/, and the drawings in picture/.
 import ./game
 import ./hands
-import ./picture/scene { Scene }
+import ./plan
 import ./screens/cockpit { Cockpit }
+import ./screens/home { Home }
 import ./speaker { Loudspeaker }
 import ./web_audio { WebAudio }
 
@@ -21,25 +22,14 @@ fn hear_key(event: KeyEvent) {
 
 view Page() {
   <main
-    class="game dark evening-breeze screen-{game.screen.name}"
+    class="game dark evening-{plan.evening.name}"
     on.keydown={hear_key(event)}
     on.keyup={hands.release(event.code)}
     on.wheel={if game.is_flying { hands.turn_wheel(event.dy) }}
   >
-    <div class="stage">
-      <Scene
-        flown={game.flown}
-        clock_ms={game.flown.tally.clock_ms}
-        frame={game.flown.now()}
-        held_share={game.flown.tally.held_share()}
-        cue={game.advice.cue()}
-        aim={hands.aim}
-        on.aim={hands.aim_at(value)}
-      />
-      if game.screen == :home {
-        <button style.position="relative" on.click={game.launch()}>"Fly the tune"</button>
-      }
-    </div>
-    if game.screen == :flying { <Cockpit/> }
+    match game.screen {
+      :home => <Home/>
+      :flying => <Cockpit/>
+    }
   </main>
 }

@@ -1,9 +1,8 @@
-import test_tabs { css, open_tab }
+import test_tabs { open_tab }
 
 with test_tabs
 
-test "the sky shows the next three notes, and the evening's trees and calm pockets" {
+test "the page opens ready to fly" {
   tab = open_tab("/")
-  expect tab.texts(css(".ribbon")) == ["Xự", "Xang", "Xê"]
-  expect tab.count(css(".tree")) == 1 and tab.count(css(".calm")) == 0
+  expect tab.title() == "The Flute Kite’s Tune" and tab.is_focused("Fly the tune")
 }

@@ -2,31 +2,24 @@
 import ./frames { FrameClock }
 import ./hands
 import ./music/synth { Breath }
+import ./plan
 import ./rules/advice { advise }
-import ./rules/evenings { Evening }
-import ./rules/flight { Flight }
-import ./rules/melody { arrange }
 import ./speaker { Loudspeaker }
 
 pub type Screen = home | flying
+pub type Mode = tune | free
 
 pub var screen = Screen.home
-pub var flown = first_flight()
+pub var mode = Mode.tune
+pub var flown = plan.open_sky()
 pub var is_paused = false
 
 pub live is_flying = @screen == :flying and not @is_paused
 pub live advice = advise(@flown, hands.line)
 
-fn first_flight() -> Flight {
-  setting = Evening.breeze.setting(0)
-  Flight(
-    arrange(setting.tune, setting.kit, setting.sky.wind) else panic("it has no melody"),
-    setting.sky,
-  )
-}
-
-pub fn launch() {
-  @flown = first_flight()
+pub fn launch(chosen: Mode) {
+  @mode = chosen
+  @flown = if chosen == :free { plan.open_sky() } else { plan.course }
   hands.let_go()
   hands.set_line(@flown.kite.line)
   Loudspeaker.wake()

@@ -1,3 +1,5 @@
+.stage { touch-action: none; cursor: crosshair; }
+
 .top-bar {
   position: absolute;
   inset: 0 0 auto;
@@ -68,6 +70,7 @@
 @media (pointer: coarse) { .how { display: none; } }
 
 @media (max-width: 560px) {
+  .stage { bottom: 12.5rem; }
   .instruments { grid-template-columns: 1fr; }
   .advice { font-size: 1rem; }
   .bead { width: 0.55rem; height: 0.55rem; }
@@ -77,6 +80,7 @@
 
 /* A phone on its side has no height to spare. */
 @media (max-height: 480px) {
+  .stage { bottom: 4.2rem; }
   .top-bar { padding-block: 0.3rem; }
   .advice { display: none; }
   .instruments { padding-bottom: 0; }

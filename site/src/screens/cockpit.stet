@@ -1,8 +1,9 @@
-// What's shown over the sky during a flight.
+// The screen of a flight: the sky, and the instruments over it.
 import icons { Icon }
 import widgets/dialog
 import ../game
 import ../hands
+import ../picture/scene { Scene }
 import ../rules/melody { Note }
 import ../rules/wind { longest_line, shortest_line }
 import ../words { minutes_and_seconds }
@@ -10,6 +11,17 @@ import ./gauge { Gauge }
 import ./mute { MuteButton }
 
 pub view Cockpit() {
+  <div class="stage">
+    <Scene
+      flown={game.flown}
+      clock_ms={game.flown.tally.clock_ms}
+      frame={game.flown.now()}
+      held_share={game.flown.tally.held_share()}
+      cue={game.advice.cue()}
+      aim={hands.aim}
+      on.aim={hands.aim_at(value)}
+    />
+  </div>
   <header class="top-bar">
     <Beads notes={game.flown.tally.melody.notes} credited={game.flown.tally.credits.size}/>
     <div class="row">
@@ -86,7 +98,7 @@ view PauseMenu() {
     <div class="stack">
       <h2>"Paused"</h2>
       <button class="primary" autofocus on.click={game.resume()}>"Keep flying"</button>
-      <button on.click={game.launch()}>"Start over"</button>
+      <button on.click={game.launch(game.mode)}>"Start over"</button>
       <button on.click={game.land()}>"Land and listen"</button>
     </div>
   </dialog.Dialog>

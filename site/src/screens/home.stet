@@ -1,0 +1,97 @@
+// The first screen, where a flight is planned while the pilot shows its course.
+import icons { Icon }
+import ../frames { FrameClock }
+import ../game
+import ../picture/scene { Scene }
+import ../plan
+import ../rules/evenings { Evening }
+import ../rules/flutes { in_meters_a_second }
+import ./mute { MuteButton }
+import ./rack { Rack }
+
+pub view Home() {
+  <div class="stage">
+    <Preview key="{plan.evening.name} {plan.kit.fitted.map(it => it.name).join(" ")}"/>
+  </div>
+  <div class="planner">
+    <header>
+      <h1>"The Flute Kite’s Tune"</h1>
+      <p>
+        "Above the rice fields of Vietnam, kites carry bamboo flutes. Each of yours sings at its own airspeed, so the way that you fly is the tune."
+      </p>
+    </header>
+    <Evenings/>
+    <Rack key={plan.evening.name}/>
+    <footer>
+      <button
+        class="primary"
+        autofocus
+        disabled={plan.melody is none}
+        on.click={game.launch(:tune)}
+      >
+        "Fly the tune"
+      </button>
+      <button on.click={game.launch(:free)}>"Fly freely"</button>
+    </footer>
+    <HowToFly/>
+  </div>
+  <div class="corner"><MuteButton/></div>
+}
+
+view Preview() {
+  var clock_ms = 2500
+
+  task play {
+    if Window.matches_media("(prefers-reduced-motion: reduce)") { return }
+    var clock = FrameClock()
+    loop {
+      ms = clock.tick(await Window.next_frame())
+      @clock_ms = (@clock_ms + ms) % plan.example.tally.clock_ms
+    }
+  }
+
+  <Scene flown={plan.example} clock_ms={@clock_ms} frame={plan.example.frame_at(@clock_ms)}/>
+}
+
+view Evenings() {
+  <section aria-label="Evening">
+    <h2>"Choose an evening"</h2>
+    <div class="evenings">
+      for evening in Evening.all key evening.name {
+        <button
+          class="plain evening evening-{evening.name}"
+          aria-label={evening.title}
+          aria-pressed={evening == plan.evening}
+          on.click={plan.choose(evening)}
+        >
+          <span>{evening.title}</span>
+          <small>
+            <Icon name={icons.wind}/>"{in_meters_a_second(evening.setting(plan.day).sky.wind)} m/s"
+          </small>
+        </button>
+      }
+    </div>
+    <p class="story">{plan.evening.story}</p>
+  </section>
+}
+
+view HowToFly() {
+  <dl class="how">
+    <div>
+      <dt>"Steer"</dt>
+      <dd>
+        "Lead the kite with the pointer or a finger, or turn it with ← →. Diving raises the note, and climbing lowers it."
+      </dd>
+    </div>
+    <div>
+      <dt>"Work the line"</dt>
+      <dd>"Scroll, slide or press ↑ ↓. A longer line finds faster air, and higher notes."</dd>
+    </div>
+    <div>
+      <dt>"Hold each note"</dt>
+      <dd>
+        "Fly along a ribbon with its flute sounding until the ring closes. Keep clear of trees and calm air."
+      </dd>
+    </div>
+  </dl>
+}

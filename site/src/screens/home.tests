@@ -1,0 +1,72 @@
+import test_tabs { BrowserTab, css, role, wait }
+import ../helpers { Silent, chord_heard, kite_at, open_game, plucks_heard }
+import ../speaker { Loudspeaker }
+
+with test_tabs, Loudspeaker = Silent {}
+
+fn fitted(tab: BrowserTab) -> List<Text> { tab.texts(css(".flute[aria-pressed=true] b")) }
+fn status(tab: BrowserTab) -> List<Text> { tab.texts(role(:status)) }
+
+test "the pilot flies behind the first screen, in silence" {
+  tab = open_game()
+  before = kite_at(tab)
+  wait(5s)
+  expect kite_at(tab) != before and chord_heard().is_empty() and plucks_heard().is_empty()
+}
+
+test "an evening brings its own wind, flutes, tune and obstacles" {
+  tab = open_game()
+  expect tab.texts(css(".evening small"))[..5]
+    == ["5.0 m/s", "4.3 m/s", "6.0 m/s", "8.5 m/s", "6.8 m/s"]
+  expect status(tab) == ["The tune: Xự Xang Xê Xang Xang Xự Hò"]
+  expect tab.texts(css(".flute small")) == ["C4", "D4", "F4", "G4", "A4", "too calm", "too calm"]
+  tab.click("Before the Rain")
+  expect fitted(tab) == ["Xang", "Xê", "Cống", "Líu", "Ú"]
+  expect tab.texts(css(".flute small")) == ["too windy", "too windy", "F4", "G4", "A4", "C5", "D5"]
+  tab.click("Fly the tune")
+  expect tab.texts(css(".ribbon")) == ["Cống", "Líu", "Ú"] and tab.is_visible("0 of 14 notes")
+  expect tab.count(css(".tree")) == 2 and tab.count(css(".calm")) == 1
+}
+
+test "the tune follows the flutes, but not one that the wind can't reach" {
+  tab = open_game()
+  tab.click("Xự")
+  tab.click("Ú")
+  expect fitted(tab) == ["Hò", "Xang", "Xê", "Ú"] and plucks_heard() == [:u]
+  expect status(tab) == ["The tune: Hò Xang Xê Xang Xang Hò Hò"]
+  tab.click("Fly the tune")
+  expect tab.texts(css(".ribbon")) == ["Hò", "Xang", "Xê"]
+  expect tab.texts(css(".bar")) == ["Hò", "Xang", "Xê", "Ú", "Mother", "Father"]
+}
+
+test "a sixth flute is refused, with a reason" {
+  tab = open_game()
+  tab.click("Cống")
+  tab.click("Líu")
+  expect fitted(tab).size == 5 and tab.is_visible("5 of 5")
+  expect status(tab) == ["The kite carries 5 flutes at most. Take one off first."]
+  tab.click("The Buffalo Path")
+  expect status(tab) == ["The tune: Hò Xự Xang Xang Xê Xang Xự Xang Xự Hò"]
+}
+
+test "with too few flutes there's no tune, but the kite can still be flown" {
+  tab = open_game()
+  for name in ["Hò", "Xự", "Ú"] { tab.click(name) }
+  expect tab.is_disabled("Fly the tune")
+  expect status(tab) == ["A tune needs at least 3 flutes that this wind can reach."]
+  tab.click("Fly freely")
+  expect tab.is_visible("Free flight") and tab.count(css(".ribbon")) == 0
+}
+
+test "tonight's tune is another one tomorrow" {
+  tab = open_game()
+  tab.click("Tonight")
+  first = status(tab)
+  tab.click("Tonight")
+  expect status(tab) == first
+  tab.hide()
+  wait(24h)
+  tab.show()
+  tab.click("Tonight")
+  expect status(tab) != first
+}
