@@ -3,6 +3,7 @@ import ./game
 import ./hands
 import ./plan
 import ./screens/cockpit { Cockpit }
+import ./screens/encore { Encore }
 import ./screens/home { Home }
 import ./speaker { Loudspeaker }
 import ./web_audio { WebAudio }
@@ -30,6 +31,7 @@ view Page() {
     match game.screen {
       :home => <Home/>
       :flying => <Cockpit/>
+      :encore | :example => <Encore/>
     }
   </main>
 }

@@ -3,10 +3,11 @@ import ./frames { FrameClock }
 import ./hands
 import ./music/synth { Breath }
 import ./plan
+import ./playback
 import ./rules/advice { advise }
 import ./speaker { Loudspeaker }
 
-pub type Screen = home | flying
+pub type Screen = home | flying | encore | example
 pub type Mode = tune | free
 
 pub var screen = Screen.home
@@ -18,6 +19,7 @@ pub live is_flying = @screen == :flying and not @is_paused
 pub live advice = advise(@flown, hands.line)
 
 pub fn launch(chosen: Mode) {
+  playback.stop()
   @mode = chosen
   @flown = if chosen == :free { plan.open_sky() } else { plan.course }
   hands.let_go()
@@ -34,7 +36,23 @@ pub fn pause() {
 }
 
 pub fn resume() { @is_paused = false }
-pub fn land() { @screen = :home }
+
+pub fn land() {
+  playback.load(@flown)
+  @screen = :encore
+}
+
+pub fn show_example() {
+  @mode = :tune
+  playback.load(plan.example)
+  playback.play()
+  @screen = :example
+}
+
+pub fn go_home() {
+  playback.stop()
+  @screen = :home
+}
 
 task pause_when_away {
   run while @is_flying
@@ -43,7 +61,13 @@ task pause_when_away {
   pause()
 }
 
-live breath = if @is_flying { some(Breath.of(@flown.tally.melody.kit, @flown.now())) } else { none }
+live breath: Breath? = if @is_flying {
+  Breath.of(@flown.tally.melody.kit, @flown.now())
+} else if playback.is_playing {
+  Breath.of(playback.piece.tally.melody.kit, playback.frame)
+} else {
+  none
+}
 
 task sound_flutes {
   restart on @breath, speaker.is_muted

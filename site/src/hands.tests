@@ -23,6 +23,7 @@ test "a key turns the kite for as long as it's held" {
 }
 
 test "the kite flies to the pointer, until a key takes over" {
+  set_time_limit(2m)
   tab = take_off()
   aim(tab, at(1200.0, 300.0))
   wait(6s)

@@ -1,7 +1,7 @@
-import test_tabs { BrowserTab, css, open_tab }
+import test_tabs { BrowserTab, css, open_tab, wait }
 import ./music/synth { Breath }
 import ./rules/flutes { Flute, Kit }
-import ./rules/geometry { Vector, at }
+import ./rules/geometry { Vector, at, turn_between }
 import ./speaker { Loudspeaker }
 
 pub data Silent {}
@@ -45,3 +45,40 @@ pub fn point_in(pair: Str) -> Vector {
 }
 
 pub fn aim(tab: BrowserTab, point: Vector) { tab.point_at(css(".sky"), point.x, point.y) }
+
+// The points of a path such as "M1 2L3 4".
+fn points_of(tab: BrowserTab, selector: Str) -> List<Vector> {
+  path = tab.attribute(css(selector), "d") else panic("it isn't a path")
+  path.replace("M", "").split('L').list().map(point_in)
+}
+
+// The dots that lead to the ribbon that's due, and then the ribbon, as they're drawn.
+fn route_shown(tab: BrowserTab) -> List<Vector> {
+  ends = points_of(tab, ".due .lane")
+  points_of(tab, ".due .approach")
+    + List.filled_by(16, step => ends[0] + (ends[1] - ends[0]) * (F64(step) / 15.0))
+}
+
+// Plays as a person would: by the arrow keys and the slider, going only by what's on the screen.
+pub fn play_notes(tab: BrowserTab, count: Int) {
+  var route = List<Vector>(), before = kite_at(tab) + at(0.0, 1.0)
+  for note in 0..count {
+    route.append(route_shown(tab))
+    tab.type("Line", tab.texts(css(".mark"))[0].replace(" m", ""))
+    while tab.count(css(".bead.won")) == note {
+      now = kite_at(tab)
+      while route[0].distance_to(now) < 70.0 { _ = route.remove(0) }
+      turn = turn_between((now - before).heading(), (route[0] - now).heading())
+      before = now
+      steer(tab, turn)
+    }
+  }
+}
+
+fn steer(tab: BrowserTab, turn: F64) {
+  if turn.abs() < 0.25 { return wait(100ms) }
+  key = if turn < 0.0 { "left" } else { "right" }
+  tab.key_down(key)
+  wait(100ms)
+  tab.key_up(key)
+}

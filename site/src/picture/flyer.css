@@ -12,3 +12,4 @@
 
 .trail path { fill: none; stroke: var(--tone); }
 .trail .flute-none { stroke-opacity: 0.25; }
+.whole-path { stroke-width: 2.5; stroke-linejoin: round; opacity: 0.6; }

@@ -3,6 +3,7 @@ import math { pi }
 import ../rules/flight { Flight, Frame, frame_ms }
 import ../rules/flutes { Kit }
 import ../rules/geometry { Vector, at }
+import ../rules/score { strokes_of }
 import ./shapes { line_through, pair, placed, turned }
 
 const hand = at(812.0, 716.0)
@@ -78,6 +79,15 @@ pub view Trail(flown: Flight, clock_ms: Int, head: Vector) {
         stroke-width={1.0 + 8.0 * freshness}
         opacity={0.8 * freshness}
       />
+    }
+  </g>
+}
+
+// The whole flight at once, as a long exposure would show it.
+pub view WholePath(flown: Flight) {
+  <g class="trail whole-path">
+    for index, stroke in strokes_of(flown.tally.melody.kit, flown.frames) key index {
+      <path class="flute-{stroke.lead?.name else "none"}" d={line_through(stroke.points)}/>
     }
   </g>
 }

@@ -2,7 +2,7 @@
 import ../rules/flight { Flight, Frame, nightfall_ms }
 import ../rules/geometry { Vector, at }
 import ../rules/sky
-import ./flyer { Child, Kite, Trail }
+import ./flyer { Child, Kite, Trail, WholePath }
 import ./landscape { Landscape }
 import ./obstacles { Obstacles }
 import ./ribbons { Ribbons }
@@ -14,6 +14,7 @@ pub view Scene(
   clock_ms: Int,
   frame: Frame,
   held_share: F64 = 0.0,
+  shows_path: Bool = false,
   cue: Str = "",
   aim: Vector? = none,
   on.aim: Vector?,
@@ -45,6 +46,7 @@ pub view Scene(
       <rect x="-3000" y="-3000" width="7600" height="6900" fill="transparent"/>
       <Breeze wind={flown.air.wind} clock_ms={clock_ms}/>
       <Child/>
+      if shows_path { <WholePath flown={flown}/> }
       <Ribbons
         ribbons={flown.ribbons}
         notes={flown.tally.melody.notes}

@@ -31,6 +31,7 @@ pub view Home() {
       >
         "Fly the tune"
       </button>
+      <button disabled={plan.melody is none} on.click={game.show_example()}>"Listen first"</button>
       <button on.click={game.launch(:free)}>"Fly freely"</button>
     </footer>
     <HowToFly/>

@@ -1,0 +1,50 @@
+// Plays a recorded flight back.
+import ./frames { FrameClock }
+import ./plan
+import ./rules/flight { Flight }
+import ./speaker { Loudspeaker }
+
+pub var piece = plan.open_sky()
+pub var position_ms = 0
+pub var is_playing = false
+
+pub live length_ms = @piece.tally.clock_ms
+pub live frame = @piece.frame_at(@position_ms)
+pub live is_at_end = @position_ms >= @length_ms
+
+// A piece is loaded at its end, where the whole flight can be seen.
+pub fn load(take flown: Flight) {
+  @piece = flown
+  @position_ms = @length_ms
+  @is_playing = false
+}
+
+pub fn play() {
+  if @is_at_end { @position_ms = 0 }
+  Loudspeaker.wake()
+  @is_playing = true
+}
+
+pub fn stop() { @is_playing = false }
+pub fn seek(ms: Int) { @position_ms = ms.clamp(0, @length_ms) }
+
+task advance {
+  run while @is_playing
+
+  var clock = FrameClock()
+  while not @is_at_end {
+    ms = clock.tick(await Window.next_frame())
+    for flute in @piece.credited_between(@position_ms, @position_ms + ms) { speaker.pluck(flute) }
+    seek(@position_ms + ms)
+  }
+
+  stop()
+}
+
+// A hidden tab gets no frames, and would drone on with one chord.
+task stop_when_hidden {
+  run while @is_playing
+
+  await Window.wait_for(["visibilitychange"])
+  stop()
+}

@@ -1,0 +1,35 @@
+.stage { bottom: 11rem; }
+.corner { position: absolute; top: 0.9rem; right: 1.2rem; }
+
+.verdict { position: absolute; inset: 0.9rem 0.8rem auto; text-align: center; text-shadow: 0 1px 8px var(--land); }
+.verdict p { margin: 0; color: var(--gold); }
+h1 { margin: 0 2.8rem; font-size: clamp(1.4rem, 4vw, 2.1rem); }
+
+.deck {
+  position: absolute;
+  inset: auto 0 0;
+  display: grid;
+  gap: 0.7rem;
+  padding: 0.8rem max(1rem, 50% - 32rem) 0.9rem;
+  background: linear-gradient(transparent, var(--land) 1.2rem);
+}
+
+.buttons { display: flex; flex-wrap: wrap; align-items: center; gap: 0.5rem; }
+.buttons [role="timer"] { margin: 0 auto 0 0.4rem; color: var(--dim); font-variant-numeric: tabular-nums; }
+.play { min-width: 8.5rem; }
+
+.playhead { position: absolute; inset-block: -3px; width: 2px; margin-left: -1px; background: #fff; }
+.playhead:has(+ :focus-visible) { outline: 2px solid var(--gold); }
+.seek { position: absolute; left: -8px; width: calc(100% + 16px); max-width: none; height: 100%; margin: 0; opacity: 0; cursor: pointer; }
+
+@media (max-width: 760px) and (orientation: portrait) {
+  .stage { bottom: 16.5rem; }
+  .buttons { display: grid; grid-template-columns: 1fr 1fr; }
+}
+
+@media (max-height: 480px) {
+  .stage { bottom: 7rem; }
+  .verdict { top: 0.3rem; }
+  .verdict p { display: none; }
+  .deck { gap: 0.4rem; padding-bottom: 0.4rem; }
+}

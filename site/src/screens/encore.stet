@@ -1,0 +1,79 @@
+// After a flight: how it went, and the flight itself as a piece of music.
+import icons { Icon }
+import ../game
+import ../picture/scene { Scene }
+import ../plan
+import ../playback
+import ../words { minutes_and_seconds }
+import ./mute { MuteButton }
+import ./roll { Roll }
+
+pub view Encore() {
+  <div class="stage">
+    <Scene
+      flown={playback.piece}
+      clock_ms={playback.position_ms}
+      frame={playback.frame}
+      shows_path={playback.is_at_end}
+    />
+  </div>
+  <header class="verdict">
+    <p>{plan.evening.title}</p>
+    <h1>{heading()}</h1>
+  </header>
+  <div class="corner"><MuteButton/></div>
+  <footer class="deck">
+    <Roll flown={playback.piece}><Playhead/></Roll>
+    <div class="buttons">
+      <PlayButton/>
+      <span role="timer">
+        "{minutes_and_seconds(playback.position_ms)} / {minutes_and_seconds(playback.length_ms)}"
+      </span>
+      <button on.click={game.launch(game.mode)}>
+        if game.screen == :example { "Fly it yourself" } else { "Fly again" }
+      </button>
+      <button on.click={game.go_home()}>"Choose an evening"</button>
+    </div>
+  </footer>
+}
+
+fn heading() -> Text {
+  (credited, wanted) = (playback.piece.tally.credits.size, playback.piece.ribbons.size)
+  if game.screen == :example { return "As an old hand flies it" }
+  if playback.piece.is_free() { return "A tune of your own" }
+  if credited == wanted { return "You played the whole tune" }
+  "{if playback.piece.is_over() { "Night fell" } else { "You landed" }} after {credited} of {wanted} notes"
+}
+
+// The slider is stretched over the roll, so that pressing any note goes to it.
+view Playhead() {
+  <div
+    class="playhead"
+    style.left="{100.0 * F64(playback.position_ms) / F64(max(playback.length_ms, 1))}%"
+  ></div>
+  <input
+    type="range"
+    class="seek"
+    aria-label="Position"
+    aria-valuetext={minutes_and_seconds(playback.position_ms)}
+    min="0"
+    max={playback.length_ms.ceil_div(200) * 200}
+    step="200"
+    value={playback.position_ms}
+    on.input={playback.seek(value)}
+  />
+}
+
+view PlayButton() {
+  <button
+    class="primary play"
+    autofocus
+    on.click={if playback.is_playing { playback.stop() } else { playback.play() }}
+  >
+    if playback.is_playing {
+      <Icon name={icons.pause}/> "Pause"
+    } else {
+      <Icon name={icons.play}/> "Play it back"
+    }
+  </button>
+}

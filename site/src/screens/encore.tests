@@ -1,0 +1,108 @@
+import test_tabs { BrowserTab, css, role, wait }
+import ../helpers { Silent, chord_heard, kite_at, open_game, play_notes, plucks_heard, take_off }
+import ../speaker { Loudspeaker }
+
+with test_tabs, Loudspeaker = Silent {}
+
+fn land(tab: BrowserTab) {
+  tab.click("Pause")
+  tab.click("Land and listen")
+}
+
+fn number(tab: BrowserTab, selector: Str, name: Str) -> Int {
+  tab.attribute(css(selector), name)?.to_int() else panic("it has no such number")
+}
+
+test "a tune that's flown by the keys is credited, and plays back note for note" {
+  set_time_limit(2m)
+  tab = take_off()
+  play_notes(tab, 7)
+  expect tab.is_visible("7 of 7 notes") and tab.count(css(".star")) == 7
+  expect plucks_heard() == [:xu, :xang, :xe, :xang, :xang, :xu, :ho]
+  wait(3s)
+  expect tab.texts(css("h1")) == ["You played the whole tune"] and chord_heard().is_empty()
+  expect ["xe", "xang", "xu", "ho"].map(name => tab.count(css(".flute-{name} .credit")))
+    == [1, 3, 2, 1]
+  expect 1600 <= number(tab, ".flute-ho .credit", "width") < 1620
+
+  tab.click("Play it back")
+  expect tab.count(css(".star")) == 0
+  wait(1m)
+  expect plucks_heard()[7..] == plucks_heard()[..7]
+  expect tab.is_visible("Play it back") and chord_heard().is_empty()
+}
+
+// From rest the airspeed closes on 4.95 m/s with a lag of 0.24 s. So it reaches Mother's 2.6 after
+// 0.18 s and Hò's 3.95 after 0.38 s, and each shows from the next frame.
+test "the roll shows when each flute sounded" {
+  tab = take_off()
+  wait(3150ms)
+  land(tab)
+  expect tab.texts(css("h1")) == ["You landed after 0 of 7 notes"]
+  expect tab.texts(css(".roll .name")) == ["Xê", "Xang", "Xự", "Hò", "Mother", "Father"]
+  expect tab.count(css(".span")) == 2 and tab.count(css(".credit")) == 0
+  expect number(tab, ".flute-mother .span", "x") == 200
+    and number(tab, ".flute-ho .span", "x") == 400
+  expect tab.texts(role(:timer)) == ["0:03 / 0:03"]
+}
+
+test "playback goes where the kite went, and can be paused and moved" {
+  tab = take_off()
+  wait(3150ms)
+  landed_at = kite_at(tab)
+  land(tab)
+  expect kite_at(tab).distance_to(landed_at) < 5.0 and tab.count(css(".whole-path")) == 1
+  tab.click("Play it back")
+  expect kite_at(tab).y == 690.0 and tab.count(css(".whole-path")) == 0
+  wait(1500ms)
+  expect chord_heard() == [:ho, :mother]
+  tab.click("Pause")
+  wait(5s)
+  expect chord_heard().is_empty() and tab.texts(role(:timer)) == ["0:01 / 0:03"]
+  tab.type("Position", "2400")
+  expect tab.texts(role(:timer)) == ["0:02 / 0:03"] and landed_at.y < kite_at(tab).y < 500.0
+}
+
+test "a flight that's landed at once can still be played" {
+  tab = take_off()
+  land(tab)
+  tab.click("Play it back")
+  wait(1s)
+  expect tab.texts(role(:timer)) == ["0:00 / 0:00"] and tab.is_visible("Play it back")
+}
+
+test "the example plays the tune, and falls silent when it's left or hidden" {
+  tab = open_game()
+  tab.click("Listen first")
+  wait(12s)
+  expect plucks_heard()[..2] == [:xu, :xang] and not chord_heard().is_empty()
+  tab.hide()
+  expect chord_heard().is_empty()
+  tab.show()
+  tab.click("Play it back")
+  tab.click("Choose an evening")
+  expect chord_heard().is_empty()
+}
+
+test "Fly again repeats a free flight, but after the example it flies the tune" {
+  tab = open_game()
+  tab.click("Fly freely")
+  land(tab)
+  expect tab.texts(css("h1")) == ["A tune of your own"]
+  tab.click("Fly again")
+  expect tab.is_visible("Free flight")
+  land(tab)
+  tab.click("Choose an evening")
+  tab.click("Listen first")
+  tab.click("Fly it yourself")
+  expect tab.is_visible("0 of 7 notes")
+}
+
+test "night ends a flight after five minutes" {
+  set_time_limit(2m)
+  tab = take_off()
+  tab.type("Line", "20")
+  wait(301s)
+  expect tab.texts(css("h1")) == ["Night fell after 0 of 7 notes"]
+  expect tab.texts(role(:timer)) == ["5:00 / 5:00"]
+}
