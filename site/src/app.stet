@@ -1,4 +1,5 @@
 // The Flute Kite's Tune. The rules are in rules/, and the drawings in picture/.
+import widgets/toasts
 import ./game
 import ./hands
 import ./plan
@@ -33,5 +34,6 @@ view Page() {
       :flying => <Cockpit/>
       :encore | :example => <Encore/>
     }
+    <toasts.ToastList/>
   </main>
 }

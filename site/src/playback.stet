@@ -1,5 +1,8 @@
 // Plays a recorded flight back.
+import widgets/toasts
+import worker
 import ./frames { FrameClock }
+import ./music/wav
 import ./plan
 import ./rules/flight { Flight }
 import ./speaker { Loudspeaker }
@@ -27,6 +30,16 @@ pub fn play() {
 
 pub fn stop() { @is_playing = false }
 pub fn seek(ms: Int) { @position_ms = ms.clamp(0, @length_ms) }
+
+pub action save() {
+  skip if running
+
+  (flown, name) = (@piece, "flute-kite-{plan.evening.name}.wav")
+  match await worker.run(() => wav.record(flown)) {
+    some(bytes) => Files.download(Files.from_bytes(name, "audio/wav", bytes))
+    none => toasts.show("The music couldn’t be saved. Try again.", kind: :error)
+  }
+}
 
 task advance {
   run while @is_playing

@@ -29,6 +29,10 @@ pub view Encore() {
       <span role="timer">
         "{minutes_and_seconds(playback.position_ms)} / {minutes_and_seconds(playback.length_ms)}"
       </span>
+      <button disabled={playback.save.running} on.click={playback.save()}>
+        <Icon name={icons.download}/>
+        if playback.save.running { "Saving…" } else { "Save as WAV" }
+      </button>
       <button on.click={game.launch(game.mode)}>
         if game.screen == :example { "Fly it yourself" } else { "Fly again" }
       </button>

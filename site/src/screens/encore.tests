@@ -106,3 +106,15 @@ test "night ends a flight after five minutes" {
   expect tab.texts(css("h1")) == ["Night fell after 0 of 7 notes"]
   expect tab.texts(role(:timer)) == ["5:00 / 5:00"]
 }
+
+// One second of flight and 2.5 of echo, at 96,000 bytes a second, follow a header of 44.
+test "a flight is saved as a sound file" {
+  tab = take_off()
+  wait(1s)
+  land(tab)
+  tab.click("Save as WAV")
+  wait(1s)
+  expect tab.downloads().map(file => (file.name, file.body.size))
+    == [("flute-kite-breeze.wav", 336_044)]
+  expect tab.is_enabled("Save as WAV")
+}
