@@ -1,10 +1,13 @@
 // The flight that's in the air, and which screen is showing.
 import ./frames { FrameClock }
 import ./hands
+import ./journal
 import ./music/synth { Breath }
 import ./plan
 import ./playback
 import ./rules/advice { advise }
+import ./rules/evenings { Evening }
+import ./rules/flutes { Flute }
 import ./speaker { Loudspeaker }
 
 pub type Screen = home | flying | encore | example
@@ -49,6 +52,11 @@ pub fn show_example() {
   @screen = :example
 }
 
+pub fn go_on_to(evening: Evening) {
+  go_home()
+  plan.choose(evening)
+}
+
 pub fn go_home() {
   playback.stop()
   @screen = :home
@@ -84,8 +92,14 @@ task fly {
     controls = hands.controls_for(ms)
     before_ms = @flown.tally.clock_ms
     @flown.advance(ms, controls)
-    for flute in @flown.credited_between(before_ms, before_ms + ms) { speaker.pluck(flute) }
+    for flute in @flown.credited_between(before_ms, before_ms + ms) { celebrate(flute) }
   }
 
   land()
+}
+
+// Lanterns are saved with the last note, so that they aren't lost by leaving while it rings.
+fn celebrate(flute: Flute) {
+  speaker.pluck(flute)
+  if @flown.tally.is_complete() { journal.note(@flown) }
 }

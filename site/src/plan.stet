@@ -3,6 +3,7 @@ import time
 import ./rules/evenings { Evening }
 import ./rules/flight { Flight }
 import ./rules/flutes { Flute }
+import ./rules/lanterns { time_to_beat_ms }
 import ./rules/melody { Melody, arrange }
 import ./rules/pilot { fly_through }
 
@@ -16,6 +17,7 @@ pub live melody = arrange(@setting.tune, @kit, @setting.sky.wind)
 // This waits to be launched. If the flutes can't make a melody, it has no ribbons.
 pub live course = if @melody is some(tune) { Flight(tune, @setting.sky) } else { open_sky() }
 pub live example = fly_through(@course)
+pub live to_beat_ms = time_to_beat_ms(@example)
 
 pub fn open_sky() -> Flight { Flight(Melody.empty(@kit, @setting.sky.wind), @setting.sky) }
 

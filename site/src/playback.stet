@@ -1,6 +1,6 @@
 // Plays a recorded flight back.
-import widgets/toasts
 import worker
+import widgets/toasts
 import ./frames { FrameClock }
 import ./music/wav
 import ./plan

@@ -5,6 +5,19 @@
 .verdict p { margin: 0; color: var(--gold); }
 h1 { margin: 0 2.8rem; font-size: clamp(1.4rem, 4vw, 2.1rem); }
 
+.lanterns {
+  --lantern-height: 1.9rem;
+  display: flex;
+  flex-wrap: wrap;
+  justify-content: center;
+  gap: 0.3rem 1.5rem;
+  margin: 0.4rem 0 0;
+  padding: 0;
+}
+
+.lanterns li { display: flex; align-items: center; gap: 0.45rem; color: var(--dim); }
+.lanterns .earned { color: var(--paper); }
+
 .deck {
   position: absolute;
   inset: auto 0 0;
@@ -31,5 +44,6 @@ h1 { margin: 0 2.8rem; font-size: clamp(1.4rem, 4vw, 2.1rem); }
   .stage { bottom: 7rem; }
   .verdict { top: 0.3rem; }
   .verdict p { display: none; }
+  .lanterns { --lantern-height: 1.2rem; margin: 0; }
   .deck { gap: 0.4rem; padding-bottom: 0.4rem; }
 }

@@ -4,7 +4,10 @@ import ../game
 import ../picture/scene { Scene }
 import ../plan
 import ../playback
+import ../rules/evenings { Evening }
+import ../rules/lanterns { Lantern }
 import ../words { minutes_and_seconds }
+import ./lantern { LanternIcon }
 import ./mute { MuteButton }
 import ./roll { Roll }
 
@@ -20,6 +23,7 @@ pub view Encore() {
   <header class="verdict">
     <p>{plan.evening.title}</p>
     <h1>{heading()}</h1>
+    if game.screen == :encore and not playback.piece.is_free() { <Lanterns/> }
   </header>
   <div class="corner"><MuteButton/></div>
   <footer class="deck">
@@ -37,6 +41,11 @@ pub view Encore() {
         if game.screen == :example { "Fly it yourself" } else { "Fly again" }
       </button>
       <button on.click={game.go_home()}>"Choose an evening"</button>
+      if next_evening() is some(next) {
+        <button on.click={game.go_on_to(next)}>
+          "Next evening" <Icon name={icons.arrow_right}/>
+        </button>
+      }
     </div>
   </footer>
 }
@@ -47,6 +56,36 @@ fn heading() -> Text {
   if playback.piece.is_free() { return "A tune of your own" }
   if credited == wanted { return "You played the whole tune" }
   "{if playback.piece.is_over() { "Night fell" } else { "You landed" }} after {credited} of {wanted} notes"
+}
+
+fn next_evening() -> Evening? {
+  if game.screen == :example or not playback.piece.tally.is_complete() { return none }
+  Evening.all.get(Int(plan.evening) + 1)
+}
+
+view Lanterns() {
+  <ul class="lanterns">
+    for lantern in Lantern.all key lantern.name {
+      is_lit = lantern.is_lit_by(playback.piece, plan.to_beat_ms)
+      <li class.earned={is_lit}>
+        <LanternIcon is_lit={is_lit}/>
+        <span class="sr-only">
+          if is_lit { "Lit: " } else { "Not lit: " }
+        </span>
+        {asked_by(lantern)}
+      </li>
+    }
+  </ul>
+}
+
+fn asked_by(lantern: Lantern) -> Text {
+  match lantern {
+    :whole_tune => playback.piece.finished_ms()
+        .map(ms => "Every note, in {minutes_and_seconds(ms)}")
+      else "Every note"
+    :clear_air => "Clear of trees and calms"
+    :good_time => "Under {minutes_and_seconds(plan.to_beat_ms)}"
+  }
 }
 
 // The slider is stretched over the roll, so that pressing any note goes to it.

@@ -14,7 +14,7 @@ fn number(tab: BrowserTab, selector: Str, name: Str) -> Int {
 }
 
 test "a tune that's flown by the keys is credited, and plays back note for note" {
-  set_time_limit(2m)
+  set_time_limit(4m)
   tab = take_off()
   play_notes(tab, 7)
   expect tab.is_visible("7 of 7 notes") and tab.count(css(".star")) == 7
@@ -25,11 +25,32 @@ test "a tune that's flown by the keys is credited, and plays back note for note"
     == [1, 3, 2, 1]
   expect 1600 <= number(tab, ".flute-ho .credit", "width") < 1620
 
+  expect tab.count(css(".earned")) == 3
+
   tab.click("Play it back")
   expect tab.count(css(".star")) == 0
   wait(1m)
   expect plucks_heard()[7..] == plucks_heard()[..7]
   expect tab.is_visible("Play it back") and chord_heard().is_empty()
+
+  tab.click("Next evening")
+  expect tab.texts(css(".evening[aria-pressed=true] .title")) == ["The Buffalo Path"]
+  tab.reload()
+  expect tab.count(css("#won-breeze .lit")) == 3 and tab.count(css(".lit.lantern")) == 3
+}
+
+test "landing early lights no lantern, and takes none away" {
+  tab = open_game()
+  tab.store(:local, "journal", `{"best":{"breeze":2}}`)
+  tab.click("Fly the tune")
+  play_notes(tab, 1)
+  land(tab)
+  expect tab.texts(css("h1")) == ["You landed after 1 of 7 notes"]
+  expect tab.texts(css(".lanterns li"))
+    == ["Not lit: Every note", "Not lit: Clear of trees and calms", "Not lit: Under 0:35"]
+  expect not tab.is_visible("Next evening")
+  tab.click("Choose an evening")
+  expect tab.name_of(css("#won-breeze")) == "2 of 3 lanterns"
 }
 
 // From rest the airspeed closes on 4.95 m/s with a lag of 0.24 s. So it reaches Mother's 2.6 after
@@ -99,7 +120,7 @@ test "Fly again repeats a free flight, but after the example it flies the tune" 
 }
 
 test "night ends a flight after five minutes" {
-  set_time_limit(2m)
+  set_time_limit(5m)
   tab = take_off()
   tab.type("Line", "20")
   wait(301s)

@@ -21,7 +21,7 @@ p { margin: 0; color: var(--dim); }
 .evenings { display: grid; grid-template-columns: 1fr 1fr; gap: 0.45rem; }
 
 .evening {
-  justify-content: stretch;
+  grid-template-columns: 1fr auto;
   display: grid;
   gap: 0.1rem;
   padding: 0.45rem 0.7rem;
@@ -34,6 +34,8 @@ p { margin: 0; color: var(--dim); }
 .evening:hover { filter: brightness(1.2); }
 .evening[aria-pressed="true"] { box-shadow: inset 0 0 0 2px var(--gold); }
 .evening small { display: flex; align-items: center; gap: 0.3rem; color: #e4e0f0; }
+.title { grid-column: 1 / -1; }
+.won { display: flex; gap: 0.1rem; }
 
 footer {
   position: sticky;

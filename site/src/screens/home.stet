@@ -2,10 +2,12 @@
 import icons { Icon }
 import ../frames { FrameClock }
 import ../game
+import ../journal
 import ../picture/scene { Scene }
 import ../plan
 import ../rules/evenings { Evening }
 import ../rules/flutes { in_meters_a_second }
+import ./lantern { LanternIcon }
 import ./mute { MuteButton }
 import ./rack { Rack }
 
@@ -62,18 +64,28 @@ view Evenings() {
         <button
           class="plain evening evening-{evening.name}"
           aria-label={evening.title}
+          aria-describedby="won-{evening.name}"
           aria-pressed={evening == plan.evening}
           on.click={plan.choose(evening)}
         >
-          <span>{evening.title}</span>
+          <span class="title">{evening.title}</span>
           <small>
             <Icon name={icons.wind}/>"{in_meters_a_second(evening.setting(plan.day).sky.wind)} m/s"
           </small>
+          <Won evening={evening}/>
         </button>
       }
     </div>
     <p class="story">{plan.evening.story}</p>
   </section>
+}
+
+view Won(evening: Evening) {
+  live count = journal.lanterns_for(evening)
+
+  <span id="won-{evening.name}" class="won" role="img" aria-label="{@count} of 3 lanterns">
+    for place in 0..3 { <LanternIcon is_lit={place < @count}/> }
+  </span>
 }
 
 view HowToFly() {
