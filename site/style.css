@@ -31,7 +31,7 @@ body { margin: 0; background: var(--land); }
 .evening-buffalo { --zenith: #27304f; --upper: #63506f; --lower: #bd6f55; --skyline: #ffcb6b; }
 .evening-lotus { --zenith: #123650; --upper: #2f6277; --lower: #a47b9a; --skyline: #ffc0b5; }
 .evening-rain { --zenith: #161f30; --upper: #34475c; --lower: #63787f; --skyline: #e2cf92; }
-.evening-moon { --zenith: #0d1238; --upper: #252c6b; --lower: #62468b; --skyline: #ee9b7e; }
+.evening-moon { --zenith: #0d1238; --upper: #252c6b; --lower: #62468b; --skyline: #ee9b7e; --moon: inline; }
 .evening-tonight { --zenith: #231a4d; --upper: #5c3577; --lower: #b8506c; --skyline: #ff9f68; }
 
 .game { position: fixed; inset: 0; overflow: clip; color: var(--paper); }
@@ -40,6 +40,9 @@ body { margin: 0; background: var(--land); }
    that a kite can reach. On a tall screen it's wider than the stage, and pans to follow the kite. */
 .stage { position: absolute; inset: 0 0 7rem; container-type: size; }
 
+/* This changes at every frame. If it were inherited, every shape would be restyled each time. */
+@property --pan { syntax: "<number>"; inherits: false; initial-value: 0.5; }
+
 .world {
   --width: min(max(100cqw, 135cqh), 100cqh * 1600 / 810);
   --spare: calc(100cqw - var(--width));
@@ -47,7 +50,7 @@ body { margin: 0; background: var(--land); }
   bottom: calc(var(--width) * -90 / 1600);
   width: var(--width);
   aspect-ratio: 16 / 9;
-  translate: calc(max(0px, var(--spare) / 2) + var(--pan, 0.5) * min(0px, var(--spare)));
+  translate: calc(max(0px, var(--spare) / 2) + var(--pan) * min(0px, var(--spare)));
 }
 
 /* Each drawing is a layer of its own, so that the still ones aren't painted again at every frame. */
@@ -58,7 +61,7 @@ body { margin: 0; background: var(--land); }
   height: 100%;
   max-width: none;
   overflow: visible;
-  will-change: transform;
+  will-change: transform, opacity;
 }
 
 .game button:not(.primary, .plain) { background: #ffffff14; border-color: var(--hairline); color: var(--paper); }

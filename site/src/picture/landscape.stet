@@ -94,30 +94,45 @@ fn rice_stalks() -> Text {
   path
 }
 
-// Dusk runs from 0, with the sun still up, to 1, when the stars are out.
+// Dusk runs from 0, with the sun still up, to 1, when the stars are out. Whatever it changes is a
+// layer of its own, which the browser can fade or slide without painting it again.
 pub view Landscape(dusk: F64) {
-  <svg class="landscape" viewBox="0 0 1600 900" aria-hidden="true" style.--dusk={dusk}>
+  <svg viewBox="0 0 1600 900" aria-hidden="true">
     <Gradients/>
     <rect x="-3000" y="-3000" width="7600" height="3704" fill="url(#sky)"/>
-    <rect class="night" x="-3000" y="-3000" width="7600" height="3704" fill="url(#night)"/>
-    <g class="stars">
-      for index, star in stars key index {
-        <circle cx={star.x} cy={star.y} r={0.7 + 0.35 * F64(index % 4)}/>
-      }
-    </g>
-    <g class="sun">
-      <circle cx="980" cy="612" r="430" fill="url(#glow)"/>
-      <circle class="disc" cx="980" cy="612" r="44"/>
-    </g>
     <Clouds/>
+  </svg>
+  <svg class="fading" viewBox="0 0 1600 900" aria-hidden="true" style.opacity={0.85 * dusk}>
+    <rect x="-3000" y="-3000" width="7600" height="3704" fill="url(#night)"/>
+    for index, star in stars key index {
+      <circle class="far-star" cx={star.x} cy={star.y} r={0.7 + 0.35 * F64(index % 4)}/>
+    }
+  </svg>
+  <svg class="sinking" viewBox="0 0 1600 900" aria-hidden="true" style.translate="0 {14.0 * dusk}%">
+    <circle cx="980" cy="612" r="430" fill="url(#glow)"/>
+    <circle class="sun" cx="980" cy="612" r="44"/>
+  </svg>
+  <svg viewBox="0 0 1600 900" aria-hidden="true">
+    <Moon/>
     <path class="far-hills" d={far_hills}/>
     <path class="near-hills" d={near_hills}/>
     <Paddies/>
     <Village/>
-    <g class="fireflies">
-      for index, fly in fireflies key index { <circle cx={fly.x} cy={fly.y} r="1.8"/> }
-    </g>
   </svg>
+  <svg class="fading" viewBox="0 0 1600 900" aria-hidden="true" style.opacity={dusk}>
+    <rect class="night-water" x="-3000" y="708" width="7600" height="104"/>
+    for index, fly in fireflies key index {
+      <circle class="firefly" cx={fly.x} cy={fly.y} r="1.8"/>
+    }
+  </svg>
+}
+
+view Moon() {
+  <g class="moon" transform="translate(250 150)">
+    <circle r="170" fill="url(#glow)" opacity="0.4"/>
+    <circle r="36" fill="#fdf0c8"/>
+    <path d="M-20-14q9-9 16 0t-3 13t-13-13M6 6q12-6 15 4t-8 11t-7-15" fill="#e6d3a3"/>
+  </g>
 }
 
 view Gradients() {
@@ -160,8 +175,6 @@ view Clouds() {
 // Flooded fields mirror the sky, between others that are thick with rice.
 view Paddies() {
   <rect x="-3000" y={horizon} width="7600" height="120" fill="url(#water)"/>
-  <ellipse class="glitter" cx="980" cy="730" rx="46" ry="34"/>
-  <rect class="night-water" x="-3000" y={horizon} width="7600" height="120"/>
   for index, plot in plots key index {
     <path class="plot" class.planted={plot.is_planted} d={plot.outline}/>
   }

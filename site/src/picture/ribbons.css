@@ -1,7 +1,7 @@
 .ribbon { opacity: 0.14; transition: opacity 0.7s; }
 .ribbon.next { opacity: 0.4; }
 .ribbon.due { opacity: 1; }
-.ribbon.won { opacity: 0; transition-duration: 1.8s; }
+.ribbon.won { opacity: 0; transition: opacity 2s ease-in; }
 @starting-style { .ribbon, .ribbon.next, .ribbon.due { opacity: 0; } }
 
 .approach, .lane, .arrow { fill: none; stroke-linecap: round; stroke-linejoin: round; }

@@ -11,7 +11,7 @@ pub table Evening | title: Str         | story: Str {
   buffalo         | "The Buffalo Path" | "The air is barely moving, and old trees line the way home."
   lotus           | "Lotus Pond"       | "Still air pools above the water. Stray into it and the flutes fall silent."
   rain            | "Before the Rain"  | "A hard, gusting wind that only the small, high flutes can stand."
-  moon            | "Harvest Moon"     | "The whole village is out on the dike, and the tune leaps from low to high."
+  moon            | "Harvest Moon"     | "A full moon, a crowded sky, and a tune that leaps from low to high."
   tonight         | "Tonight"          | "A new wind and a new tune every day, the same for everyone."
 }
 

@@ -12,9 +12,7 @@ import ./mute { MuteButton }
 import ./rack { Rack }
 
 pub view Home() {
-  <div class="stage">
-    <Preview key="{plan.evening.name} {plan.kit.fitted.map(it => it.name).join(" ")}"/>
-  </div>
+  <div class="stage"><Preview/></div>
   <div class="planner">
     <header>
       <h1>"The Flute Kite’s Tune"</h1>
@@ -41,10 +39,16 @@ pub view Home() {
   <div class="corner"><MuteButton/></div>
 }
 
+// By this time the kite is near its first ribbon.
+const preview_from_ms = 2500
+
 view Preview() {
-  var clock_ms = 2500
+  var clock_ms = preview_from_ms
 
   task play {
+    restart on plan.melody
+
+    @clock_ms = preview_from_ms
     if Window.matches_media("(prefers-reduced-motion: reduce)") { return }
     var clock = FrameClock()
     loop {
