@@ -1,8 +1,34 @@
-import test_tabs { open_tab }
+import test_tabs { BrowserTab, css, open_tab }
+import ./helpers { Silent, open_game }
 
-with test_tabs
+with test_tabs, Loudspeaker = Silent {}
 
 test "the page opens ready to fly" {
   tab = open_tab("/")
   expect tab.title() == "The Flute Kite’s Tune" and tab.is_focused("Fly the tune")
+}
+
+fn fits_across(tab: BrowserTab, width: Int) -> Bool {
+  tab.bounding_boxes(css("button, h1, .bar, .beads, .roll"))
+    .all(box => 0.0 <= box.x and box.x + box.width <= F64(width))
+}
+
+test "each screen fits a small phone" {
+  set_time_limit(2m)
+  tab = open_game()
+  tab.resize(340, 640)
+  tab.click("Harvest Moon")
+  expect fits_across(tab, 340)
+  tab.click("Fly the tune")
+  expect fits_across(tab, 340)
+  tab.click("Pause")
+  tab.click("Land and listen")
+  expect fits_across(tab, 340)
+}
+
+test "a damaged journal is treated as an empty one" {
+  tab = open_game()
+  tab.store(:local, "journal", `{"best":7}`)
+  tab.reload()
+  expect tab.name_of(css("#won-breeze")) == "0 of 3 lanterns"
 }

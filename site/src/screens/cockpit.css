@@ -12,11 +12,11 @@
   pointer-events: none;
 }
 
-.top-bar .row { flex-wrap: nowrap; }
+.top-bar .row { flex-shrink: 0; max-width: 60%; flex-wrap: nowrap; }
 .top-bar :global(button) { pointer-events: auto; }
 
-.melody { display: flex; flex-wrap: wrap; align-items: center; gap: 0 1rem; min-height: 2.25rem; }
-.beads { display: flex; align-items: end; gap: 0.25rem; height: 2.25rem; }
+.melody { display: flex; flex-wrap: wrap; align-items: center; gap: 0 1rem; min-width: 0; min-height: 2.25rem; }
+.beads { display: flex; align-items: end; gap: 0.25rem; min-width: 0; height: 2.25rem; }
 
 .bead {
   width: 0.75rem;
@@ -67,11 +67,15 @@
 
 .mark::before { content: "▲"; display: block; }
 
+.menu { display: grid; gap: 0.6rem; }
+.menu h2 { margin: 0 0 0.3rem; font-size: 1.6rem; text-align: center; }
+.menu button { width: 100%; min-height: 2.6rem; }
+
 @media (pointer: coarse) { .how { display: none; } }
 
 @media (max-width: 560px) {
-  .stage { bottom: 12.5rem; }
-  .instruments { grid-template-columns: 1fr; }
+  .stage { bottom: 13.2rem; }
+  .instruments { grid-template-columns: 1fr; gap: 0.3rem; }
   .advice { font-size: 1rem; }
   .bead { width: 0.55rem; height: 0.55rem; }
   .bead.long { width: 0.9rem; margin-right: 0.1rem; }
@@ -80,8 +84,7 @@
 
 /* A phone on its side has no height to spare. */
 @media (max-height: 480px) {
-  .stage { bottom: 4.2rem; }
+  .stage { bottom: 5rem; }
   .top-bar { padding-block: 0.3rem; }
   .advice { display: none; }
-  .instruments { padding-bottom: 0; }
 }

@@ -95,11 +95,12 @@ view Reel() {
 
 view PauseMenu() {
   <dialog.Dialog aria-label="Paused" on.close={game.resume()}>
-    <div class="stack">
+    <div class="menu">
       <h2>"Paused"</h2>
       <button class="primary" autofocus on.click={game.resume()}>"Keep flying"</button>
       <button on.click={game.launch(game.mode)}>"Start over"</button>
       <button on.click={game.land()}>"Land and listen"</button>
+      <button on.click={game.go_home()}>"Choose an evening"</button>
     </div>
   </dialog.Dialog>
 }

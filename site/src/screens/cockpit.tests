@@ -1,5 +1,5 @@
-import test_tabs { BrowserTab, css, role, wait }
-import ../helpers { Silent, kite_at, take_off }
+import test_tabs { BrowserTab, becomes_true, css, role, wait }
+import ../helpers { Silent, kite_at, open_game, play_notes, take_off }
 import ../speaker { Loudspeaker }
 
 with test_tabs, Loudspeaker = Silent {}
@@ -76,4 +76,59 @@ test "starting over puts back the kite, the line and the clock" {
   expect kite_at(tab).y == 690.0
     and tab.value("Line") == "90"
     and tab.texts(role(:timer)) == ["0:00"]
+}
+
+test "a flight that's given up from the pause menu leaves the next one unpaused" {
+  tab = take_off()
+  tab.click("Pause")
+  tab.click("Choose an evening")
+  tab.click("Fly the tune")
+  wait(1s)
+  expect not tab.is_visible("Keep flying") and kite_at(tab).y < 650.0
+}
+
+// The scale runs from 2 to 17 m/s. Xự's range is 5.35 to 7.45, and the kite climbs at about 4.96.
+test "the bars and the needle stand at their airspeeds" {
+  set_time_limit(2m)
+  tab = take_off()
+  wait(2s)
+  (scale, bar, needle) = (
+    tab.bounding_box(css(".scale")),
+    tab.bounding_box(css(".bar.flute-xu")),
+    tab.bounding_box(css(".needle")),
+  )
+  speeds = [bar.x, bar.x + bar.width, needle.x + needle.width / 2.0].map(
+    x => (2.0 + 15.0 * (x - scale.x) / scale.width).to_fixed(2)
+  )
+  expect speeds[..2] == ["5.35", "7.45"] and speeds[2] is "4.96" | "4.97"
+}
+
+test "the reel's mark and the ribbons move on with the melody" {
+  set_time_limit(2m)
+  tab = take_off()
+  play_notes(tab, 4)
+  expect tab.is_visible("4 of 7 notes")
+    and tab.texts(css(".bar.due, .due .tag")) == ["Xang", "Xang"]
+  expect tab.texts(css(".length, .mark")) == ["90 m", "50 m"]
+    and advice(tab) == ["Take in line to 50 m."]
+}
+
+// On this line, the straight climb from the launch crosses the end of Harvest Moon's first ribbon.
+test "the ring fills while a note is held, and is gone when the note breaks" {
+  tab = open_game()
+  tab.click("Harvest Moon")
+  tab.click("Fly the tune")
+  tab.type("Line", "50")
+  expect becomes_true(5s, () => tab.count(css(".hold")) == 1)
+  before = ring_percent(tab)
+  wait(200ms)
+  expect ring_percent(tab) == before + 20 and advice(tab) == ["Hold Xự…"]
+  tab.type("Line", "20")
+  expect becomes_true(1s, () => tab.count(css(".hold")) == 0)
+  expect tab.is_visible("0 of 16 notes")
+}
+
+fn ring_percent(tab: BrowserTab) -> Int {
+  dashes = tab.attribute(css(".hold"), "stroke-dasharray") else panic("the ring has no dashes")
+  dashes.cut(' ').0.to_int() else panic("the ring's dash isn't a number")
 }

@@ -1,6 +1,6 @@
 .reading { color: var(--dim); font-size: 0.85rem; }
 .airspeed { color: var(--paper); font-variant-numeric: tabular-nums; }
-.scale { position: relative; height: 4.3rem; margin-top: 0.2rem; }
+.scale { position: relative; height: 4.5rem; margin-top: 0.2rem; }
 
 .bar {
   position: absolute;
@@ -28,7 +28,7 @@
 .needle {
   position: absolute;
   top: -0.1rem;
-  bottom: 0.4rem;
+  bottom: 0.7rem;
   width: 3px;
   margin-left: -1.5px;
   border-radius: 2px;
