@@ -28,7 +28,8 @@ reach. There are five written evenings, and "Tonight" is made afresh each day.
 Diving and a longer line add airspeed. Climbing and tight turns shed it. Fly along the bright ribbon
 with its flute sounding until the ring closes, which takes 1 second, or 1.6 at the end of a phrase. If
 the note breaks, the ring starts over, and the ribbon waits for you. A tree holds the kite for a
-moment, and a calm pocket silences it. Night ends a flight after five minutes.
+moment, and a calm pocket silences it. Night ends a flight after five minutes. If no way can be
+found around a tree or a calm for your choice of flutes, it's left out of the sky.
 
 Afterward you can play the flight back over a piano roll, and save it as a WAV file. Finishing a tune
 lights one lantern, keeping clear of trees and calms a second, and beating the time a third. The

@@ -85,6 +85,11 @@ fn Flight.step(edit self, ms: StepMs, controls: Controls) {
     @plays_note(old @tally.credits.size)
   }
 
+  // And whenever it is, the whole step counts.
+  claim if old @tally.credits.size < @ribbons.size and @plays_note(old @tally.credits.size) {
+    @tally.held_ms() == old @tally.held_ms() + ms or @tally.credits.size > old @tally.credits.size
+  }
+
   was_in_trouble = @is_in_trouble()
   @kite.fly(ms, controls, @air, @air.gust_at(@tally.clock_ms))
   if @is_in_trouble() and not was_in_trouble and not @tally.is_complete() { @mishaps += 1 }

@@ -65,6 +65,10 @@ test "the roll shows when each flute sounded" {
   expect number(tab, ".flute-mother .span", "x") == 200
     and number(tab, ".flute-ho .span", "x") == 400
   expect tab.texts(role(:timer)) == ["0:03 / 0:03"]
+  expect tab.attribute(css(".lane.flute-ho"), "viewBox") == "0 0 3150 10"
+  expect tab.count(css(".whole-path .flute-ho")) == 1 and tab.count(css(".whole-path path")) == 2
+  tab.type("Position", "1800")
+  expect (tab.attribute(css(".playhead"), "style") else "").contains("left: 57.14")
 }
 
 test "playback goes where the kite went, and can be paused and moved" {

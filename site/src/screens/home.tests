@@ -62,11 +62,15 @@ test "tonight's tune is another one tomorrow" {
   tab = open_game()
   tab.click("Tonight")
   first = status(tab)
+
+  // A test's clock starts on 2027-03-01, which is 20,878 days after 1970 began.
+  tab.store(:local, "journal", `{"best":{"tonight 20878":3}}`)
+  expect tab.name_of(css("#won-tonight")) == "3 of 3 lanterns"
   tab.click("Tonight")
   expect status(tab) == first
   tab.hide()
   wait(24h)
   tab.show()
   tab.click("Tonight")
-  expect status(tab) != first
+  expect status(tab) != first and tab.name_of(css("#won-tonight")) == "0 of 3 lanterns"
 }
