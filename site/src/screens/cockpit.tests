@@ -132,3 +132,9 @@ fn ring_percent(tab: BrowserTab) -> Int {
   dashes = tab.attribute(css(".hold"), "stroke-dasharray") else panic("the ring has no dashes")
   dashes.cut(' ').0.to_int() else panic("the ring's dash isn't a number")
 }
+
+test "the beads show the melody, with a long one at the end of each phrase" {
+  tab = take_off()
+  expect tab.count(css(".bead")) == 7 and tab.count(css(".bead.long")) == 2
+  expect tab.count(css(".bead.long.flute-xang:nth-child(4), .bead.long.flute-ho:nth-child(7)")) == 2
+}

@@ -86,6 +86,8 @@ test "playback goes where the kite went, and can be paused and moved" {
   expect chord_heard().is_empty() and tab.texts(role(:timer)) == ["0:01 / 0:03"]
   tab.type("Position", "2400")
   expect tab.texts(role(:timer)) == ["0:02 / 0:03"] and landed_at.y < kite_at(tab).y < 500.0
+  tab.click("Play it back")
+  expect tab.texts(role(:timer)) == ["0:02 / 0:03"] and chord_heard() == [:ho, :mother]
 }
 
 test "a flight that's landed at once can still be played" {
