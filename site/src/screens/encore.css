@@ -1,7 +1,7 @@
 .stage { bottom: 11rem; }
 .corner { position: absolute; top: 0.9rem; right: 1.2rem; }
 
-.verdict { position: absolute; inset: 0.9rem 0.8rem auto; text-align: center; text-shadow: 0 1px 8px var(--land); }
+.verdict { position: absolute; inset: 0.9rem 0.8rem auto; text-align: center; text-shadow: 0 0 6px var(--land), 0 0 3px var(--land); }
 .verdict p { margin: 0; color: var(--gold); }
 h1 { margin: 0 2.8rem; font-size: clamp(1.4rem, 4vw, 2.1rem); }
 
@@ -11,8 +11,11 @@ h1 { margin: 0 2.8rem; font-size: clamp(1.4rem, 4vw, 2.1rem); }
   flex-wrap: wrap;
   justify-content: center;
   gap: 0.3rem 1.5rem;
-  margin: 0.4rem 0 0;
-  padding: 0;
+  width: fit-content;
+  margin: 0.4rem auto 0;
+  padding: 0.3rem 1.1rem;
+  border-radius: 1.3rem;
+  background: var(--panel);
 }
 
 .lanterns li { display: flex; align-items: center; gap: 0.45rem; color: var(--dim); }
@@ -44,6 +47,6 @@ h1 { margin: 0 2.8rem; font-size: clamp(1.4rem, 4vw, 2.1rem); }
   .stage { bottom: 7rem; }
   .verdict { top: 0.3rem; }
   .verdict p { display: none; }
-  .lanterns { --lantern-height: 1.2rem; margin: 0; }
+  .lanterns { --lantern-height: 1.2rem; margin-top: 0; }
   .deck { gap: 0.4rem; padding-bottom: 0.4rem; }
 }

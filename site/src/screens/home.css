@@ -70,9 +70,19 @@ footer .primary { grid-column: 1 / -1; min-height: 2.9rem; font-size: 1.1rem; }
 
 @media (max-width: 1099px), (max-height: 559px) { .stage { bottom: 1rem; } }
 
+/* A short window still shows the whole planner, with its buttons in one row. */
+@media (max-height: 760px), (max-width: 760px) {
+  .planner { gap: 0.45rem; padding-top: 0.8rem; }
+  .planner :global(h2) { margin-bottom: 0.25rem; }
+  h1 { margin-bottom: 0.25rem; font-size: 1.8rem; }
+  .evening { padding-block: 0.25rem; }
+  footer { grid-template-columns: repeat(3, auto); padding-bottom: 0.7rem; }
+  footer .primary { grid-column: auto; font-size: 1rem; }
+  footer button { min-height: 2.9rem; }
+}
+
 @media (max-width: 760px) and (orientation: portrait) {
   .stage { inset: 0 0 72%; }
-  .planner { inset: 28% 0 0; width: auto; gap: 0.9rem; padding: 0.8rem 1rem 0; background: var(--land); }
-  h1 { font-size: 1.8rem; }
+  .planner { inset: 28% 0 0; width: auto; padding: 0.8rem 1rem 0; background: var(--land); }
   footer { margin-inline: -1rem; padding: 0.5rem 1rem; background: var(--land); }
 }
