@@ -2,6 +2,7 @@
 // Page tests fake the loudspeaker. This opens the built site in Chromium, launches the kite, and
 // listens to what really reaches the audio output.
 import { spawn } from "node:child_process";
+import { once } from "node:events";
 import { mkdtempSync, readFileSync, rmSync, writeFileSync } from "node:fs";
 import { createServer } from "node:http";
 import { tmpdir } from "node:os";
@@ -69,10 +70,11 @@ async function listen() {
   return "heard";
 }
 
-const server = createServer(serve).listen(Number(process.env.PORT), "127.0.0.1");
+const server = createServer(serve).listen(0, "127.0.0.1");
+await once(server, "listening");
 const profile = mkdtempSync(join(tmpdir(), "flute-kite-"));
 const flags = ["--headless", "--no-sandbox", "--remote-debugging-pipe", `--user-data-dir=${profile}`];
-const chromium = spawn(process.env.CHROME_PATH ?? "chromium", flags, { stdio: ["ignore", "ignore", "ignore", "pipe", "pipe"] });
+const chromium = spawn(process.env.CHROME ?? process.env.CHROME_PATH ?? "chromium", flags, { stdio: ["ignore", "ignore", "ignore", "pipe", "pipe"] });
 const deadline = setTimeout(() => chromium.kill(), 120_000);
 process.exitCode = 1;
 
@@ -89,7 +91,7 @@ chromium.on("exit", () => {
 const send = connect(chromium);
 const { targetId } = await send("Target.createTarget", { url: "about:blank" });
 const { sessionId } = await send("Target.attachToTarget", { targetId, flatten: true });
-await send("Page.navigate", { url: `http://127.0.0.1:${process.env.PORT}/` }, sessionId);
+await send("Page.navigate", { url: `http://127.0.0.1:${server.address().port}/` }, sessionId);
 const { result } = await send("Runtime.evaluate", { expression: `(${listen})()`, awaitPromise: true, userGesture: true }, sessionId);
 console.log(result.value ?? result.description);
 if (result.value === "heard") process.exitCode = 0;
