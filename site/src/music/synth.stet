@@ -10,6 +10,9 @@ import ./voices { Pipe, Pluck }
 pub data Breath { fitted: List<Flute>, airspeed: Airspeed, side: F64 = 0.0 }
 
 pub fn Breath.of(kit: Kit, frame: Frame) -> Breath {
+  claim result.airspeed == frame.airspeed
+  claim every flute: Flute { Kit(result.fitted).carries(flute) == kit.carries(flute) }
+
   Breath {
     fitted: kit.fitted,
     airspeed: frame.airspeed,
@@ -36,6 +39,8 @@ pub type Synth {
   left_echo: Echo,
   right_echo: Echo,
 }
+  // However long it has been running, it has the flutes of its latest breath and no others.
+  claim @kit == Kit(@breath.fitted)
 
 pub fn Synth.new(rate: F64) -> Synth {
   Synth {
@@ -52,6 +57,12 @@ pub fn Synth.new(rate: F64) -> Synth {
 // With none, the sound fades where it is. Gliding to or from still air would sound every flute on
 // the way.
 pub fn Synth.blow(edit self, breath: Breath?) {
+  claim @is_blowing == (breath is not none)
+  claim identical(@breath, breath else old @breath)
+
+  // After a silence, nothing is left of the airspeed before it.
+  claim if breath is some(next) and not old @is_blowing { @airspeed == F64(next.airspeed) }
+
   if breath is some(next) {
     if not @is_blowing { @airspeed = F64(next.airspeed) }
     @kit = Kit(next.fitted)
@@ -65,6 +76,8 @@ pub fn Synth.pluck(edit self, flute: Flute) { @plucks.push(Pluck(flute)) }
 
 // The samples alternate between the left ear and the right.
 pub fn Synth.fill(edit self, edit samples: [F32]) {
+  claim identical(@breath, old @breath) and @is_blowing == old @is_blowing
+
   for index in 0..samples.size / 2 {
     @glide()
     kite = @level * @kite_sample()
@@ -87,6 +100,10 @@ fn Synth.glide(edit self) {
 }
 
 fn Synth.kite_sample(edit self) -> F64 {
+  claim before Pipe.blow(_, kit, speed, _, _) {
+    kit == Kit(old @breath.fitted) and speed == (old @airspeed).round().to_int_clamped(0, 3000)
+  }
+
   airspeed = @airspeed.round().to_int_clamped(0, 3000)
   noise = 2.0 * @rng.float() - 1.0
 

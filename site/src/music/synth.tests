@@ -61,3 +61,112 @@ test "a pluck rings an octave above its flute" {
   synth.pluck(:cong)
   expect strength(listen(edit synth).0, 880.0, rate) > 0.05
 }
+
+// Two synthesizers that are blown alike, except that one never carries this flute. They make the
+// same noise, so their samples differ exactly when the flute sounds.
+type Twins { flute: Flute, whole: Synth, lacking: Synth }
+
+fn Twins.new(flute: Flute, samples_a_second: F64 = rate) -> Twins {
+  Twins { flute, whole: echoless(samples_a_second), lacking: echoless(samples_a_second) }
+}
+
+// Its echo is so far away that nothing comes back during a test.
+fn echoless(samples_a_second: F64) -> Synth {
+  far_away = Echo(samples_a_second, 1000.0)
+  Synth { ..Synth(samples_a_second), left_echo: far_away, right_echo: far_away }
+}
+
+fn Twins.blow(edit self, breath: Breath?) {
+  @whole.blow(breath)
+  @lacking.blow(breath.map(it => Breath { ..it, fitted: it.fitted.filter(one => one != @flute) }))
+}
+
+// In how many of the next milliseconds the flute is heard.
+fn Twins.ms_heard(edit self, ms: Int) -> Int {
+  var whole = List.filled(2 * (@whole.rate / 1000.0).to_int_clamped(), F32(0.0))
+  var lacking = copy whole
+  var heard = 0
+  for _ in 0..ms {
+    @whole.fill(edit whole)
+    @lacking.fill(edit lacking)
+    if whole != lacking { heard += 1 }
+  }
+
+  heard
+}
+
+// Xê speaks from 815 to 1025. Each of these changes crosses an end of that range when it's 63%
+// done, which a smoothing over 25 ms reaches after 25 ms.
+test "a flute stops or starts 25 ms after the airspeed leaves or enters its range" {
+  (from, to, expected_ms) = each((920, 1088, 25), (920, 752, 25), (1200, 922, 75), (640, 918, 75))
+  var twins = Twins(:xe, samples_a_second: each(24_000.0, 48_000.0))
+  twins.blow(Breath { fitted: [:xe], airspeed: Airspeed(from) })
+  _ = twins.ms_heard(100)
+  twins.blow(Breath { fitted: [:xe], airspeed: Airspeed(to) })
+  expect expected_ms <= twins.ms_heard(100) <= expected_ms + 1
+}
+
+test "when the breath stops, a flute has faded within 75 ms" {
+  var twins = Twins(:xe)
+  twins.blow(Breath { fitted: [:xe], airspeed: 920 })
+  expect twins.ms_heard(100) == 100
+  twins.blow(none)
+  expect 70 <= twins.ms_heard(75) and twins.ms_heard(100) == 0
+}
+
+test "a second flight sounds its own flutes, and not the first one's" {
+  (flute, first_ms, second_ms) = each((Flute.ho, 100, 0), (Flute.xu, 0, 100))
+  var twins = Twins(flute)
+  twins.blow(Breath { fitted: [:ho], airspeed: 570 })
+  expect twins.ms_heard(100) == first_ms
+  twins.blow(none)
+  _ = twins.ms_heard(each(0, 100))
+  twins.blow(Breath { fitted: [:xu], airspeed: 570 })
+  expect twins.ms_heard(100) == second_ms
+}
+
+test "after a silence, no flute between the old airspeed and the new one is heard" {
+  var twins = Twins(:xe)
+  twins.blow(Breath { fitted: [:xe], airspeed: 1300 })
+  expect twins.ms_heard(100) == 0
+  twins.blow(none)
+  expect twins.ms_heard(each(0, 100)) == 0
+  twins.blow(Breath { fitted: [:xe], airspeed: 400 })
+  expect twins.ms_heard(100) == 0
+}
+
+test "a running synthesizer keeps to both ends of every flute's range" {
+  for flute in rack {
+    var twins = Twins(flute)
+    heard = [flute.slowest - 1, flute.slowest, flute.fastest, flute.fastest + 1].map(speed => {
+      twins.blow(Breath { fitted: [flute], airspeed: Airspeed(speed) })
+      _ = twins.ms_heard(200)
+      twins.ms_heard(10)
+    })
+
+    expect heard == [0, 10, 10, 0]
+  }
+}
+
+type Puff { breath: (List<Flute>, Airspeed)?, ms: u8 }
+type Puffs = List<Puff> where it.size <= 6
+
+test "whatever came before, a quarter of a second later just the right flutes sound" (
+  before: Puffs,
+  flutes: List<Flute>,
+  airspeed: Airspeed,
+) {
+  for flute in rack {
+    var twins = Twins(flute)
+    for puff in before {
+      twins.blow(puff.breath.map(it => Breath { fitted: Kit(it.0).fitted, airspeed: it.1 }))
+      _ = twins.ms_heard(Int(puff.ms) / 8)
+    }
+
+    fitted = Kit(flutes).fitted
+    twins.blow(Breath { fitted, airspeed })
+    _ = twins.ms_heard(250)
+    is_due = fitted.has(flute) and flute.slowest <= airspeed <= flute.fastest
+    expect twins.ms_heard(5) == if is_due { 5 } else { 0 }
+  }
+}

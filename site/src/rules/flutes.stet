@@ -28,8 +28,12 @@ pub fn Flute.speaks_at(self, airspeed: Airspeed) -> Bool { @slowest <= airspeed 
 // The flutes on a kite. The two drones are built in, and the player fits the others.
 pub type Kit { pub readonly fitted: List<Flute> }
   claim @fitted.size <= most_fitted
+  claim every flute in @fitted { not flute.is_drone() }
 
 pub fn Kit.new(flutes: [Flute]) -> Kit {
+  claim every flute in result.fitted { flutes.has(flute) }
+  claim if flutes.size <= most_fitted { every flute in flutes { result.carries(flute) } }
+
   var fitted = rack.filter(flute => flutes.has(flute))
   fitted.truncate(most_fitted)
   Kit { fitted }
