@@ -43,8 +43,9 @@ course as a pilot flies it, and "Fly freely" has no ribbons.
   range, and outside that its pipe in the synthesizer makes only silent samples.
 - Only tested: that the synthesizer and the gauge are given the kite's airspeed, and that the right
   pitches come out.
-- The synthesizer smooths the airspeed over about 25 ms. The echo of the fields can outlast a flute,
-  and the pluck that marks a credited note is a string, which needs no wind.
+- The synthesizer smooths the airspeed over about 25 ms, but never from one flight into another or
+  across a leap in a playback. The echo of the fields can outlast a flute, and the pluck that marks a
+  credited note is a string, which needs no wind.
 
 **Melodies use only notes that the fitted flutes can reach in that evening's wind.**
 - Proved: every note of a melody is for a fitted flute, and has a length of line and a slope at

@@ -70,9 +70,9 @@ task pause_when_away {
 }
 
 live breath: Breath? = if @is_flying {
-  Breath.of(@flown.tally.melody.kit, @flown.now())
+  Breath.of(@flown.tally.melody.kit, @flown.now(), @flown.tally.clock_ms)
 } else if playback.is_playing {
-  Breath.of(playback.piece.tally.melody.kit, playback.frame)
+  Breath.of(playback.piece.tally.melody.kit, playback.frame, playback.position_ms)
 } else {
   none
 }

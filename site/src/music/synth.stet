@@ -6,18 +6,28 @@ import ../rules/sky
 import ./echo { Echo }
 import ./voices { Pipe, Pluck }
 
-// The air across a kite's flutes. The side is where the kite is, from -1 on the left to 1.
-pub data Breath { fitted: List<Flute>, airspeed: Airspeed, side: F64 = 0.0 }
+// The air across a kite's flutes, at one time in its flight. The side is where the kite is, from -1
+// on the left to 1.
+pub data Breath { fitted: List<Flute>, airspeed: Airspeed, side: F64 = 0.0, clock_ms: Int = 0 }
 
-pub fn Breath.of(kit: Kit, frame: Frame) -> Breath {
-  claim result.airspeed == frame.airspeed
+pub fn Breath.of(kit: Kit, frame: Frame, clock_ms: Int) -> Breath {
+  claim result.airspeed == frame.airspeed and result.clock_ms == clock_ms
   claim every flute: Flute { Kit(result.fitted).carries(flute) == kit.carries(flute) }
 
   Breath {
     fitted: kit.fitted,
     airspeed: frame.airspeed,
     side: 2.0 * frame.position.x / sky.width - 1.0,
+    clock_ms,
   }
+}
+
+// The breaths of a flight come at least this often. Any other change of time is a new flight, or a
+// leap within a playback.
+const longest_gap_ms = 100
+
+fn Breath.follows(self, earlier: Breath) -> Bool {
+  0 <= @clock_ms - earlier.clock_ms <= longest_gap_ms
 }
 
 // A breath changes in steps, which would click if they weren't smoothed over this long.
@@ -60,11 +70,14 @@ pub fn Synth.blow(edit self, breath: Breath?) {
   claim @is_blowing == (breath is not none)
   claim identical(@breath, breath else old @breath)
 
-  // After a silence, nothing is left of the airspeed before it.
-  claim if breath is some(next) and not old @is_blowing { @airspeed == F64(next.airspeed) }
+  // After a silence or a leap in time, nothing is left of the airspeed before it.
+  claim if breath is some(next) {
+    spec is_unbroken = old @is_blowing and 0 <= next.clock_ms - old @breath.clock_ms <= 100
+    identical(@airspeed, if is_unbroken { old @airspeed } else { F64(next.airspeed) })
+  }
 
   if breath is some(next) {
-    if not @is_blowing { @airspeed = F64(next.airspeed) }
+    if not (@is_blowing and next.follows(@breath)) { @airspeed = F64(next.airspeed) }
     @kit = Kit(next.fitted)
     @breath = next
   }

@@ -135,6 +135,15 @@ test "after a silence, no flute between the old airspeed and the new one is hear
   expect twins.ms_heard(100) == 0
 }
 
+test "a kite that slows through a flute's range sounds it, but a leap in time doesn't" {
+  (clock_ms, is_heard) = each((0, false), (4999, false), (5000, true), (5100, true), (5101, false))
+  var twins = Twins(:xe)
+  twins.blow(Breath { fitted: [:xe], airspeed: 1300, clock_ms: 5000 })
+  expect twins.ms_heard(100) == 0
+  twins.blow(Breath { fitted: [:xe], airspeed: 400, clock_ms })
+  expect (twins.ms_heard(100) > 0) == is_heard
+}
+
 test "a running synthesizer keeps to both ends of every flute's range" {
   for flute in rack {
     var twins = Twins(flute)

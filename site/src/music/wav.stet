@@ -17,7 +17,7 @@ pub fn record(flown: Flight) -> List<u8> {
   var file = header(blocks * samples.size * bytes_per_sample), synth = Synth(F64(rate))
   for block in 0..blocks {
     ms = block * block_ms
-    breath = Breath.of(flown.tally.melody.kit, flown.frame_at(ms))
+    breath = Breath.of(flown.tally.melody.kit, flown.frame_at(ms), ms)
     synth.blow(if ms < flown.tally.clock_ms { breath } else { none })
     for flute in flown.credited_between(ms - block_ms, ms) { synth.pluck(flute) }
     synth.fill(edit samples)

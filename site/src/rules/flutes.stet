@@ -32,7 +32,9 @@ pub type Kit { pub readonly fitted: List<Flute> }
 
 pub fn Kit.new(flutes: [Flute]) -> Kit {
   claim every flute in result.fitted { flutes.has(flute) }
-  claim if flutes.size <= most_fitted { every flute in flutes { result.carries(flute) } }
+  claim if flutes.size <= most_fitted {
+    every flute in flutes { result.carries(flute) }
+  }
 
   var fitted = rack.filter(flute => flutes.has(flute))
   fitted.truncate(most_fitted)
