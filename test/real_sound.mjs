@@ -1,6 +1,6 @@
 #!/usr/bin/env node
-// Page tests fake the loudspeaker. This opens the built site in Chromium, launches the kite, and
-// listens to what really reaches the audio output.
+// Page tests fake the loudspeaker. This opens the built site in Chromium, fits flutes and flies
+// the kite, and listens to what really reaches the audio output.
 import { spawn } from "node:child_process";
 import { once } from "node:events";
 import { mkdtempSync, readFileSync, rmSync, writeFileSync } from "node:fs";
@@ -36,7 +36,7 @@ function connect(chromium) {
     });
 }
 
-// This runs in the page. A kite that climbs straight up sounds Hò, at 262 Hz, until it's paused.
+// This runs in the page.
 async function listen() {
   const until = async (what, isTrue) => {
     for (let tries = 0; tries < 600; tries++) {
@@ -51,22 +51,47 @@ async function listen() {
   let ear;
   const connect = AudioNode.prototype.connect;
   AudioNode.prototype.connect = function (target) {
-    if (target instanceof AudioDestinationNode) connect.call(this, (ear = new AnalyserNode(this.context, { fftSize: 8192 })));
+    if (target instanceof AudioDestinationNode) connect.call(this, (ear = new AnalyserNode(this.context, { fftSize: 8192, smoothingTimeConstant: 0 })));
     return connect.call(this, target);
   };
-  const loudest = () => {
+  const spectrum = () => {
     const levels = new Float32Array(ear.frequencyBinCount);
     ear.getFloatFrequencyData(levels);
-    const decibels = Math.max(...levels);
-    return { decibels, hertz: (levels.indexOf(decibels) * ear.context.sampleRate) / ear.fftSize };
+    return levels;
+  };
+  const decibelsAt = (levels, hertz) => levels[Math.round((hertz * ear.fftSize) / ear.context.sampleRate)];
+
+  // Waits until this pitch is the loudest, and stands well above one that shouldn't be sounding.
+  const hear = (what, { hertz, decibels, unwanted }) =>
+    until(what, () => {
+      const levels = spectrum();
+      const loudest = Math.max(...levels);
+      const loudestHertz = (levels.indexOf(loudest) * ear.context.sampleRate) / ear.fftSize;
+      return Math.abs(loudestHertz - hertz) < 6 && loudest > decibels && decibelsAt(levels, unwanted) < loudest - 20;
+    });
+  const silence = () => until("silence", () => Math.max(...spectrum()) < -90);
+  const click = async (name) => {
+    await until(name, () => button(name));
+    button(name).click();
   };
 
-  await until("the page", () => button("Fly the tune"));
-  button("Fly the tune").click();
+  // Fitting a flute plucks its pitch, an octave up. The first pluck has to wait for the synthesizer.
+  await click("Cống");
   await until("the synthesizer", () => ear);
-  await until("Hò", () => Math.abs(loudest().hertz - 262) < 6 && loudest().decibels > -45);
-  button("Pause").click();
-  await until("silence", () => loudest().decibels < -90);
+  await hear("the pluck of Cống", { hertz: 880, decibels: -60, unwanted: 1175 });
+  await silence();
+  await click("Cống");
+  await click("Ú");
+  await hear("the pluck of Ú alone", { hertz: 1175, decibels: -60, unwanted: 880 });
+  await silence();
+
+  // A kite that climbs straight up sounds Hò, except while it's paused.
+  await click("Fly the tune");
+  await hear("Hò", { hertz: 262, decibels: -45, unwanted: 1175 });
+  await click("Pause");
+  await silence();
+  await click("Start over");
+  await hear("Hò in a second flight", { hertz: 262, decibels: -45, unwanted: 1175 });
   return "heard";
 }
 
