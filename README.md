@@ -29,7 +29,8 @@ Diving and a longer line add airspeed. Climbing and tight turns shed it. Fly alo
 with its flute sounding until the ring closes, which takes 1 second, or 1.6 at the end of a phrase. If
 the note breaks, the ring starts over, and the ribbon waits for you. A tree holds the kite for a
 moment, and a calm pocket silences it. Night ends a flight after five minutes. If no way can be
-found around a tree or a calm for your choice of flutes, it's left out of the sky.
+found around a tree or a calm for your choice of flutes, it's left out of the sky. A pilot flies each
+course before it's offered, and it's laid out again if she can't finish it cleanly.
 
 Afterward you can play the flight back over a piano roll, and save it as a WAV file. Finishing a tune
 lights one lantern, keeping clear of trees and calms a second, and beating the time a third. The

@@ -1,6 +1,6 @@
 import test_tabs { BrowserTab, css, open_tab, wait }
 import ./music/synth { Breath }
-import ./rules/flutes { Flute, Kit }
+import ./rules/flutes { Flute, Kit, rack }
 import ./rules/geometry { Vector, at, turn_between }
 import ./speaker { Loudspeaker }
 
@@ -31,6 +31,18 @@ pub fn take_off() -> BrowserTab {
   tab = open_game()
   tab.click("Fly the tune")
   tab
+}
+
+// Leaves just these flutes on the kite.
+pub fn fit(tab: BrowserTab, flutes: [Flute]) {
+  fitted = tab.texts(css(".flute[aria-pressed=true] b"))
+  for flute in rack {
+    if fitted.has(flute.label) and not flutes.has(flute) { tab.click(flute.label) }
+  }
+
+  for flute in flutes {
+    if not fitted.has(flute.label) { tab.click(flute.label) }
+  }
 }
 
 // Reads the kite's place from its transform, which is "translate(X Y)".

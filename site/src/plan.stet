@@ -6,6 +6,7 @@ import ./rules/flutes { Flute }
 import ./rules/lanterns { time_to_beat_ms }
 import ./rules/melody { Melody, arrange }
 import ./rules/pilot { fly_through }
+import ./rules/rehearsal { rehearse }
 
 pub var evening = Evening.breeze
 pub var day = today()
@@ -13,10 +14,12 @@ pub var kit = Evening.breeze.setting(0).kit
 
 pub live setting = @evening.setting(@day)
 pub live melody = arrange(@setting.tune, @kit, @setting.sky.wind)
+live rehearsal = if @melody is some(tune) { rehearse(tune, @setting.sky) } else { none }
+pub live has_course = @rehearsal is not none
 
-// This waits to be launched. If the flutes can't make a melody, it has no ribbons.
-pub live course = if @melody is some(tune) { Flight(tune, @setting.sky) } else { open_sky() }
-pub live example = fly_through(@course)
+// This waits to be launched. If there's no course for the flutes, it has no ribbons.
+pub live course = @rehearsal?.fresh else open_sky()
+pub live example = @rehearsal?.example else fly_through(@course)
 pub live to_beat_ms = time_to_beat_ms(@example)
 
 pub fn open_sky() -> Flight { Flight(Melody.empty(@kit, @setting.sky.wind), @setting.sky) }

@@ -42,7 +42,10 @@ const drafts_kept = 4
 
 data Draft { ribbons: List<Ribbon> = [], cost: Int = 0 }
 
-pub fn lay_out(melody: Melody, air: Sky) -> List<Ribbon> {
+// A route tries to keep this far from the edges of the sky, where the wind turns a kite off it.
+pub const usual_margin = 12.0
+
+pub fn lay_out(melody: Melody, air: Sky, margin: F64 = usual_margin) -> List<Ribbon> {
   claim result.size == melody.notes.size
 
   var drafts: List<Draft> = [Draft {}]
@@ -50,7 +53,7 @@ pub fn lay_out(melody: Melody, air: Sky) -> List<Ribbon> {
     invariant every draft in drafts { draft.ribbons.size == index }
 
     wish = wish_for(note, if index == 0 { none } else { melody.notes[index - 1] }, melody.wind)
-    drafts = cheapest(drafts.flat_map(draft => draft.continuations(wish, air)))
+    drafts = cheapest(drafts.flat_map(draft => draft.continuations(wish, air, margin)))
   }
 
   drafts[0].ribbons
@@ -79,7 +82,7 @@ fn wish_for(note: Note, before: Note?, wind: Wind) -> Wish {
 }
 
 // The best few ways to add one more ribbon.
-fn Draft.continuations(self, wish: Wish, air: Sky) -> List<Draft> {
+fn Draft.continuations(self, wish: Wish, air: Sky, margin: F64) -> List<Draft> {
   claim every draft in result { draft.ribbons.size == @ribbons.size + 1 }
 
   start = match @ribbons.last() {
@@ -89,7 +92,7 @@ fn Draft.continuations(self, wish: Wish, air: Sky) -> List<Draft> {
 
   neighbors = @ribbons[max(@ribbons.size - 2, 0)..]
   var priced = candidates(start, wish)
-    .map(ribbon => (cost_of(ribbon, wish, neighbors, air).to_int_clamped(), ribbon))
+    .map(ribbon => (cost_of(ribbon, wish, neighbors, air, margin).to_int_clamped(), ribbon))
   priced.sort_by(((cost, _)) => cost)
   priced.truncate(drafts_kept - 1)
   priced.map(((cost, ribbon)) => Draft { ribbons: @ribbons + [ribbon], cost: @cost + cost })
@@ -120,7 +123,7 @@ fn candidates(start: Path, wish: Wish) -> List<Ribbon> {
 }
 
 // A good ribbon comes soon, is safe to reach and to leave, and doesn't lie over its neighbors.
-fn cost_of(ribbon: Ribbon, wish: Wish, neighbors: [Ribbon], air: Sky) -> F64 {
+fn cost_of(ribbon: Ribbon, wish: Wish, neighbors: [Ribbon], air: Sky, margin: F64) -> F64 {
   // Most candidates leave the sky altogether, and aren't worth measuring.
   overshoot = -min(sky.room_at(ribbon.from), sky.room_at(ribbon.to))
   if overshoot > 0.0 { return 1e9 + overshoot }
@@ -128,24 +131,26 @@ fn cost_of(ribbon: Ribbon, wish: Wish, neighbors: [Ribbon], air: Sky) -> F64 {
   distance = F64(ribbon.approach.size) * point_spacing
   body = Path { end: ribbon.from, heading: ribbon.heading() }.continued(wish.length)
   onward = Path { end: body.end, heading: body.heading }
-  exit_danger =
-    min(danger(onward.turned(1.3 * pi).points, air), danger(onward.turned(-1.3 * pi).points, air))
+  exit_danger = min(
+    danger(onward.turned(1.3 * pi).points, air, margin),
+    danger(onward.turned(-1.3 * pi).points, air, margin),
+  )
   crowding = body.points.sum(point => {
     neighbors.sum(other => max(0.0, 110.0 - point.distance_to_segment(other.from, other.to)))
   })
 
   distance
     + 4.0 * max(0.0, wish.least_approach - distance)
-    + 20.0 * danger(body.points, air)
-    + 2.0 * (danger(ribbon.approach, air) + exit_danger)
+    + 20.0 * danger(body.points, air, margin)
+    + 2.0 * (danger(ribbon.approach, air, margin) + exit_danger)
     + 0.5 * crowding
     + 0.15 * ribbon.to.distance_to(sky.middle)
 }
 
 // How far these points stray toward a tree, a calm pocket or the edge of the sky.
-fn danger(points: [Vector], air: Sky) -> F64 {
+fn danger(points: [Vector], air: Sky, margin: F64) -> F64 {
   points.sum(point => {
-    depth = max(0.0, max(ribbon_reach - air.clearance_at(point), 12.0 - sky.room_at(point)))
+    depth = max(0.0, max(ribbon_reach - air.clearance_at(point), margin - sky.room_at(point)))
     depth * depth
   })
 }

@@ -32,8 +32,11 @@ pub type Flight {
   claim @air.wind == @tally.melody.wind
   claim @frames.size > 0
 
-pub fn Flight.new(take melody: Melody, place: Sky) -> Flight {
-  ribbons = course.lay_out(melody, place)
+pub fn Flight.new(take melody: Melody, place: Sky, margin: F64 = course.usual_margin) -> Flight {
+  claim result.tally.melody == melody
+  claim result.tally.clock_ms == 0 and result.tally.credits.is_empty() and result.mishaps == 0
+
+  ribbons = course.lay_out(melody, place, margin: margin)
 
   // Now and then the layout finds no way around an obstacle, and it's the obstacle that gives way.
   air = Sky { ..place.cleared_for(ribbons.flat_map(ribbon => ribbon.route())), wind: melody.wind }
@@ -69,7 +72,15 @@ pub fn Flight.is_over(self) -> Bool {
   @tally.clock_ms >= (@finished_ms().map(ms => ms + coda_ms) else nightfall_ms)
 }
 
+pub spec fn Flight.has_course_of(self, other: Flight) -> Bool {
+  identical(@ribbons, other.ribbons)
+    and identical(@air, other.air)
+    and @tally.melody == other.tally.melody
+}
+
 pub fn Flight.advance(edit self, ms: Int, controls: Controls) {
+  claim @has_course_of(old self)
+
   var ms_left = ms
   while ms_left > 0 and not @is_over() {
     // A step never runs past the time of the next frame.

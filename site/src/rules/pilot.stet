@@ -1,5 +1,5 @@
-// A practiced flyer, who has only the player's controls. The page uses her flight to show a course
-// and to set its time, and the tests use it to show that every course can be flown.
+// A practiced flyer, who has only the player's controls. Her flight shows that a course can be
+// flown, and the page uses it as an example and to set the time to beat.
 import ./flight { Flight }
 import ./geometry { Vector }
 import ./kite { Controls }
@@ -29,6 +29,8 @@ pub fn Pilot.controls(edit self, flown: Flight) -> Controls {
 }
 
 pub fn fly_through(take fresh: Flight) -> Flight {
+  claim result.has_course_of(fresh)
+
   var flown = fresh, pilot = Pilot()
   while not flown.is_over() { flown.advance(20, pilot.controls(flown)) }
   flown

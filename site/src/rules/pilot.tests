@@ -1,6 +1,5 @@
 import ./evenings { Evening }
-import ./flutes { Kit, rack }
-import ./helpers { launch }
+import ./helpers { every_kit, launch }
 import ./melody { arrange }
 
 // The pilot never goes back for a note, so she finishes only if each ribbon works the first time.
@@ -14,12 +13,10 @@ test "every written evening can be flown with every kit that gives a melody" {
   var failures = List<Text>()
   for evening in Evening.all.filter(it => it != :tonight) {
     setting = evening.setting(0)
-    for bits in 0..128 {
-      flutes = rack.filter(flute => (bits >> Int(flute)) & 1 == 1)
-      if flutes.size > 5 { continue }
-      melody = arrange(setting.tune, Kit(flutes), setting.sky.wind) else continue
+    for kit in every_kit() {
+      melody = arrange(setting.tune, kit, setting.sky.wind) else continue
       if not is_flown_cleanly(Flight(melody, setting.sky)) {
-        failures.push("{evening.name} {bits}")
+        failures.push("{evening.name} {kit.fitted.map(flute => flute.name).join(" ")}")
       }
     }
   }

@@ -29,6 +29,7 @@ pub type Tally {
 
 pub fn Tally.new(take melody: Melody) -> Tally {
   claim result.melody == melody and result.credits.is_empty() and result.held_ms() == 0
+  claim result.clock_ms == 0
 
   Tally { melody }
 }

@@ -1,5 +1,7 @@
 import test_tabs { BrowserTab, css, role, wait }
-import ../helpers { Silent, chord_heard, kite_at, open_game, play_notes, plucks_heard, take_off }
+import ../helpers {
+  Silent, chord_heard, fit, kite_at, open_game, play_notes, plucks_heard, take_off,
+}
 import ../speaker { Loudspeaker }
 
 with test_tabs, Loudspeaker = Silent {}
@@ -144,4 +146,23 @@ test "a flight is saved as a sound file" {
   expect tab.downloads().map(file => (file.name, file.body.size))
     == [("flute-kite-breeze.wav", 336_044)]
   expect tab.is_enabled("Save as WAV")
+}
+
+// A test's clock starts on 2027-03-01. The pilot's last note comes 2.4 s before her flight ends,
+// and the time to beat is a quarter more than that.
+test "on 2027-03-14, tonight can be finished on Hò, Xang and Ú, and has a time that can be missed" {
+  set_time_limit(2m)
+  tab = open_game()
+  tab.hide()
+  wait(24h * 13)
+  tab.show()
+  tab.click("Tonight")
+  fit(tab, [:ho, :xang, :u])
+  tab.click("Listen first")
+  expect tab.texts(role(:timer)) == ["0:00 / 0:57"]
+  tab.type("Position", "56000")
+  expect tab.count(css(".star")) == 12
+  tab.click("Fly it yourself")
+  land(tab)
+  expect tab.texts(css(".lanterns li"))[2] == "Not lit: Under 1:09"
 }

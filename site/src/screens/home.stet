@@ -26,12 +26,12 @@ pub view Home() {
       <button
         class="primary"
         autofocus
-        disabled={plan.melody is none}
+        disabled={not plan.has_course}
         on.click={game.launch(:tune)}
       >
         "Fly the tune"
       </button>
-      <button disabled={plan.melody is none} on.click={game.show_example()}>"Listen first"</button>
+      <button disabled={not plan.has_course} on.click={game.show_example()}>"Listen first"</button>
       <button on.click={game.launch(:free)}>"Fly freely"</button>
     </footer>
     <HowToFly/>

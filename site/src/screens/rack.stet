@@ -38,13 +38,15 @@ pub view Rack() {
         </button>
       }
     </div>
-    <p role="status" class.problem={@was_refused or plan.melody is none}>
+    <p role="status" class.problem={@was_refused or not plan.has_course}>
       if @was_refused {
         "The kite carries {most_fitted} flutes at most. Take one off first."
-      } else if plan.melody is some(melody) {
-        "The tune: {melody.notes.map(note => note.flute.label).join(" ")}"
-      } else {
+      } else if plan.melody is none {
         "A tune needs at least {fewest_flutes} flutes that this wind can reach."
+      } else if plan.has_course {
+        "The tune: {plan.course.tally.melody.notes.map(note => note.flute.label).join(" ")}"
+      } else {
+        "This sky has no room for the tune on these flutes. Try others."
       }
     </p>
   </section>

@@ -1,0 +1,30 @@
+// The layout only proposes a course. It's offered to a player once the pilot has flown it.
+import ./course { usual_margin }
+import ./flight { Flight }
+import ./melody { Melody }
+import ./pilot { fly_through }
+import ./sky { Sky }
+
+// About one layout in a thousand strays past the edge of the sky, where the wind turns the kite
+// into a tree or away from a ribbon. So each new try keeps further in.
+const margins = [usual_margin, 36.0, 60.0, 84.0]
+
+// A flight that's ready to launch, and the same flight as the pilot flew it.
+pub type Rehearsal { pub readonly fresh: Flight, pub readonly example: Flight }
+  claim @fresh.tally.clock_ms == 0 and @fresh.tally.credits.is_empty() and @fresh.mishaps == 0
+  claim @example.has_course_of(@fresh)
+  // Nobody is offered a course on which a note can't be had, or a tree or a calm can't be missed.
+  claim @example.tally.credits.size == @fresh.tally.melody.notes.size > 0
+  claim @example.mishaps == 0
+
+pub fn rehearse(melody: Melody, place: Sky) -> Rehearsal? {
+  claim if result is some(found) { found.fresh.tally.melody == melody }
+
+  for margin in margins {
+    fresh = Flight(melody, place, margin: margin)
+    example = fly_through(fresh)
+    if example.tally.is_complete() and example.mishaps == 0 { return Rehearsal { fresh, example } }
+  }
+
+  none
+}
