@@ -1,7 +1,8 @@
 // The second rule: a melody uses only notes that the fitted flutes can reach in the evening's wind.
 import ./flutes { Flute, Kit }
 import ./wind {
-  Gust, Line, Pose, Wind, holds_note, line_for, pose_for, reach, steady_airspeed, steepest_held,
+  Gust, Line, Pose, Wind, can_hold, holds_note, line_for, pose_for, reach, steady_airspeed,
+  steepest_held,
 }
 
 // With fewer flutes than this there would be no tune to speak of.
@@ -43,6 +44,10 @@ pub fn Melody.empty(kit: Kit, wind: Wind) -> Melody { Melody { kit, wind, notes:
 // Sets a tune for this kite and this wind, by moving each note to the nearest that can be played.
 pub fn arrange(tune: [Phrase], kit: Kit, wind: Wind) -> Melody? {
   claim if result is some(melody) { melody.kit == kit and melody.wind == wind }
+
+  // A tune is refused only for want of flutes, and never loses a note.
+  claim (result is none) == (kit.fitted.count(flute => can_hold(wind, flute)) < 3)
+  claim if result is some(melody) { melody.notes.size == tune.sum(phrase => phrase.size) }
 
   choices = playable(kit, wind)
   if choices.size < fewest_flutes { return none }

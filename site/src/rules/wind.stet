@@ -31,13 +31,21 @@ fn level_airspeed(wind: Wind, line: Line) -> Int { wind * (960 + 7 * line) / 100
 
 // Whether a kite can keep this pose, and the flute then sounds through every gust and lull.
 pub fn holds_note(wind: Wind, pose: Pose, flute: Flute) -> Bool {
-  claim if result {
-    every gust: Gust { flute.speaks_at(steady_airspeed(wind, pose, gust: gust)) }
+  spec speaks_throughout = every gust: Gust {
+    flute.slowest <= steady_airspeed(wind, pose, gust: gust) <= flute.fastest
   }
+
+  claim result == (-steepest_held <= pose.dive <= steepest_held and speaks_throughout)
 
   pose.dive.abs() <= steepest_held
     and flute.speaks_at(steady_airspeed(wind, pose, gust: -strongest_gust))
     and flute.speaks_at(steady_airspeed(wind, pose, gust: strongest_gust))
+}
+
+pub spec fn can_hold(wind: Wind, flute: Flute) -> Bool {
+  any line: Line {
+    any dive: Dive { holds_note(wind, Pose { line, dive }, flute) }
+  }
 }
 
 // The pose on this line that comes closest to the flute's sweet spot.
@@ -53,6 +61,7 @@ const round_lines: List<Line> = [20, 30, 40, 50, 60, 70, 80, 90, 100, 110, 120]
 // that's given, unless that would leave the note off center.
 pub fn pose_for(wind: Wind, flute: Flute, near: Line) -> Pose? {
   claim if result is some(pose) { holds_note(wind, pose, flute) }
+  claim (result is not none) == can_hold(wind, flute)
 
   poses = round_lines.map(line => best_pose(wind, flute, line))
   poses.filter(pose => holds_note(wind, pose, flute)).min_by(pose => {
@@ -64,6 +73,8 @@ pub fn pose_for(wind: Wind, flute: Flute, near: Line) -> Pose? {
 pub type Reach = within | needs_more_wind | needs_less_wind
 
 pub fn reach(wind: Wind, flute: Flute) -> Reach {
+  claim (result == :within) == can_hold(wind, flute)
+
   if pose_for(wind, flute, shortest_line) is not none { return :within }
   is_too_slow = level_airspeed(wind, longest_line) < flute.sweet_spot()
   if is_too_slow { :needs_more_wind } else { :needs_less_wind }
