@@ -30,7 +30,21 @@ pub type Flight {
   claim @ribbons.size == @tally.melody.notes.size
   // The kite flies in the wind that its melody was arranged for.
   claim @air.wind == @tally.melody.wind
-  claim @frames.size > 0
+  claim @frames.size == 1 + @tally.clock_ms / frame_ms
+  // A playback never shows a note being won, or held, in silence or away from its ribbon.
+  claim every credit in @tally.credits { @shows_note(credit.note, credit.from_ms, credit.to_ms) }
+  claim @shows_note(@tally.credits.size, @tally.clock_ms - @tally.held_ms(), @tally.clock_ms)
+
+// Whether each frame after the first of these times, up to the second, has this note being played.
+spec fn Flight.shows_note(self, note: Int, from_ms: Int, to_ms: Int) -> Bool {
+  every index, frame in @frames {
+    if from_ms < index * frame_ms <= to_ms {
+      note < @ribbons.size
+        and @ribbons[note].touches(frame.position)
+        and @tally.melody.kit.loudness(@tally.melody.notes[note].flute, frame.airspeed) > 0
+    }
+  }
+}
 
 pub fn Flight.new(take melody: Melody, place: Sky, margin: F64 = course.usual_margin) -> Flight {
   claim result.tally.melody == melody
@@ -80,9 +94,16 @@ pub spec fn Flight.has_course_of(self, other: Flight) -> Bool {
 
 pub fn Flight.advance(edit self, ms: Int, controls: Controls) {
   claim @has_course_of(old self)
+  claim every index, credit in old @tally.credits { @tally.credits.get(index) == credit }
+
+  // No time is added, and none is lost until the flight is over.
+  claim 0 <= @tally.clock_ms - old @tally.clock_ms <= max(ms, 0)
+  claim @tally.clock_ms - old @tally.clock_ms >= ms or @is_over()
 
   var ms_left = ms
   while ms_left > 0 and not @is_over() {
+    invariant @tally.clock_ms + ms_left == old @tally.clock_ms + ms
+
     // A step never runs past the time of the next frame.
     step_ms = min(min(ms_left, longest_step_ms), frame_ms - @tally.clock_ms % frame_ms)
     @step(step_ms, controls)
@@ -91,6 +112,8 @@ pub fn Flight.advance(edit self, ms: Int, controls: Controls) {
 }
 
 fn Flight.step(edit self, ms: StepMs, controls: Controls) {
+  proved require @tally.clock_ms % frame_ms + ms <= frame_ms
+
   // A note is held or credited only while the kite is on its ribbon, with its flute sounding.
   claim if @tally.held_ms() > 0 or @tally.credits.size > old @tally.credits.size {
     @plays_note(old @tally.credits.size)
@@ -105,7 +128,7 @@ fn Flight.step(edit self, ms: StepMs, controls: Controls) {
   @kite.fly(ms, controls, @air, @air.gust_at(@tally.clock_ms))
   if @is_in_trouble() and not was_in_trouble and not @tally.is_complete() { @mishaps += 1 }
   @tally.listen(ms, @kite.airspeed(), @is_on_ribbon())
-  if @tally.clock_ms % frame_ms == 0 { @frames.push(@now()) }
+  if @tally.clock_ms % frame_ms == 0 { @frames.push(frame_of(@kite)) }
 }
 
 spec fn Flight.plays_note(self, index: Int) -> Bool {

@@ -41,7 +41,12 @@ pub fn Kit.new(flutes: [Flute]) -> Kit {
   Kit { fitted }
 }
 
-pub fn Kit.carries(self, flute: Flute) -> Bool { flute.is_drone() or @fitted.has(flute) }
+pub fn Kit.carries(self, flute: Flute) -> Bool {
+  claim result == (flute == :mother or flute == :father or @fitted.has(flute))
+
+  flute.is_drone() or @fitted.has(flute)
+}
+
 pub fn Kit.is_full(self) -> Bool { @fitted.size == most_fitted }
 
 // Takes a flute off, or fits it if there's room.

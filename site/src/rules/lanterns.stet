@@ -15,6 +15,15 @@ pub fn Lantern.is_lit_by(self, flown: Flight, to_beat_ms: Int) -> Bool {
     flown.tally.credits.size == flown.tally.melody.notes.size > 0
   }
 
+  // Once every note is won, a lantern is withheld only for a mishap or for being late.
+  claim if flown.tally.credits.size == flown.tally.melody.notes.size
+      and flown.tally.credits.last() is some(credit) {
+    result
+      == (self == :whole_tune
+        or (self == :clear_air and flown.mishaps == 0)
+        or (self == :good_time and credit.to_ms < to_beat_ms))
+  }
+
   finished_ms = flown.finished_ms() else return false
   match self {
     :whole_tune => true

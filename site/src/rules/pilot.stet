@@ -29,7 +29,7 @@ pub fn Pilot.controls(edit self, flown: Flight) -> Controls {
 }
 
 pub fn fly_through(take fresh: Flight) -> Flight {
-  claim result.has_course_of(fresh)
+  claim result.has_course_of(fresh) and result.is_over()
 
   var flown = fresh, pilot = Pilot()
   while not flown.is_over() { flown.advance(20, pilot.controls(flown)) }

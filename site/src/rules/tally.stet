@@ -55,6 +55,10 @@ pub fn Tally.listen(edit self, ms: StepMs, airspeed: Airspeed, is_on_ribbon: Boo
   claim @credits.size == old @credits.size + (if is_earned { 1 } else { 0 })
   claim @held_ms() == (if is_held and not is_earned { old @held_ms() + ms } else { 0 })
   claim @clock_ms == old @clock_ms + ms and @melody == old @melody
+  claim if is_earned {
+    @credits.last()
+      == Credit { note: old @credits.size, from_ms: old @held_from_ms, to_ms: @clock_ms }
+  }
 
   // A note that's been won is never taken away.
   claim every index, credit in old @credits { @credits[index] == credit }
