@@ -179,3 +179,21 @@ test "whatever came before, a quarter of a second later just the right flutes so
     expect twins.ms_heard(5) == if is_due { 5 } else { 0 }
   }
 }
+
+test "both drones are heard, each in its own range" {
+  heard = [250, 630, 1290, 1710].map(speed => {
+    sound = sound_of(Breath { fitted: [], airspeed: Airspeed(speed) })
+    [Flute.mother, :father].filter(drone => strength(sound, drone.hertz, rate) > 0.02)
+  })
+
+  expect heard == [[], [:mother], [:father], []]
+}
+
+test "a pluck is heard over one that's still ringing" {
+  var synth = Synth(rate)
+  synth.pluck(:cong)
+  _ = listen(edit synth)
+  synth.pluck(:xe)
+  sound = listen(edit synth).0
+  expect strength(sound, 784.0, rate) > 0.05 and strength(sound, 880.0, rate) > 0.01
+}

@@ -1,4 +1,9 @@
+import ../rules/flutes { Flute, Kit, rack }
 import ../rules/helpers as flights
+import ../rules/kite { Controls }
+import ../rules/melody { Melody }
+import ../rules/sky { Sky }
+import ../rules/wind { Line }
 import ../rules/pilot { fly_through }
 import ./helpers { loudest_flute, strength }
 
@@ -24,4 +29,35 @@ test "the file has each note of the tune when it was held, and its pluck just af
   first_ms = flown.tally.credits[0].to_ms
   expect strength(excerpt(file, first_ms + 200), 587.3, 24_000.0)
     > 2.0 * strength(excerpt(file, first_ms - 250), 587.3, 24_000.0)
+
+  // One pluck has died down to about 0.1 by then, and two would be twice as loud.
+  expect strength(excerpt(file, first_ms + 200), 587.3, 24_000.0) < 0.14
+}
+
+fn is_heard(file: [u8], flute: Flute, from_ms: Int) -> Bool {
+  strength(excerpt(file, from_ms), flute.hertz, 24_000.0) > 0.08
+}
+
+test "the file has just the fitted flutes, though the kite passes through every range" {
+  fitted = each([Flute.ho, :xe, :u], [Flute.xu, :cong, :liu])
+  var flown = Flight(Melody.empty(Kit(fitted), 700), Sky { wind: 700 })
+  for line in [20, 60, 120] {
+    flown.advance(5000, Controls { steering: :rudder(0.4), line: Line(line) })
+  }
+
+  expect rack.all(
+    flute => flown.frames.any(frame => (frame.airspeed - flute.sweet_spot()).abs() < 30)
+  )
+  file = record(flown)
+  times = List.filled_by(150, tenth => tenth * 100)
+  expect rack.filter(flute => times.any(ms => is_heard(file, flute, ms))) == fitted
+}
+
+// In the climb from the launch, Hò begins after 0.38 s.
+test "the file keeps time with the flight, and ends in silence" {
+  var flown = flights.launch(:breeze)
+  flown.advance(2000, Controls { line: 90 })
+  file = record(flown)
+  expect [200, 450, 1800, 2200].map(ms => is_heard(file, :ho, ms)) == [false, true, true, false]
+  expect excerpt(file, 4300).all(sample => sample.abs() < 0.005)
 }

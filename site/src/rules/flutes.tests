@@ -24,3 +24,18 @@ test "flutes are kept in order, and a sixth is refused" {
   expect full.toggled(:cong) == full
   expect full.toggled(:xu).fitted == [:ho, :xang, :xe, :u]
 }
+
+// A4 is 440 Hz, and twelve equal semitones make an octave.
+test "each flute is tuned to the pitch that it's named for" {
+  for flute in Flute.all {
+    letter = "C D EF G A B".bytes.find(flute.pitch[0]) else panic("it isn't a note")
+    semitones = letter - 9 + 12 * (Int(flute.pitch[1] - '0') - 4)
+    expect flute.hertz.is_near(440.0 * F64(2).pow(F64(semitones) / 12.0), 0.01)
+  }
+}
+
+test "the ranges climb the rack evenly, and each overlaps just its neighbors" {
+  for place, flute in rack {
+    expect flute.sweet_spot() == 500 + 140 * place and flute.fastest - flute.slowest == 210
+  }
+}
