@@ -1,6 +1,7 @@
-import test_tabs { wait }
-import ./helpers { Silent, chord_heard, open_game, take_off }
+import test_tabs { css, wait }
+import ./helpers { Silent, chord_heard, fit, open_game, plucks_heard, take_off }
 import ./music/synth { Breath, Synth }
+import ./rules/flutes { Flute }
 
 with test_tabs, Loudspeaker = Silent {}
 
@@ -64,4 +65,60 @@ test "leaving a playback for a flight, or moving within it, sounds no flutes on 
   expect not chord_heard().has(:cong)
   is_fresh = sound_after(breaths) == sound_after(breaths[breaths.size - 1..])
   expect is_fresh
+}
+
+// Straight up on 120 m of line, in a wind of 6 m/s, the airspeed is 6 × 1.8 − 3 = 7.8 m/s. That's
+// in the range of Xang, which this evening's own kite carries.
+test "a flight and its playback sound the flutes that the player fitted, in the evening's wind" {
+  middle = each(Flute.xang, Flute.xu)
+  chord: List<Flute> = if middle == :xang { [:xang, :mother] } else { [:mother] }
+  tab = open_game()
+  tab.click("Lotus Pond")
+  fit(tab, [:ho, middle, :cong])
+  tab.click(each("Fly the tune", "Fly freely"))
+  tab.type("Line", "120")
+  wait(3s)
+  expect chord_heard() == chord
+  tab.click("Pause")
+  tab.click("Land and listen")
+  tab.click("Play it back")
+  wait(2800ms)
+  expect chord_heard() == chord
+}
+
+test "a playback that's left for a flight is heard no more" {
+  tab = open_game()
+  tab.click("Listen first")
+  wait(1s)
+  tab.click("Fly it yourself")
+  tab.click("Pause")
+  wait(12s)
+  expect chord_heard().is_empty() and plucks_heard().is_empty()
+}
+
+test "with the sound off, nothing is plucked" {
+  tab = open_game()
+  tab.click("Turn sound off")
+  tab.click("Cống")
+  tab.click("Listen first")
+  wait(12s)
+  expect tab.count(css(".star")) >= 2 and plucks_heard().is_empty() and chord_heard().is_empty()
+}
+
+test "whatever is first to make a sound wakes the loudspeaker" {
+  tab = open_game()
+  expect Loudspeaker.wake.calls.is_empty()
+  tab.click(each("Cống", "Listen first", "Fly freely"))
+  expect Loudspeaker.wake.calls.size == 1
+}
+
+test "a playback plucks each note as its star appears" {
+  tab = open_game()
+  tab.click("Listen first")
+  for _ in 0..120 {
+    wait(100ms)
+    expect plucks_heard().size == tab.count(css(".star"))
+  }
+
+  expect plucks_heard().size >= 2
 }

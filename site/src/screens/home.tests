@@ -1,5 +1,5 @@
 import test_tabs { BrowserTab, css, role, wait }
-import ../helpers { Silent, chord_heard, kite_at, open_game, plucks_heard }
+import ../helpers { Silent, chord_heard, fit, kite_at, open_game, plucks_heard }
 import ../speaker { Loudspeaker }
 
 with test_tabs, Loudspeaker = Silent {}
@@ -73,4 +73,14 @@ test "tonight's tune is another one tomorrow" {
   tab.show()
   tab.click("Tonight")
   expect status(tab) != first and tab.name_of(css("#won-tonight")) == "0 of 3 lanterns"
+}
+
+// In this wind Xự is out of reach, though it wouldn't be in one that's a little lighter.
+test "a hard wind keeps a low flute out of the tune" {
+  tab = open_game()
+  tab.click("Before the Rain")
+  fit(tab, [:xu, :cong, :u])
+  expect tab.is_disabled("Fly the tune") and tab.is_disabled("Listen first")
+  tab.click("Líu")
+  expect status(tab) == ["The tune: Cống Líu Ú Ú Líu Cống Cống Cống Ú Líu Cống Cống Cống Cống"]
 }
