@@ -25,3 +25,8 @@ test "the line ends at the kite" {
   wait(1s)
   expect (tab.attribute(css(".line"), "d") else "").ends_with(" 800.0 {kite_at(tab).y.to_fixed(1)}")
 }
+
+test "a ribbon's lane is drawn as wide as the air in which its note counts" {
+  tab = take_off()
+  expect tab.attribute(css(".due .lane"), "stroke-width") == "100"
+}

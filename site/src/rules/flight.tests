@@ -48,6 +48,8 @@ test "a flight ends at nightfall, or just after its last note" {
   expect finished.finished_ms() == finished.tally.clock_ms - 2400
   expect finished.credited_by(finished.tally.credits[2].to_ms) == 3
   expect finished.credited_by(finished.tally.credits[2].to_ms - 1) == 2
+  third_ms = finished.tally.credits[2].to_ms
+  expect finished.credited_between(third_ms - 1, third_ms) == [:xe]
 }
 
 test "the recording has each credited note sounding on its ribbon for the whole hold" {
@@ -71,4 +73,12 @@ test "however time is cut up, each credited note is announced once" {
   var heard = List<Flute>()
   for ms in 0..flown.tally.clock_ms by step { heard.append(flown.credited_between(ms, ms + step)) }
   expect heard == [:xu, :xang, :xe, :xang, :xang, :xu, :ho]
+}
+
+test "a tree or a calm gives way only if the route comes within 18 of it" {
+  (y, is_kept) = each((431.0, false), (429.0, true))
+  circle = Circle { center: at(800.0, y), radius: 52.0 }
+  air = Sky { wind: 500, trees: [Tree { species: :palm, crown: circle }], calms: [circle] }
+  expect air.cleared_for([at(0.0, 0.0), at(800.0, 500.0)])
+    == if is_kept { air } else { Sky { wind: 500 } }
 }

@@ -15,7 +15,9 @@ test "a short note takes one second, and a long one 1.6" {
   play(edit tally, :ho, 990)
   expect tally.credits.is_empty() and tally.held_share() == 0.99
   play(edit tally, :ho, 1010)
-  play(edit tally, :xang, 1590)
+  play(edit tally, :xang, 800)
+  expect tally.held_share() == 0.5
+  play(edit tally, :xang, 790)
   expect not tally.is_complete()
   play(edit tally, :xang, 5000)
   expect tally.is_complete()

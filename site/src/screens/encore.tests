@@ -27,6 +27,10 @@ test "a tune that's flown by the keys is credited, and plays back note for note"
     == [1, 3, 2, 1]
   expect 1600 <= number(tab, ".flute-ho .credit", "width") < 1620
 
+  // The last note is won 2.4 s before the flight ends.
+  won_ms = number(tab, ".flute-ho .credit", "x") + number(tab, ".flute-ho .credit", "width")
+  expect tab.attribute(css(".lane.flute-ho"), "viewBox") == "0 0 {won_ms + 2400} 10"
+
   expect tab.count(css(".earned")) == 3
 
   tab.click("Play it back")
@@ -39,6 +43,23 @@ test "a tune that's flown by the keys is credited, and plays back note for note"
   expect tab.texts(css(".evening[aria-pressed=true] .title")) == ["The Buffalo Path"]
   tab.reload()
   expect tab.count(css("#won-breeze .lit")) == 3 and tab.count(css(".lit.lantern")) == 3
+}
+
+// This player wanders for a while, and meets one of the old trees.
+test "a late finish after a mishap lights one lantern, which is kept for the evening that was flown" {
+  set_time_limit(4m)
+  tab = open_game()
+  tab.click("The Buffalo Path")
+  tab.click("Fly the tune")
+  tab.type("Line", "20")
+  wait(20s)
+  play_notes(tab, 10)
+  wait(3s)
+  expect tab.texts(css(".lanterns li")).map(text => text.cut(':').0)
+    == ["Lit", "Not lit", "Not lit"]
+  tab.click("Choose an evening")
+  expect tab.name_of(css("#won-buffalo")) == "1 of 3 lanterns"
+    and tab.count(css(".lit.lantern")) == 1
 }
 
 test "landing early lights no lantern, and takes none away" {
