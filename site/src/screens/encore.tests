@@ -169,15 +169,20 @@ test "a flight is saved as a sound file" {
   expect tab.is_enabled("Save as WAV")
 }
 
-// A test's clock starts on 2027-03-01. The pilot's last note comes 2.4 s before her flight ends,
-// and the time to beat is a quarter more than that.
-test "on 2027-03-14, tonight can be finished on Hò, Xang and Ú, and has a time that can be missed" {
-  set_time_limit(2m)
+// A test's clock starts on 2027-03-01.
+fn open_tonight(day_of_march: Int) -> BrowserTab {
   tab = open_game()
   tab.hide()
-  wait(24h * 13)
+  wait(24h * (day_of_march - 1))
   tab.show()
   tab.click("Tonight")
+  tab
+}
+
+// The pilot's last note comes 2.4 s before her flight ends, and the time to beat is a quarter more.
+test "on 2027-03-14, tonight can be finished on Hò, Xang and Ú, and has a time that can be missed" {
+  set_time_limit(2m)
+  tab = open_tonight(14)
   fit(tab, [:ho, :xang, :u])
   tab.click("Listen first")
   expect tab.texts(role(:timer)) == ["0:00 / 0:57"]
@@ -186,4 +191,14 @@ test "on 2027-03-14, tonight can be finished on Hò, Xang and Ú, and has a time
   tab.click("Fly it yourself")
   land(tab)
   expect tab.texts(css(".lanterns li"))[2] == "Not lit: Under 1:09"
+}
+
+// On this night the first layout is given up, and the next one moves the second ribbon.
+test "the player is given the course that the pilot flew" {
+  tab = open_tonight(24)
+  fit(tab, [:xu, :xang, :cong])
+  tab.click("Listen first")
+  shown = tab.attribute(css(".next .lane"), "d") else panic("there's no second ribbon")
+  tab.click("Fly it yourself")
+  expect tab.attribute(css(".next .lane"), "d") == shown
 }
