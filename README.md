@@ -41,33 +41,47 @@ course as a pilot flies it, and "Fly freely" has no ribbons.
 
 **A flute sounds only when the air across it is within its range.**
 - Proved: a flute's loudness is above zero exactly when it's on the kite and the airspeed is in its
-  range, and outside that its pipe in the synthesizer makes only silent samples.
-- Only tested: that the synthesizer and the gauge are given the kite's airspeed, and that the right
-  pitches come out.
-- The synthesizer smooths the airspeed over about 25 ms, but never from one flight into another or
-  across a leap in a playback. The echo of the fields can outlast a flute, and the pluck that marks a
-  credited note is a string, which needs no wind.
+  range, and outside that its pipe in the synthesizer makes only silent samples. The synthesizer
+  gives its pipes the flutes that it was last told of, and its smoothed airspeed. After a silence, or
+  when the flight's clock goes back or leaps by over 0.1 s, it starts from the new airspeed. So it
+  doesn't glide from one flight into the next, through other flutes' ranges.
+- Only tested: how quickly the smoothing follows the kite, and that a flute in range really is heard,
+  at the right pitch. So is the page's part, which gives the synthesizer, the WAV file and the gauge
+  the flight's flutes, airspeed and time.
+- The smoothing makes 63% of a change in 25 ms, so a flute starts and stops about that much late, or
+  more if the airspeed ends up barely past the edge of its range. At a pause it fades over 75 ms. The
+  echo of the fields can outlast a flute, and the pluck that marks a credited note is a string, which
+  needs no wind.
 
 **Melodies use only notes that the fitted flutes can reach in that evening's wind.**
 - Proved: every note of a melody is for a fitted flute, and has a length of line and a slope at
-  which the kite's steady airspeed sounds that flute, through any gust. A flight's wind is its
+  which the kite's steady airspeed sounds that flute, through any gust. A flute is called out of reach
+  only if there's no such line and slope. A tune is refused exactly when fewer than three fitted
+  flutes are in reach, and otherwise has as many notes as were written. A flight's wind is its
   melody's.
-- Only tested: that the kite settles at that airspeed, that each ribbon has that slope, that no note
-  is dropped from a tune, and that the courses can be flown. A pilot with only the player's controls
-  finishes every written evening with every choice of flutes that gives a tune, and a year of
-  "Tonight" with its own flutes, and never touches a tree or a calm.
+- Checked each time that a course is laid out: a pilot with only the player's controls wins every
+  note, and touches no tree or calm. If she can't on any of four layouts, the page offers no tune and
+  asks for other flutes.
+- Only tested: that the kite settles at that airspeed, that each ribbon has that slope, that a note
+  moves to the nearest flute, that the page offers the course that was checked, and that a course is
+  always found. The tests try every written evening with every choice of flutes, a year of "Tonight"
+  with its own flutes, and random nights with random ones. A single longer run found a course for
+  every choice of flutes in reach on each night of 2027-01-08 to 2031-01-07, which is 72,076 in all.
 
 **Notes are credited in order, once each, after being held long enough.**
 - Proved: the credits are for the melody's first notes, in order and once each. A note is credited
   exactly when its flute has sounded, on its ribbon and without a break, for the note's length. No
-  moment counts toward two notes, and hearing more of a flight never takes a credit away. This is
-  judged at steps of at most 20 ms.
+  moment counts toward two notes, and flying on never takes a credit away. This is judged at steps of
+  at most 20 ms. A flight counts just the time that it's given, until it's over, and every frame
+  that's recorded during a credited note has its flute sounding on its ribbon.
 - Only tested: the geometry of being on a ribbon, and that the game's clock follows the real one.
 
-It's also proved that no lantern is lit unless every note was credited, and that noting a flight
-never lowers a best count. The layout, the playback, the WAV file and everything that's drawn are only
-tested. test/real_sound.mjs checks that the built page really makes sound in Chromium. The sound has
-been measured, but nobody has yet judged it by ear.
+It's also proved that no lantern is lit unless every note was credited, that one is then withheld
+only for a mishap or for missing the time, and that noting a flight never lowers a best count.
+Counting the mishaps, setting the time and saving the lanterns are only tested, as are the playback,
+the WAV file and everything that's drawn. test/real_sound.mjs checks that the built page really
+sounds its flutes and plucks in Chromium. The sound has been measured, but nobody has yet judged it
+by ear.
 
 ## The code
 

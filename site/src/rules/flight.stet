@@ -31,7 +31,7 @@ pub type Flight {
   // The kite flies in the wind that its melody was arranged for.
   claim @air.wind == @tally.melody.wind
   claim @frames.size == 1 + @tally.clock_ms / frame_ms
-  // A playback never shows a note being won, or held, in silence or away from its ribbon.
+  // The recording never has a note being won, or held, in silence or away from its ribbon.
   claim every credit in @tally.credits { @shows_note(credit.note, credit.from_ms, credit.to_ms) }
   claim @shows_note(@tally.credits.size, @tally.clock_ms - @tally.held_ms(), @tally.clock_ms)
 
