@@ -56,9 +56,9 @@ course as a pilot flies it, and "Fly freely" has no ribbons.
 **Melodies use only notes that the fitted flutes can reach in that evening's wind.**
 - Proved: every note of a melody is for a fitted flute, and has a length of line and a slope at
   which the kite's steady airspeed sounds that flute, through any gust. A flute is called out of reach
-  only if there's no such line and slope. A tune is refused exactly when fewer than three fitted
-  flutes are in reach, and otherwise has as many notes as were written. A flight's wind is its
-  melody's.
+  only if there's no such line and slope, short of one that's too steep to hold. A tune is arranged
+  exactly when at least three fitted flutes are in reach, and then has as many notes as were written.
+  A flight's wind is its melody's.
 - Checked each time that a course is laid out: a pilot with only the player's controls wins every
   note, and touches no tree or calm. If she can't on any of four layouts, the page offers no tune and
   asks for other flutes.
