@@ -46,3 +46,11 @@ test "tonight can be won on any day, with any flutes that give a tune" (day: u16
   melodies = every_kit().filter_map(kit => arrange(setting.tune, kit, setting.sky.wind))
   expect can_be_won(melodies[Int(choice) % melodies.size], setting.sky)
 }
+
+test "Harvest Moon keeps all its trees and calms for Hò, Xự and Xang" {
+  setting = Evening.moon.setting(0)
+  melody =
+    arrange(setting.tune, Kit([:ho, :xu, :xang]), setting.sky.wind) else panic("it has no melody")
+  expect Flight(melody, setting.sky).air != setting.sky
+  expect rehearse(melody, setting.sky)?.fresh.air == setting.sky
+}
