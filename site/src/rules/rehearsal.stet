@@ -17,14 +17,30 @@ pub type Rehearsal { pub readonly fresh: Flight, pub readonly example: Flight }
   claim @example.tally.credits.size == @fresh.tally.melody.notes.size > 0
   claim @example.mishaps == 0
 
+fn Rehearsal.obstacle_count(self) -> Int { @fresh.air.obstacle_count() }
+
 pub fn rehearse(melody: Melody, place: Sky) -> Rehearsal? {
   claim if result is some(found) { found.fresh.tally.melody == melody }
 
-  for margin in margins {
-    fresh = Flight(melody, place, margin: margin)
-    example = fly_through(fresh)
-    if example.tally.is_complete() and example.mishaps == 0 { return Rehearsal { fresh, example } }
+  // If she can fly any layout then a course is offered, and with no fewer trees and calms.
+  claim every margin in margins {
+    if try_layout(melody, place, margin) is some(other) {
+      result is some(found) and found.obstacle_count() >= other.obstacle_count()
+    }
   }
 
+  for margin in margins {
+    if try_layout(melody, place, margin) is some(found) { return found }
+  }
+
+  none
+}
+
+fn try_layout(melody: Melody, place: Sky, margin: F64) -> Rehearsal? {
+  claim if result is some(found) { found.fresh.tally.melody == melody }
+
+  fresh = Flight(melody, place, margin: margin)
+  example = fly_through(fresh)
+  if example.tally.is_complete() and example.mishaps == 0 { return Rehearsal { fresh, example } }
   none
 }

@@ -19,6 +19,8 @@ pub data Tree { species: Species, crown: Circle }
 
 pub data Sky { wind: Wind, gustiness: F64 = 0.0, trees: List<Tree> = [], calms: List<Circle> = [] }
 
+pub fn Sky.obstacle_count(self) -> Int { @trees.size + @calms.size }
+
 // Gusts follow the clock, so that everyone flies an evening in the same air.
 pub fn Sky.gust_at(self, clock_ms: Int) -> Gust {
   seconds = F64(clock_ms) / 1000.0
