@@ -6,7 +6,8 @@ import ./pilot { fly_through }
 import ./sky { Sky }
 
 // About one layout in a thousand strays past the edge of the sky, where the wind turns the kite
-// into a tree or away from a ribbon. So each new try keeps further in.
+// into a tree or away from a ribbon. So each new try keeps further in. That also gives a new route,
+// which often gets around a tree or a calm that the last one had to leave out.
 const margins = [usual_margin, 36.0, 60.0, 84.0]
 
 // A flight that's ready to launch, and the same flight as the pilot flew it.
@@ -29,15 +30,20 @@ pub fn rehearse(melody: Melody, place: Sky) -> Rehearsal? {
     }
   }
 
+  var best: Rehearsal? = none
   for margin in margins {
-    if try_layout(melody, place, margin) is some(found) { return found }
+    found = try_layout(melody, place, margin) else continue
+    if found.obstacle_count() == place.obstacle_count() { return found }
+    if best is some(earlier) and earlier.obstacle_count() >= found.obstacle_count() { continue }
+    best = found
   }
 
-  none
+  best
 }
 
 fn try_layout(melody: Melody, place: Sky, margin: F64) -> Rehearsal? {
   claim if result is some(found) { found.fresh.tally.melody == melody }
+  claim if result is some(found) { found.obstacle_count() <= place.obstacle_count() }
 
   fresh = Flight(melody, place, margin: margin)
   example = fly_through(fresh)

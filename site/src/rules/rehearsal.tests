@@ -54,3 +54,10 @@ test "Harvest Moon keeps all its trees and calms for Hò, Xự and Xang" {
   expect Flight(melody, setting.sky).air != setting.sky
   expect rehearse(melody, setting.sky)?.fresh.air == setting.sky
 }
+
+test "a course is still offered when every layout has to leave something out" {
+  setting = Evening.lotus.setting(0)
+  melody =
+    arrange(setting.tune, Kit([:ho, :xu, :cong]), setting.sky.wind) else panic("it has no melody")
+  expect setting.sky.obstacle_count() == 3 and rehearse(melody, setting.sky)?.obstacle_count() == 2
+}
