@@ -122,3 +122,12 @@ test "a playback plucks each note as its star appears" {
 
   expect plucks_heard().size >= 2
 }
+
+// A phone hides the page for a call, and suspends its sound.
+test "going back to a flight after a call wakes the loudspeaker" {
+  tab = take_off()
+  tab.hide()
+  tab.show()
+  each(tab.click("Keep flying"), tab.press("escape"))
+  expect Loudspeaker.wake.calls.size == 2
+}
