@@ -1,4 +1,4 @@
-import test_tabs { css, wait }
+import test_tabs { BrowserTab, css, wait }
 import ./helpers { Silent, chord_heard, fit, open_game, plucks_heard, take_off }
 import ./music/synth { Breath, Synth }
 import ./rules/flutes { Flute }
@@ -130,4 +130,34 @@ test "going back to a flight after a call wakes the loudspeaker" {
   tab.show()
   each(tab.click("Keep flying"), tab.press("escape"))
   expect Loudspeaker.wake.calls.size == 2
+}
+
+fn is_blowing() -> Bool { Loudspeaker.blow.calls.last()?.args.breath is not none }
+
+// The screen's text has each button as "[Name]", "[Name: its text, on]" or "[Name, disabled]".
+fn button_names(tab: BrowserTab) -> List<Text> {
+  buttons = tab.screen().split('[').list()[1..].map(part => Text(part.cut(']').0))
+  buttons.filter(button => not button.ends_with("disabled")).map(button => Text(button.cut(':').0))
+}
+
+test "on every silent screen, any button that starts a sound wakes the loudspeaker" {
+  set_time_limit(3m)
+  tab = open_game()
+  way_there = each(
+    "Hò",
+    "Fly the tune,Pause",
+    "Fly the tune,Turn sound off",
+    "Fly the tune,Pause,Land and listen",
+    "Listen first,Pause",
+    "Listen first,Turn sound off",
+  )
+  for name in way_there.split(',') {
+    tab.click(name)
+    wait(200ms)
+  }
+
+  expect not is_blowing() and plucks_heard().is_empty()
+  (wakes, names) = (Loudspeaker.wake.calls.size, button_names(tab))
+  tab.click(names[each(0..names.size)])
+  if is_blowing() or not plucks_heard().is_empty() { expect Loudspeaker.wake.calls.size > wakes }
 }
