@@ -27,8 +27,7 @@ pub fn launch(chosen: Mode) {
   @flown = if chosen == :free { plan.open_sky() } else { plan.course }
   hands.let_go()
   hands.set_line(@flown.kite.line)
-  Loudspeaker.wake()
-  @is_paused = false
+  resume()
   @screen = :flying
 }
 
@@ -38,7 +37,10 @@ pub fn pause() {
   hands.let_go()
 }
 
-pub fn resume() { @is_paused = false }
+pub fn resume() {
+  Loudspeaker.wake()
+  @is_paused = false
+}
 
 pub fn land() {
   playback.load(@flown)

@@ -4,7 +4,8 @@ import ./music/synth { Breath }
 import ./rules/flutes { Flute }
 
 pub port Loudspeaker {
-  // A browser allows sound only after a click or a key press, so call this from a handler.
+  // A browser allows sound only after a click or a key press, and may suspend it at any time. So
+  // call this from every handler that starts a sound.
   wake()
   blow(breath: Breath?)
   pluck(flute: Flute)
@@ -13,7 +14,10 @@ pub port Loudspeaker {
 live muting = storage.slot("muted", false)
 pub live is_muted = @muting.value
 
-pub fn toggle_mute() { @muting.set(not @is_muted) }
+pub fn toggle_mute() {
+  @muting.set(not @is_muted)
+  if not @is_muted { Loudspeaker.wake() }
+}
 
 pub fn pluck(flute: Flute) {
   if not @is_muted { Loudspeaker.pluck(flute) }
