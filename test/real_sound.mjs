@@ -92,6 +92,26 @@ async function listen() {
   await silence();
   await click("Start over");
   await hear("Hò in a second flight", { hertz: 262, decibels: -45, unwanted: 1175 });
+
+  // During a call a phone suspends the sound, and may refuse to start it again.
+  await click("Pause");
+  await silence();
+  await ear.context.suspend();
+  ear.context.resume = () => Promise.reject(new DOMException("The device is busy.", "InvalidStateError"));
+  await click("Keep flying");
+  await until("word that there's no sound", () => document.body.textContent.includes("can’t play the flutes"));
+  await click("Pause");
+  delete ear.context.resume;
+  await click("Start over");
+  await hear("Hò after a call", { hertz: 262, decibels: -45, unwanted: 1175 });
+  await click("Turn sound off");
+  await silence();
+  await click("Turn sound on");
+  await click("Pause");
+  await click("Choose an evening");
+  await click("Ú");
+  await click("Cống");
+  await hear("a pluck after a call", { hertz: 880, decibels: -60, unwanted: 1175 });
   return "heard";
 }
 
