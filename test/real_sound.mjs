@@ -62,13 +62,16 @@ async function listen() {
   const decibelsAt = (levels, hertz) => levels[Math.round((hertz * ear.fftSize) / ear.context.sampleRate)];
 
   // Waits until this pitch is the loudest, and stands well above one that shouldn't be sounding.
-  const hear = (what, { hertz, decibels, unwanted }) =>
-    until(what, () => {
+  // Whatever is heard, the player has to be able to turn it off.
+  const hear = async (what, { hertz, decibels, unwanted }) => {
+    await until(what, () => {
       const levels = spectrum();
       const loudest = Math.max(...levels);
       const loudestHertz = (levels.indexOf(loudest) * ear.context.sampleRate) / ear.fftSize;
       return Math.abs(loudestHertz - hertz) < 6 && loudest > decibels && decibelsAt(levels, unwanted) < loudest - 20;
     });
+    await until(`a way to turn off ${what}`, () => button("Turn sound off"));
+  };
   const silence = () => until("silence", () => Math.max(...spectrum()) < -90);
   const click = async (name) => {
     await until(name, () => button(name));
