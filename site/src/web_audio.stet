@@ -7,7 +7,11 @@ import ./speaker { Loudspeaker }
 
 var context: AudioContext? = none
 var is_started = false
-pub var has_failed = false
+
+// A browser that can't run the synthesizer never will, but a device that's busy may be free later.
+var is_unsupported = false
+var is_refused = false
+pub live has_failed = @is_unsupported or @is_refused
 
 // These wait here until the audio thread has taken the last ones.
 var breath: Breath? = none
@@ -39,12 +43,17 @@ action start() {
 
   if @context is none and window.supports("AudioContext") { @context = AudioContext() }
   audio = @context else {
-    @has_failed = true
+    @is_unsupported = true
     return
   }
 
   @is_started = true
-  await audio.resume() catch _ { @has_failed = true }
+  await audio.resume() catch _ {
+    @is_refused = true
+    return
+  }
+
+  @is_refused = false
 }
 
 task feed_synth {
@@ -53,7 +62,7 @@ task feed_synth {
   audio = @context else return
   rate = audio.sample_rate
   var (node, synth) = await sound.keep(audio, () => Synth(rate), Synth.fill, channels: 2) else {
-    @has_failed = true
+    @is_unsupported = true
     return
   }
 
