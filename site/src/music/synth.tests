@@ -197,3 +197,22 @@ test "a pluck is heard over one that's still ringing" {
   sound = listen(edit synth).0
   expect strength(sound, 784.0, rate) > 0.05 and strength(sound, 880.0, rate) > 0.01
 }
+
+// A click is a step from one sample to the next that's larger than the music's own.
+fn steepest_step(samples: [F64]) -> F64 {
+  peak(List.filled_by(samples.size - 1, index => samples[index + 1] - samples[index]))
+}
+
+fn left_ear(edit synth: Synth, count: Int) -> List<F64> {
+  var samples = List.filled(2 * count, F32(0.0))
+  synth.fill(edit samples)
+  samples.chunks(2).map(pair => F64(pair[0]))
+}
+
+test "leaping from a note back to the launch doesn't click" {
+  var synth = Synth(48_000.0)
+  synth.blow(Breath { fitted: [:ho], airspeed: 500, clock_ms: 5000 })
+  note = left_ear(edit synth, each(4830, 4880, 4930))
+  synth.blow(Breath { fitted: [:ho], airspeed: 0 })
+  expect steepest_step(note + left_ear(edit synth, 48)) <= steepest_step(note)
+}
