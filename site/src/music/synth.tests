@@ -216,3 +216,20 @@ test "leaping from a note back to the launch doesn't click" {
   synth.blow(Breath { fitted: [:ho], airspeed: 0 })
   expect steepest_step(note + left_ear(edit synth, 48)) <= steepest_step(note)
 }
+
+type Move { to: (Airspeed, u8)?, samples: u16 }
+type Moves = List<Move> where it.size <= 6
+
+// The glide alone can add up to 0.02 to a step, when it's crossing the edge of a range at its
+// fastest.
+test "no start, stop or leap makes the sound jump" (flutes: List<Flute>, moves: Moves) {
+  var synth = echoless(48_000.0), last = 0.0
+  for move in moves {
+    var undisturbed = copy synth
+    own_step = (left_ear(edit undisturbed, 1)[0] - last).abs()
+    synth.blow(move.to.map(it => Breath { fitted: flutes, airspeed: it.0, clock_ms: it.1 }))
+    sound = left_ear(edit synth, 1000 + Int(move.samples) % 3000)
+    expect (sound[0] - last).abs() < own_step + 0.02
+    last = sound[sound.size - 1]
+  }
+}
