@@ -33,6 +33,9 @@ fn Breath.follows(self, earlier: Breath) -> Bool {
 // A breath changes in steps, which would click if they weren't smoothed over this long.
 const glide_seconds = 0.025
 
+// A wave that's cut off comes back to rest by this much a second, which takes a few milliseconds.
+const settling_speed = 100.0
+
 pub type Synth {
   rate: F64,
   breath: Breath,
@@ -42,6 +45,9 @@ pub type Synth {
   airspeed: F64 = 0.0,
   side: F64 = 0.0,
   level: F64 = 0.0,
+  // The kite's latest sample, and what's left of the one at which it was last cut off.
+  latest: F64 = 0.0,
+  remnant: F64 = 0.0,
   pipes: List<Pipe>,
   plucks: List<Pluck> = [],
   rng: Rng,
@@ -77,7 +83,12 @@ pub fn Synth.blow(edit self, breath: Breath?) {
   }
 
   if breath is some(next) {
-    if not (@is_blowing and next.follows(@breath)) { @airspeed = F64(next.airspeed) }
+    if not (@is_blowing and next.follows(@breath)) {
+      @airspeed = F64(next.airspeed)
+      @remnant = @latest
+      @level = 0.0
+    }
+
     @kit = Kit(next.fitted)
     @breath = next
   }
@@ -93,7 +104,8 @@ pub fn Synth.fill(edit self, edit samples: [F32]) {
 
   for index in 0..samples.size / 2 {
     @glide()
-    kite = @level * @kite_sample()
+    kite = @level * @kite_sample() + @remnant
+    @latest = kite
     var string = 0.0
     for edit pluck in @plucks { string += pluck.ring(@rate) }
     samples[2 * index] =
@@ -110,6 +122,7 @@ fn Synth.glide(edit self) {
   @airspeed += share * (F64(@breath.airspeed) - @airspeed)
   @side += share * (@breath.side - @side)
   @level = (@level + (if @is_blowing { share } else { -share }) / 3.0).clamp(0.0, 1.0)
+  @remnant -= @remnant.clamp(-settling_speed / @rate, settling_speed / @rate)
 }
 
 fn Synth.kite_sample(edit self) -> F64 {

@@ -120,9 +120,13 @@ test "a second flight sounds its own flutes, and not the first one's" {
   twins.blow(Breath { fitted: [:ho], airspeed: 570 })
   expect twins.ms_heard(100) == first_ms
   twins.blow(none)
-  _ = twins.ms_heard(each(0, 100))
+  silence_ms = each(0, 100)
+  _ = twins.ms_heard(silence_ms)
   twins.blow(Breath { fitted: [:xu], airspeed: 570 })
-  expect twins.ms_heard(100) == second_ms
+
+  // With no time to fade, Hò is cut off, and its last wave has to come to rest.
+  settling_ms = if flute == :ho and silence_ms == 0 { 2 } else { 0 }
+  expect twins.ms_heard(100) == second_ms + settling_ms
 }
 
 test "after a silence, no flute between the old airspeed and the new one is heard" {
