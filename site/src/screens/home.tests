@@ -84,3 +84,13 @@ test "a hard wind keeps a low flute out of the tune" {
   tab.click("Líu")
   expect status(tab) == ["The tune: Cống Líu Ú Ú Líu Cống Cống Cống Ú Líu Cống Cống Cống Cống"]
 }
+
+test "a page that's left open overnight offers the new night's tune" {
+  tab = open_game()
+  tab.click("Tonight")
+  tab.hide()
+  wait(24h)
+  tab.show()
+  wait(1s)
+  expect status(tab) == ["The tune: Xự Xê Xang Xự Xê Xang Xê Ú Xự Xê Xự Hò"]
+}
