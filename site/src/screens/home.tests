@@ -94,3 +94,32 @@ test "a page that's left open overnight offers the new night's tune" {
   wait(1s)
   expect status(tab) == ["The tune: Xự Xê Xang Xự Xê Xang Xê Ú Xự Xê Xự Hò"]
 }
+
+fn plan_shown(tab: BrowserTab) -> (List<Text>, Text) {
+  (
+    tab.texts(css(".evening small, .flute small")) + fitted(tab) + status(tab),
+    tab.name_of(css("#won-tonight")),
+  )
+}
+
+// A test's clock starts at 09:00, so the second wait runs past midnight.
+test "wherever midnight is spent, the first screen is then as a new visitor sees it" {
+  set_time_limit(3m)
+  (tab, evening) = (open_game(), each("Tonight", "First Breeze"))
+  tab.store(:local, "journal", `{"best":{"tonight 20878":3}}`)
+  tab.hide()
+  wait(15h - 2s)
+  tab.show()
+  tab.click(evening)
+  away: Text? = each(none, "Listen first", "Fly the tune")
+  if away is some(name) { tab.click(name) }
+  wait(4s)
+  if away is not none {
+    tab.click("Pause")
+    tab.click("Choose an evening")
+  }
+
+  visitor = open_game()
+  visitor.click(evening)
+  expect plan_shown(tab) == plan_shown(visitor) and plan_shown(tab).1 == "0 of 3 lanterns"
+}
