@@ -35,4 +35,10 @@ pub fn choose(chosen: Evening) {
   @kit = @setting.kit
 }
 
+// A new night brings its own flutes, since the last one's may be out of reach.
+pub fn catch_up() {
+  if @day == today() { return }
+  if @evening == :tonight { choose(:tonight) } else { @day = today() }
+}
+
 pub fn toggle(flute: Flute) { @kit = @kit.toggled(flute) }

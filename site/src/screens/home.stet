@@ -12,6 +12,16 @@ import ./mute { MuteButton }
 import ./rack { Rack }
 
 pub view Home() {
+  // The day moves on only here, so that a flight and its lanterns belong to the night it began on.
+  // One long timer wouldn't do, since it stops while the device sleeps.
+  task follow_calendar {
+    loop {
+      plan.catch_up()
+      await sleep(1s)
+      _ = await Window.next_frame()  // A hidden tab rests here until it's shown.
+    }
+  }
+
   <div class="stage"><Preview/></div>
   <div class="planner">
     <header>

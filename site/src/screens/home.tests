@@ -102,14 +102,19 @@ fn plan_shown(tab: BrowserTab) -> (List<Text>, Text) {
   )
 }
 
-// A test's clock starts at 09:00, so the second wait runs past midnight.
-test "wherever midnight is spent, the first screen is then as a new visitor sees it" {
-  set_time_limit(3m)
-  (tab, evening) = (open_game(), each("Tonight", "First Breeze"))
-  tab.store(:local, "journal", `{"best":{"tonight 20878":3}}`)
+// A test's clock starts at 09:00, and this leaves two seconds of the day.
+fn open_before_midnight() -> BrowserTab {
+  tab = open_game()
   tab.hide()
   wait(15h - 2s)
   tab.show()
+  tab
+}
+
+test "wherever midnight is spent, the first screen is then as a new visitor sees it" {
+  set_time_limit(3m)
+  (tab, evening) = (open_before_midnight(), each("Tonight", "First Breeze"))
+  tab.store(:local, "journal", `{"best":{"tonight 20878":3}}`)
   tab.click(evening)
   away: Text? = each(none, "Listen first", "Fly the tune")
   if away is some(name) { tab.click(name) }
@@ -122,4 +127,21 @@ test "wherever midnight is spent, the first screen is then as a new visitor sees
   visitor = open_game()
   visitor.click(evening)
   expect plan_shown(tab) == plan_shown(visitor) and plan_shown(tab).1 == "0 of 3 lanterns"
+}
+
+test "midnight leaves the flutes that were fitted for a written evening" {
+  tab = open_before_midnight()
+  tab.click("Hò")
+  wait(4s)
+  expect fitted(tab) == ["Xự", "Xang", "Xê"] and tab.texts(css(".evening small"))[5] == "6.7 m/s"
+}
+
+test "a flight that runs past midnight starts over on the same course" {
+  tab = open_before_midnight()
+  tab.click("Tonight")
+  tab.click("Fly the tune")
+  wait(4s)
+  tab.click("Pause")
+  tab.click("Start over")
+  expect tab.texts(css(".ribbon")) == ["Xang", "Xự", "Xê"]
 }
