@@ -145,3 +145,9 @@ test "a flight that runs past midnight starts over on the same course" {
   tab.click("Start over")
   expect tab.texts(css(".ribbon")) == ["Xang", "Xự", "Xê"]
 }
+
+test "the kite isn't called full once the evening's own four flutes are back" {
+  tab = open_game()
+  for name in ["Cống", "Líu", "First Breeze"] { tab.click(name) }
+  expect tab.is_visible("4 of 5") and status(tab) == ["The tune: Xự Xang Xê Xang Xang Xự Hò"]
+}
