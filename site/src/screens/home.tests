@@ -151,3 +151,12 @@ test "the kite isn't called full once the evening's own four flutes are back" {
   for name in ["Cống", "Líu", "First Breeze"] { tab.click(name) }
   expect tab.is_visible("4 of 5") and status(tab) == ["The tune: Xự Xang Xê Xang Xang Xự Hò"]
 }
+
+test "whatever changes the flutes after a refusal, the tune is shown again" {
+  set_time_limit(2m)
+  tab = open_game()
+  for name in ["Cống", "Líu"] { tab.click(name) }
+  (full_kit, names) = (fitted(tab), tab.texts(css(".evening .title, .flute b")))
+  tab.click(names[each(0..names.size)])
+  expect status(tab)[0].starts_with("The tune: ") == (fitted(tab) != full_kit)
+}
