@@ -1,18 +1,20 @@
 // The rack from which flutes are fitted to the kite.
 import ../plan
-import ../rules/flutes { Flute, in_meters_a_second, most_fitted, rack }
+import ../rules/flutes { Flute, Kit, in_meters_a_second, most_fitted, rack }
 import ../rules/melody { fewest_flutes }
 import ../rules/wind { Reach, reach }
 import ../speaker { Loudspeaker }
 
 pub view Rack() {
-  var was_refused = false
+  // A refusal stands only for as long as the kite has the flutes that left no room.
+  var full_kit: Kit? = none
+  live was_refused = @full_kit == plan.kit
 
   // The string gives a flute's pitch, since the flute itself can't sound without wind.
   fn toggle(flute: Flute) {
     before = plan.kit
     plan.toggle(flute)
-    @was_refused = plan.kit == before
+    @full_kit = if plan.kit == before { before } else { none }
     if plan.kit.carries(flute) {
       Loudspeaker.wake()
       speaker.pluck(flute)
