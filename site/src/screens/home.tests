@@ -160,3 +160,11 @@ test "whatever changes the flutes after a refusal, the tune is shown again" {
   tab.click(names[each(0..names.size)])
   expect status(tab)[0].starts_with("The tune: ") == (fitted(tab) != full_kit)
 }
+
+test "a flute's range is shown to the keyboard, as it is to the mouse" {
+  set_time_limit(2m)
+  tab = open_game()
+  each(tab.press("shift+tab"), tab.hover("Ú"))
+  wait(1s)
+  expect tab.texts(role(:tooltip)) == ["D5, from 12.3 to 14.4 m/s"]
+}
