@@ -1,5 +1,7 @@
 // The first screen, where a flight is planned while the pilot shows its course.
 import icons { Icon }
+import widgets/floating { Placement }
+import widgets/tooltips
 import ../frames { FrameClock }
 import ../game
 import ../journal
@@ -47,6 +49,9 @@ pub view Home() {
     <HowToFly/>
   </div>
   <div class="corner"><MuteButton/></div>
+
+  // Below a flute, its tip would hide the tune.
+  <tooltips.Tooltips placement={Placement { side: :top, align: :center }}/>
 }
 
 // By this time the kite is near its first ribbon.

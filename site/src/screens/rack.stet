@@ -31,7 +31,7 @@ pub view Rack() {
           class.unreachable={in_wind != :within}
           aria-label={flute.label}
           aria-pressed={plan.kit.carries(flute)}
-          title="{flute.pitch}, from {in_meters_a_second(flute.slowest)} to {in_meters_a_second(flute.fastest)} m/s"
+          data-tip="{flute.pitch}, from {in_meters_a_second(flute.slowest)} to {in_meters_a_second(flute.fastest)} m/s"
           on.click={toggle(flute)}
         >
           <i class="bamboo" style.--rank={Int(flute)}></i>
