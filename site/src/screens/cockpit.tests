@@ -138,3 +138,10 @@ test "the beads show the melody, with a long one at the end of each phrase" {
   expect tab.count(css(".bead")) == 7 and tab.count(css(".bead.long")) == 2
   expect tab.count(css(".bead.long.flute-xang:nth-child(4), .bead.long.flute-ho:nth-child(7)")) == 2
 }
+
+test "a flight stays paused while Escape is held down" {
+  tab = take_off()
+  tab.key_down("escape")
+  tab.key_repeat("escape")
+  expect tab.is_visible("Keep flying")
+}
