@@ -145,3 +145,20 @@ test "a flight stays paused while Escape is held down" {
   tab.key_repeat("escape")
   expect tab.is_visible("Keep flying")
 }
+
+test "a key that opens or leaves the pause menu does no more for being held" {
+  set_time_limit(2m)
+  tab = take_off()
+  var names: List<Text> = ["Pause"]
+  if each(false, true) {
+    tab.press_in("Pause", "enter")
+    names = tab.texts(css("dialog button"))
+  }
+
+  tab.focus(names[each(0..names.size)])
+  key = each("enter", "escape", "space")
+  tab.key_down(key)
+  after_press = tab.screen()
+  tab.key_repeat(key)
+  expect tab.screen() == after_press
+}
