@@ -93,8 +93,17 @@ view Reel() {
   </div>
 }
 
+// The press that opened the menu repeats if it's held, and would close it again.
+fn ignore_held_escape(event: KeyEvent) {
+  if event.key == "Escape" and event.repeat { event.prevent_default() }
+}
+
 view PauseMenu() {
-  <dialog.Dialog aria-label="Paused" on.close={game.resume()}>
+  <dialog.Dialog
+    aria-label="Paused"
+    on.close={game.resume()}
+    on.keydown={ignore_held_escape(event)}
+  >
     <div class="menu">
       <h2>"Paused"</h2>
       <button class="primary" autofocus on.click={game.resume()}>"Keep flying"</button>
