@@ -83,6 +83,11 @@ pub fn Flight.finished_ms(self) -> Int? {
 }
 
 pub fn Flight.is_over(self) -> Bool {
+  // A player who has a note left to win, or is flying freely, gets the whole five minutes.
+  claim if @tally.credits.size < @tally.melody.notes.size or @tally.melody.notes.is_empty() {
+    result == (@tally.clock_ms >= 5 * 60 * 1000)
+  }
+
   @tally.clock_ms >= (@finished_ms().map(ms => ms + coda_ms) else nightfall_ms)
 }
 

@@ -41,5 +41,8 @@ pub fn Journal.note(edit self, page: Str, lanterns: Int) {
   claim @lanterns(page) == max(lanterns, old @lanterns(page))
   claim every other, count in old @best { @lanterns(other) >= count }
 
+  // No other evening gets lanterns for this flight.
+  claim every other, count in @best { other == page or (old @best).get(other) == count }
+
   if lanterns > @lanterns(page) { @best[page] = lanterns }
 }
