@@ -13,11 +13,29 @@ synthesized in the page.
 It's written in Stet, whose pages are experimental, and it has been tried only in Chromium. The sound
 needs https or localhost.
 
+## Questions for the owner
+
+1. **Should flights be kept?** One that hasn't been saved as a WAV file is lost without warning on a
+   reload, or by "Fly again", "Start over", "Next evening" or "Choose an evening". The page could keep
+   the latest one, or ask first. The player's flutes are also lost on a reload, by pressing any
+   evening, even the one that's chosen, and for "Tonight" at midnight.
+2. **How strict is the first rule?** A flute is heard for some 25 to 50 ms after the kite has left its
+   range, and its echo for longer. Stopping it on the instant would click.
+3. **Is one note a tune?** With flutes that lie to one side of it, every note of a tune can move to the
+   same flute. On 2027-01-22, Xang, Cống and Líu make "Tonight" twelve Xangs, which wins lanterns as
+   usual. About 1 choice in 130 is like that. It could be refused, or spread over the flutes.
+4. **Should a course be offered with a tree or a calm left out?** That happens for 3 of Lotus Pond's 91
+   choices of flutes, and about 1 in 500 of Tonight's. The page could ask for other flutes instead.
+5. **Should the keys turn as tightly as the pointer?** They give 80% of the rudder, so that a tap is
+   easier to judge, and the pilot has all of it. A simple pilot who was held to the keys finished all
+   of 4,821 courses, but met a tree or a calm on 8. With the whole rudder she met none.
+
 ## How to play
 
 Choose an evening, and fit up to five of the seven flutes. Two drones, Mother and Father, are always
 on the kite. The tune is rearranged for the flutes that you fit, and needs three that the wind can
-reach. There are five written evenings, and "Tonight" is made afresh each day.
+reach. There are five written evenings, and "Tonight" is made afresh each day. It changes at the
+player's midnight, though a flight keeps its night until the player goes back to the first screen.
 
 | To | Mouse | Keys | Touch |
 |-|-|-|-|
@@ -28,9 +46,10 @@ reach. There are five written evenings, and "Tonight" is made afresh each day.
 Diving and a longer line add airspeed. Climbing and tight turns shed it. Fly along the bright ribbon
 with its flute sounding until the ring closes, which takes 1 second, or 1.6 at the end of a phrase. If
 the note breaks, the ring starts over, and the ribbon waits for you. A tree holds the kite for a
-moment, and a calm pocket silences it. Night ends a flight after five minutes. If no way can be
-found around a tree or a calm for your choice of flutes, it's left out of the sky. A pilot flies each
-course before it's offered, and it's laid out again if she can't finish it cleanly.
+moment, and a calm pocket silences it. Night ends a flight after five minutes. A pilot flies each
+course before it's offered. It's laid out again, up to four times in all, if she can't finish it
+cleanly or a tree or a calm is in its way. If each layout that she can fly has one in its way, as few
+as possible are left out of the sky.
 
 Afterward you can play the flight back over a piano roll, and save it as a WAV file. Finishing a tune
 lights one lantern, keeping clear of trees and calms a second, and beating the time a third. The
@@ -46,42 +65,47 @@ course as a pilot flies it, and "Fly freely" has no ribbons.
   when the flight's clock goes back or leaps by over 0.1 s, it starts from the new airspeed. So it
   doesn't glide from one flight into the next, through other flutes' ranges.
 - Only tested: how quickly the smoothing follows the kite, and that a flute in range really is heard,
-  at the right pitch. So is the page's part, which gives the synthesizer, the WAV file and the gauge
-  the flight's flutes, airspeed and time.
+  at the right pitch and with no click at a leap. So is the page's part, which gives the synthesizer,
+  the WAV file and the gauge the flight's flutes, airspeed and time.
 - The smoothing makes 63% of a change in 25 ms, so a flute starts and stops about that much late, or
-  more if the airspeed ends up barely past the edge of its range. At a pause it fades over 75 ms. The
-  echo of the fields can outlast a flute, and the pluck that marks a credited note is a string, which
-  needs no wind.
+  more if the airspeed ends up barely past the edge of its range. At a pause it fades over 75 ms. At a
+  leap its wave comes to rest in a few milliseconds, and the new sound fades in over 75. The echo of
+  the fields can outlast a flute, and the pluck that marks a credited note is a string, which needs no
+  wind.
 
 **Melodies use only notes that the fitted flutes can reach in that evening's wind.**
 - Proved: every note of a melody is for a fitted flute, and has a length of line and a slope at
   which the kite's steady airspeed sounds that flute, through any gust. A flute is called out of reach
   only if there's no such line and slope, short of one that's too steep to hold. A tune is arranged
   exactly when at least three fitted flutes are in reach, and then has as many notes as were written.
-  A flight's wind is its melody's.
+  A flight's wind is its melody's. If any of the four layouts passes the check below, one is chosen,
+  and none that passes has more trees and calms.
 - Checked each time that a course is laid out: a pilot with only the player's controls wins every
   note, and touches no tree or calm. If she can't on any of four layouts, the page offers no tune and
   asks for other flutes.
 - Only tested: that the kite settles at that airspeed, that each ribbon has that slope, that a note
-  moves to the nearest flute, that the page offers the course that was checked, and that a course is
-  always found. The tests try every written evening with every choice of flutes, a year of "Tonight"
-  with its own flutes, and random nights with random ones. A single longer run found a course for
-  every choice of flutes in reach on each night of 2027-01-08 to 2031-01-07, which is 72,076 in all.
+  moves to the nearest flute, that a layout leaves out only what's in its way, that the page offers
+  the course that was checked, and that a course is always found. The tests try every written evening
+  with every choice of flutes, a year of "Tonight" with its own flutes, and random nights with random
+  ones. A single longer run found a course for every choice of flutes in reach on each night of
+  2027-01-08 to 2031-01-07, which is 72,076 in all.
 
 **Notes are credited in order, once each, after being held long enough.**
 - Proved: the credits are for the melody's first notes, in order and once each. A note is credited
   exactly when its flute has sounded, on its ribbon and without a break, for the note's length. No
   moment counts toward two notes, and flying on never takes a credit away. This is judged at steps of
-  at most 20 ms. A flight counts just the time that it's given, until it's over, and every frame
-  that's recorded during a credited note has its flute sounding on its ribbon.
+  at most 20 ms. A flight counts just the time that it's given, until it's over, which takes five
+  minutes if a note is left to win. Every frame that's recorded during a credited note has its flute
+  sounding on its ribbon.
 - Only tested: the geometry of being on a ribbon, and that the game's clock follows the real one.
 
 It's also proved that no lantern is lit unless every note was credited, that one is then withheld
-only for a mishap or for missing the time, and that noting a flight never lowers a best count.
-Counting the mishaps, setting the time and saving the lanterns are only tested, as are the playback,
-the WAV file and everything that's drawn. test/real_sound.mjs checks that the built page really
-sounds its flutes and plucks in Chromium. The sound has been measured, but nobody has yet judged it
-by ear.
+only for a mishap or for missing the time, and that noting a flight never lowers a best count, or
+changes another evening's. Counting the mishaps, setting the time and saving the lanterns for the right
+evening are only tested, as are the playback, the WAV file and everything that's drawn.
+test/real_sound.mjs checks that the built page really sounds its flutes and plucks in Chromium, and
+does so again after its sound has been suspended. The sound has been measured, but nobody has yet
+judged it by ear.
 
 ## The code
 
@@ -93,6 +117,6 @@ by ear.
 | screens/ | The first screen, the flight's instruments and the playback |
 | The rest | The page's state: plan, game, hands, playback, journal and speaker |
 
-The page uses Stet's look, icons, dialog and toasts. It leaves widgets/shortcuts, since that runs a
-command on a press, and these keys are held. It leaves widgets/tabs for the evenings, which are tiles
-that change the whole scene and have no panel of their own.
+The page uses Stet's look, icons, dialog, toasts and tooltips. It leaves widgets/shortcuts, since that
+runs a command on a press, and these keys are held. It leaves widgets/tabs for the evenings, which are
+tiles that change the whole scene and have no panel of their own.
