@@ -13,23 +13,6 @@ synthesized in the page.
 It's written in Stet, whose pages are experimental, and it has been tried only in Chromium. The sound
 needs https or localhost.
 
-## Questions for the owner
-
-1. **Should flights be kept?** One that hasn't been saved as a WAV file is lost without warning on a
-   reload, or by "Fly again", "Start over", "Next evening" or "Choose an evening". The page could keep
-   the latest one, or ask first. The player's flutes are also lost on a reload, by pressing any
-   evening, even the one that's chosen, and for "Tonight" at midnight.
-2. **How strict is the first rule?** A flute is heard for some 25 to 50 ms after the kite has left its
-   range, and its echo for longer. Stopping it on the instant would click.
-3. **Is one note a tune?** With flutes that lie to one side of it, every note of a tune can move to the
-   same flute. On 2027-01-22, Xang, Cống and Líu make "Tonight" twelve Xangs, which wins lanterns as
-   usual. About 1 choice in 130 is like that. It could be refused, or spread over the flutes.
-4. **Should a course be offered with a tree or a calm left out?** That happens for 3 of Lotus Pond's 91
-   choices of flutes, and about 1 in 500 of Tonight's. The page could ask for other flutes instead.
-5. **Should the keys turn as tightly as the pointer?** They give 80% of the rudder, so that a tap is
-   easier to judge, and the pilot has all of it. A simple pilot who was held to the keys finished all
-   of 4,821 courses, but met a tree or a calm on 8. With the whole rudder she met none.
-
 ## How to play
 
 Choose an evening, and fit up to five of the seven flutes. Two drones, Mother and Father, are always
@@ -43,18 +26,25 @@ player's midnight, though a flight keeps its night until the player goes back to
 | Let out or take in line | Scroll, or use the slider | ↑ ↓ or W S | Use the slider |
 | Pause | The button | Escape | The button |
 
+The keys give 80% of the rudder, so that a tap is easier to judge. The pointer and the pilot have all
+of it.
+
 Diving and a longer line add airspeed. Climbing and tight turns shed it. Fly along the bright ribbon
 with its flute sounding until the ring closes, which takes 1 second, or 1.6 at the end of a phrase. If
 the note breaks, the ring starts over, and the ribbon waits for you. A tree holds the kite for a
 moment, and a calm pocket silences it. Night ends a flight after five minutes. A pilot flies each
 course before it's offered. It's laid out again, up to four times in all, if she can't finish it
-cleanly or a tree or a calm is in its way. If each layout that she can fly has one in its way, as few
-as possible are left out of the sky.
+cleanly or a tree or a calm is in its way. If each layout that she can fly has one in its way, the
+course is still offered, and leaves out as few as it must.
 
 Afterward you can play the flight back over a piano roll, and save it as a WAV file. Finishing a tune
 lights one lantern, keeping clear of trees and calms a second, and beating the time a third. The
-browser remembers your best count for each evening, but not the flights. "Listen first" plays the
-course as a pilot flies it, and "Fly freely" has no ribbons.
+browser remembers your best count for each evening. "Listen first" plays the course as a pilot flies
+it, and "Fly freely" has no ribbons.
+
+Flights and fitted flutes aren't stored. "Save as WAV" is how a flight is kept, and one that isn't
+saved is gone after a reload, or once you leave it. Pressing an evening, even the one that's chosen,
+is how its own flutes come back. Each new "Tonight" brings its own too.
 
 ## The rules that it keeps
 
@@ -67,11 +57,12 @@ course as a pilot flies it, and "Fly freely" has no ribbons.
 - Only tested: how quickly the smoothing follows the kite, and that a flute in range really is heard,
   at the right pitch and with no click at a leap. So is the page's part, which gives the synthesizer,
   the WAV file and the gauge the flight's flutes, airspeed and time.
-- The smoothing makes 63% of a change in 25 ms, so a flute starts and stops about that much late, or
-  more if the airspeed ends up barely past the edge of its range. At a pause it fades over 75 ms. At a
-  leap its wave comes to rest in a few milliseconds, and the new sound fades in over 75. The echo of
-  the fields can outlast a flute, and the pluck that marks a credited note is a string, which needs no
-  wind.
+- A flute may take a brief moment to die away, and the echo of the fields may outlast it. Neither may
+  grow longer than this, and both are tested. The smoothing makes 63% of a change in 25 ms, so a flute
+  starts and stops about that much late, or more if the airspeed ends up barely past the edge of its
+  range. At a pause it fades over 75 ms. At a leap its wave comes to rest in a few milliseconds, and
+  the new sound fades in over 75. The echo of a click falls to a thousandth in 2.2 s or less.
+- The pluck that marks a credited note is a string, which needs no wind.
 
 **Melodies use only notes that the fitted flutes can reach in that evening's wind.**
 - Proved: every note of a melody is for a fitted flute, and has a length of line and a slope at

@@ -56,6 +56,15 @@ test "it's silent until it's blown, and dies away afterward" {
   expect peak(listen(edit synth).0) < 0.001 and synth.plucks.is_empty()
 }
 
+test "in either ear, the echo of a click falls to a thousandth in about two seconds" {
+  synth = Synth(48_000.0)
+  var echo = if each(true, false) { copy synth.left_echo } else { copy synth.right_echo }
+  levels = List.filled_by(4 * 48_000, at => echo.answer(if at == 0 { 1.0 } else { 0.0 }).abs())
+  loudest = peak(levels)
+  last_heard = levels.find_last_where(level => level >= loudest / 1000.0) else panic("no echo")
+  expect 1900 <= last_heard / 48 <= 2120
+}
+
 test "a pluck rings an octave above its flute" {
   var synth = Synth(rate)
   synth.pluck(:cong)
