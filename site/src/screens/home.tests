@@ -85,6 +85,20 @@ test "a hard wind keeps a low flute out of the tune" {
   expect status(tab) == ["The tune: Cống Líu Ú Ú Líu Cống Cống Cống Ú Líu Cống Cống Cống Cống"]
 }
 
+test "Harvest Moon is still a tune on the three highest flutes, and keeps its lanterns" {
+  set_time_limit(2m)
+  tab = open_game()
+  tab.store(:local, "journal", `{"best":{"moon":2}}`)
+  tab.click("Harvest Moon")
+  fit(tab, [:cong, :liu, :u])
+  expect status(tab)
+    == ["The tune: Cống Líu Líu Líu Ú Líu Líu Cống Líu Líu Cống Cống Cống Líu Cống Cống"]
+  expect tab.name_of(css("#won-moon")) == "2 of 3 lanterns"
+  tab.click("Listen first")
+  tab.type("Position", tab.attribute("Position", "max") else panic("the slider has no end"))
+  expect tab.count(css(".star")) == 16
+}
+
 test "a page that's left open overnight offers the new night's tune" {
   tab = open_game()
   tab.click("Tonight")
