@@ -1,9 +1,20 @@
+import ./helpers { every_kit }
 import ./melody { arrange }
 
 test "with its own kit, an evening's tune is played as it's written" (evening: Evening, day: u16) {
   setting = evening.setting(day)
   melody = arrange(setting.tune, setting.kit, setting.sky.wind) else panic("it has no melody")
   expect melody.notes.map(note => note.flute) == setting.tune.flat_map(phrase => phrase)
+}
+
+test "on any flutes that it's offered for, an evening's tune uses at least three" (day: u16) {
+  for evening in Evening.all {
+    setting = evening.setting(day)
+    for kit in every_kit() {
+      melody = arrange(setting.tune, kit, setting.sky.wind) else continue
+      expect Set.of(melody.notes.map(note => note.flute)).size >= 3
+    }
+  }
 }
 
 test "only tonight changes with the day" {

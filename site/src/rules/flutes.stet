@@ -29,6 +29,10 @@ pub fn Flute.speaks_at(self, airspeed: Airspeed) -> Bool { @slowest <= airspeed 
 pub type Kit { pub readonly fitted: List<Flute> }
   claim @fitted.size <= most_fitted
   claim every flute in @fitted { not flute.is_drone() }
+  // They're listed once each, lowest first.
+  claim every later in 0..@fitted.size {
+    every earlier in 0..later { Int(@fitted[earlier]) < Int(@fitted[later]) }
+  }
 
 pub fn Kit.new(flutes: [Flute]) -> Kit {
   claim every flute in result.fitted { flutes.has(flute) }

@@ -41,6 +41,10 @@ pub fn playable(kit: Kit, wind: Wind) -> List<Flute> {
 // A free flight has no notes to follow.
 pub fn Melody.empty(kit: Kit, wind: Wind) -> Melody { Melody { kit, wind, notes: [] } }
 
+spec fn has_three_different(flutes: [Flute]) -> Bool {
+  Flute.all.count(flute => flutes.has(flute)) >= 3
+}
+
 // Sets a tune for this kite and this wind, by moving each note to the nearest that can be played.
 pub fn arrange(tune: [Phrase], kit: Kit, wind: Wind) -> Melody? {
   claim if result is some(melody) { melody.kit == kit and melody.wind == wind }
@@ -48,6 +52,22 @@ pub fn arrange(tune: [Phrase], kit: Kit, wind: Wind) -> Melody? {
   // A tune is refused only for want of flutes, and never loses a note.
   claim (result is none) == (kit.fitted.count(flute => can_hold(wind, flute)) < 3)
   claim if result is some(melody) { melody.notes.size == tune.sum(phrase => phrase.size) }
+
+  // A tune stays a tune: if it was written with three different notes, it's played on three flutes.
+  spec written_notes = tune.flat_map(phrase => phrase)
+  claim if result is some(melody) and has_three_different(written_notes) {
+    has_three_different(melody.notes.map(note => note.flute))
+  }
+
+  // It's never turned upside down. A written note always gets the same flute, and a higher note
+  // never gets a lower one.
+  claim if result is some(melody) {
+    every i, one in written_notes {
+      every j, other in written_notes {
+        if Int(one) <= Int(other) { Int(melody.notes[i].flute) <= Int(melody.notes[j].flute) }
+      }
+    }
+  }
 
   choices = playable(kit, wind)
   if choices.size < fewest_flutes { return none }
