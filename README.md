@@ -20,6 +20,11 @@ on the kite. The tune is rearranged for the flutes that you fit, and needs three
 reach. There are five written evenings, and "Tonight" is made afresh each day. It changes at the
 player's midnight, though a flight keeps its night until the player goes back to the first screen.
 
+Each note moves to the nearest flute that's fitted and in reach, or the lower of two that are as near.
+If a tune with three different notes or more would then use fewer than three flutes, it's spread
+instead. Counting from 0, lowest first, note i of its n different notes goes to flute i × m ÷ n of the
+m that are fitted and in reach, rounded down. The count of notes and their lengths never change.
+
 | To | Mouse | Keys | Touch |
 |-|-|-|-|
 | Steer | Lead the kite with the pointer | ← → or A D | Drag or tap in the sky |

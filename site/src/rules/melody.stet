@@ -45,7 +45,7 @@ spec fn has_three_different(flutes: [Flute]) -> Bool {
   Flute.all.count(flute => flutes.has(flute)) >= 3
 }
 
-// Sets a tune for this kite and this wind, by moving each note to the nearest that can be played.
+// Sets a tune for this kite and this wind, by moving each note to a flute that can be played.
 pub fn arrange(tune: [Phrase], kit: Kit, wind: Wind) -> Melody? {
   claim if result is some(melody) { melody.kit == kit and melody.wind == wind }
 
@@ -72,14 +72,22 @@ pub fn arrange(tune: [Phrase], kit: Kit, wind: Wind) -> Melody? {
   choices = playable(kit, wind)
   if choices.size < fewest_flutes { return none }
 
+  scale = different(tune.flat_map(phrase => phrase))
+  flutes = flutes_for(scale, choices)
   var notes = List<Note>()
-  for written in tune {
-    phrase = written.filter_map(flute => nearest(flute, choices))
+  for done, written in tune {
+    invariant notes.map(note => note.flute)
+      == tune[..done].flat_map(phrase => phrase).map(note => flutes[place_in(scale, note)])
+
+    phrase = written.map(note => flutes[place_in(scale, note)])
 
     // On this line, the phrase's climbs make up for its dives.
     var line: Line =
       line_for(wind, phrase.sum(flute => Int(flute.sweet_spot())) / max(phrase.size, 1))
+    spec before = notes.map(note => note.flute)
     for index, flute in phrase {
+      invariant notes.map(note => note.flute) == before + phrase[..index]
+
       pose = try pose_for(wind, flute, line)
       notes.push(Note {
         flute,
@@ -91,9 +99,69 @@ pub fn arrange(tune: [Phrase], kit: Kit, wind: Wind) -> Melody? {
     }
   }
 
+  prove every place, note in scale { place_in(scale, note) == place and written_notes.has(note) }
+  prove every flute in flutes { notes.map(note => note.flute).has(flute) }
+  proof has_as_many(flutes, notes.map(note => note.flute))
   Melody { kit, wind, notes }
 }
 
-fn nearest(wanted: Flute, choices: [Flute]) -> Flute? {
-  choices.min_by(flute => (Int(flute) - Int(wanted)).abs())
+proof fn has_as_many(some_flutes: [Flute], more_flutes: [Flute]) {
+  require every flute in some_flutes { more_flutes.has(flute) }
+  claim if has_three_different(some_flutes) { has_three_different(more_flutes) }
+
+  prove every flute: Flute {
+    if some_flutes.has(flute) { more_flutes.has(flute) }
+  }
+}
+
+// Each of these notes once, lowest first.
+fn different(notes: [Flute]) -> List<Flute> {
+  claim is_rising(result)
+  claim every flute: Flute { result.has(flute) == notes.has(flute) }
+  claim (result.size >= 3) == has_three_different(notes)
+
+  Flute.all.filter(flute => notes.has(flute))
+}
+
+spec fn is_rising(flutes: [Flute]) -> Bool {
+  every later in 0..flutes.size {
+    every earlier in 0..later { Int(flutes[earlier]) < Int(flutes[later]) }
+  }
+}
+
+fn place_in(scale: [Flute], note: Flute) -> Int {
+  scale.partition_point(other => Int(other) < Int(note))
+}
+
+// The flute for each of a tune's different notes. That's its nearest, unless those would leave no
+// tune to speak of, and then the notes are spread evenly over the flutes.
+fn flutes_for(scale: [Flute], choices: [Flute]) -> List<Flute> {
+  proved require is_rising(scale)
+    and is_rising(choices)
+    and 3 <= choices.size <= 5
+    and scale.size <= 9
+  claim result.size == scale.size
+  claim every flute in result { choices.has(flute) }
+  claim if scale.size >= 3 { has_three_different(result) }
+  claim every later in 0..result.size {
+    every earlier in 0..later { Int(result[earlier]) <= Int(result[later]) }
+  }
+
+  nearest_ones = scale.map(note => nearest(note, choices))
+  if different(nearest_ones).size >= fewest_flutes or scale.size < fewest_flutes {
+    return nearest_ones
+  }
+
+  spread = List.filled_by(scale.size, place => choices[place * choices.size / scale.size])
+
+  // The lowest note, the middle one and the highest get three different flutes.
+  spec middle = scale.size / 2
+  prove 0 < middle * choices.size / scale.size < (scale.size - 1) * choices.size / scale.size
+  prove Int(spread[0]) < Int(spread[middle]) < Int(spread[scale.size - 1])
+  prove spread.has(spread[0]) and spread.has(spread[middle]) and spread.has(spread[scale.size - 1])
+  spread
+}
+
+fn nearest(wanted: Flute, choices: [Flute]) -> Flute {
+  choices.min_by(flute => (Int(flute) - Int(wanted)).abs()) else panic("there are no flutes")
 }

@@ -18,6 +18,18 @@ test "a fitted flute isn't used if the wind can't reach it" {
   expect flutes_of(arrange(tune, kit, 850)) == [:xang, :xang, :xe, :u, :xang]
 }
 
+// Three notes on five flutes go to flutes 0, 5 ÷ 3 and 10 ÷ 3.
+test "a tune that's spread keeps its order and the lengths of its notes" {
+  melody = arrange([[:xang, :ho, :xu], [], [:ho, :xang]], Kit([:xang, :xe, :cong, :liu, :u]), 680)
+    else panic("it's playable")
+  expect flutes_of(melody) == [:liu, :xang, :xe, :xang, :liu]
+  expect melody.notes.map(note => note.length) == [:short, :short, :long, :short, :long]
+}
+
+test "a tune that's written on two notes isn't spread" {
+  expect flutes_of(arrange([[:ho, :xu, :ho]], Kit([:cong, :liu, :u]), 680)) == [:cong, :cong, :cong]
+}
+
 test "there's no melody for two flutes" {
   expect arrange(tune, Kit([:ho, :xu, :liu, :u]), 400) is none
 }

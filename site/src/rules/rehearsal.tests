@@ -47,10 +47,10 @@ test "tonight can be won on any day, with any flutes that give a tune" (day: u16
   expect can_be_won(melodies[Int(choice) % melodies.size], setting.sky)
 }
 
-test "Harvest Moon keeps all its trees and calms for Hò, Xự and Xang" {
+test "Harvest Moon keeps all its trees and calms for Xự, Xang and Cống" {
   setting = Evening.moon.setting(0)
   melody =
-    arrange(setting.tune, Kit([:ho, :xu, :xang]), setting.sky.wind) else panic("it has no melody")
+    arrange(setting.tune, Kit([:xu, :xang, :cong]), setting.sky.wind) else panic("it has no melody")
   expect Flight(melody, setting.sky).air != setting.sky
   expect rehearse(melody, setting.sky)?.fresh.air == setting.sky
 }
@@ -58,6 +58,14 @@ test "Harvest Moon keeps all its trees and calms for Hò, Xự and Xang" {
 test "a course is still offered when every layout has to leave something out" {
   setting = Evening.lotus.setting(0)
   melody =
-    arrange(setting.tune, Kit([:ho, :xu, :cong]), setting.sky.wind) else panic("it has no melody")
+    arrange(setting.tune, Kit([:xang, :cong, :u]), setting.sky.wind) else panic("it has no melody")
   expect setting.sky.obstacle_count() == 3 and rehearse(melody, setting.sky)?.obstacle_count() == 2
+}
+
+test "such a course leaves out as few as it must" {
+  setting = Evening.moon.setting(0)
+  melody =
+    arrange(setting.tune, Kit([:ho, :xu, :xang]), setting.sky.wind) else panic("it has no melody")
+  expect setting.sky.obstacle_count() == 5 and Flight(melody, setting.sky).air.obstacle_count() == 3
+  expect rehearse(melody, setting.sky)?.obstacle_count() == 4
 }
