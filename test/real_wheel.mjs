@@ -3,7 +3,8 @@
 import { equal } from "node:assert/strict";
 import { checkPage } from "./chromium.mjs";
 
-const ctrl = 2;
+// DevTools gives the keys that are held as these bits. Alt is 1, and Shift is 8.
+const [ctrl, meta] = [2, 4];
 
 // This runs in the page.
 async function takeOff() {
@@ -30,4 +31,11 @@ await checkPage(async ({ send, run }) => {
   equal(await scroll(100, ctrl), 0, "Ctrl and the wheel worked the line");
   equal(await scroll(100, 0), 10);
   equal(await line(), 50);
+
+  for (let held = 0; held < 16; held++) {
+    for (const pixelsUp of [100, -100]) {
+      const meters = held & (ctrl | meta) ? 0 : pixelsUp / 10;
+      equal(await scroll(pixelsUp, held), meters, `the wheel is wrong with keys ${held} held`);
+    }
+  }
 });

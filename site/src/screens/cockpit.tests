@@ -44,6 +44,16 @@ test "scrolling up lets out line" {
   expect tab.value("Line") == "100"
 }
 
+// test/real_wheel.mjs asks the same of the wheel.
+test "a key doesn't work the line while Ctrl or Meta is held" {
+  tab = take_off()
+  held = each("ctrl", "meta", "shift")
+  tab.key_down(held)
+  tab.key_down(each("up", "down", "w", "s"))
+  wait(300ms)
+  expect (tab.value("Line") == "90") == (held != "shift")
+}
+
 test "a pause stops the kite and the clock, and forgets the keys that were held" {
   tab = take_off()
   wait(1500ms)
