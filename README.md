@@ -32,7 +32,8 @@ m that are fitted and in reach, rounded down. The count of notes and their lengt
 | Pause | The button | Escape | The button |
 
 The keys give 80% of the rudder, so that a tap is easier to judge. The pointer and the pilot have all
-of it.
+of it. With Ctrl or Meta held, the wheel and the keys are the browser's, so zooming leaves the line
+alone.
 
 Diving and a longer line add airspeed. Climbing and tight turns shed it. Fly along the bright ribbon
 with its flute sounding until the ring closes, which takes 1 second, or 1.6 at the end of a phrase. If

@@ -22,12 +22,17 @@ fn hear_key(event: KeyEvent) {
   event.prevent_default()
 }
 
+// Ctrl or Meta with the wheel zooms the page, and a pinch on a trackpad arrives that way too.
+fn hear_wheel(event: PointerEvent) {
+  if game.is_flying and not event.ctrl and not event.meta { hands.turn_wheel(event.dy) }
+}
+
 view Page() {
   <main
     class="game dark evening-{plan.evening.name}"
     on.keydown={hear_key(event)}
     on.keyup={hands.release(event.code)}
-    on.wheel={if game.is_flying { hands.turn_wheel(event.dy) }}
+    on.wheel={hear_wheel(event)}
   >
     match game.screen {
       :home => <Home/>
