@@ -169,6 +169,17 @@ test "a flight is saved as a sound file" {
   expect tab.is_enabled("Save as WAV")
 }
 
+test "Save as WAV keeps the focus, and does nothing more for a press while it's saving" {
+  set_time_limit(2m)
+  tab = open_game()
+  tab.click("Listen first")
+  tab.press_in("Save as WAV", "enter")
+  expect tab.is_focused("Saving…")
+  tab.press("enter")
+  wait(1s)
+  expect tab.downloads().size == 1 and tab.is_focused("Save as WAV")
+}
+
 // A test's clock starts on 2027-03-01.
 fn open_tonight(day_of_march: Int) -> BrowserTab {
   tab = open_game()
