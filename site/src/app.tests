@@ -1,5 +1,5 @@
-import test_tabs { BrowserTab, css, open_tab }
-import ./helpers { Silent, open_game }
+import test_tabs { BrowserTab, css, open_tab, wait }
+import ./helpers { Silent, button_names, open_game }
 
 with test_tabs, Loudspeaker = Silent {}
 
@@ -24,6 +24,24 @@ test "each screen fits a small phone" {
   tab.click("Pause")
   tab.click("Land and listen")
   expect fits_across(tab, 340)
+}
+
+test "a button that leaves the player on the same screen keeps the focus" {
+  set_time_limit(3m)
+  tab = open_game()
+  way_in: Text? = each(none, "Fly the tune", "Listen first")
+  if way_in is some(name) { tab.click(name) }
+  (names, buttons) = (button_names(tab), tab.count(css("button")))
+  pressed = names[each(0..names.size)].replace(", on", "")
+  tab.press_in(pressed, "enter")
+  if tab.count(css("button")) != buttons { return }
+
+  // The button may have another name for a while, or for good.
+  expect tab.count(css("button:focus")) == 1
+  new_name = tab.name_of(css("button:focus"))
+  expect new_name == pressed or not names.has(new_name)
+  wait(200ms)
+  expect tab.is_focused(new_name) or tab.is_focused(pressed)
 }
 
 test "a damaged journal is treated as an empty one" {

@@ -33,6 +33,12 @@ pub fn take_off() -> BrowserTab {
   tab
 }
 
+// The screen's text has each button as "[Name]", "[Name: its text, on]" or "[Name, disabled]".
+pub fn button_names(tab: BrowserTab) -> List<Text> {
+  buttons = tab.screen().split('[').list()[1..].map(part => Text(part.cut(']').0))
+  buttons.filter(button => not button.ends_with("disabled")).map(button => Text(button.cut(':').0))
+}
+
 // Leaves just these flutes on the kite.
 pub fn fit(tab: BrowserTab, flutes: [Flute]) {
   fitted = tab.texts(css(".flute[aria-pressed=true] b"))

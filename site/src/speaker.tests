@@ -1,5 +1,5 @@
 import test_tabs { BrowserTab, css, wait }
-import ./helpers { Silent, chord_heard, fit, open_game, plucks_heard, take_off }
+import ./helpers { Silent, button_names, chord_heard, fit, open_game, plucks_heard, take_off }
 import ./music/synth { Breath, Synth }
 import ./rules/flutes { Flute }
 
@@ -133,12 +133,6 @@ test "going back to a flight after a call wakes the loudspeaker" {
 }
 
 fn is_blowing() -> Bool { Loudspeaker.blow.calls.last()?.args.breath is not none }
-
-// The screen's text has each button as "[Name]", "[Name: its text, on]" or "[Name, disabled]".
-fn button_names(tab: BrowserTab) -> List<Text> {
-  buttons = tab.screen().split('[').list()[1..].map(part => Text(part.cut(']').0))
-  buttons.filter(button => not button.ends_with("disabled")).map(button => Text(button.cut(':').0))
-}
 
 test "on every silent screen, any button that starts a sound wakes the loudspeaker" {
   set_time_limit(3m)

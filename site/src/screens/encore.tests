@@ -180,6 +180,15 @@ test "Save as WAV keeps the focus, and does nothing more for a press while it's 
   expect tab.downloads().size == 1 and tab.is_focused("Save as WAV")
 }
 
+test "the focus stays where the player moves it during a save" {
+  tab = take_off()
+  land(tab)
+  tab.press_in("Save as WAV", "enter")
+  tab.press("tab")
+  wait(1s)
+  expect tab.downloads().size == 1 and tab.is_focused("Fly again")
+}
+
 // A test's clock starts on 2027-03-01.
 fn open_tonight(day_of_march: Int) -> BrowserTab {
   tab = open_game()
