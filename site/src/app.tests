@@ -41,7 +41,7 @@ test "a button that leaves the player on the same screen keeps the focus" {
   new_name = tab.name_of(css("button:focus"))
   expect new_name == pressed or not names.has(new_name)
   wait(200ms)
-  expect tab.is_focused(new_name) or tab.is_focused(pressed)
+  expect [new_name, pressed].has(tab.name_of(css("button:focus")))
 }
 
 test "a damaged journal is treated as an empty one" {

@@ -33,7 +33,8 @@ pub view Encore() {
       <span role="timer">
         "{minutes_and_seconds(playback.position_ms)} / {minutes_and_seconds(playback.length_ms)}"
       </span>
-      <button disabled={playback.save.running} on.click={playback.save()}>
+      // A disabled button would lose the focus. The save itself ignores a second press.
+      <button aria-disabled={playback.save.running} on.click={playback.save()}>
         <Icon name={icons.download}/>
         if playback.save.running { "Saving…" } else { "Save as WAV" }
       </button>

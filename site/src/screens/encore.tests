@@ -180,6 +180,17 @@ test "Save as WAV keeps the focus, and does nothing more for a press while it's 
   expect tab.downloads().size == 1 and tab.is_focused("Save as WAV")
 }
 
+test "holding Enter on Save as WAV saves one file" {
+  tab = take_off()
+  land(tab)
+  tab.focus("Save as WAV")
+  tab.key_down("enter")
+  wait(1s)
+  tab.key_repeat("enter")
+  wait(1s)
+  expect tab.downloads().size == 1
+}
+
 test "the focus stays where the player moves it during a save" {
   tab = take_off()
   land(tab)
