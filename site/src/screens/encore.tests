@@ -1,4 +1,4 @@
-import test_tabs { BrowserTab, css, role, wait }
+import test_tabs { BoundingBox, BrowserTab, css, role, wait }
 import ../helpers {
   Silent, chord_heard, fit, kite_at, open_game, play_notes, plucks_heard, take_off,
 }
@@ -232,4 +232,32 @@ test "the player is given the course that the pilot flew" {
   shown = tab.attribute(css(".next .lane"), "d") else panic("there's no second ribbon")
   tab.click("Fly it yourself")
   expect tab.attribute(css(".next .lane"), "d") == shown
+}
+
+// Whether it's inside the window, below the heading and above the piano roll.
+fn is_in_view(tab: BrowserTab, box: BoundingBox) -> Bool {
+  (heading, roll) = (tab.bounding_box(css(".verdict")), tab.bounding_box(css(".roll")))
+  0.0 <= box.x
+    and box.x + box.width <= tab.bounding_box(css("main")).width
+    and heading.y + heading.height <= box.y
+    and box.y + box.height <= roll.y
+}
+
+test "a phone shows the whole of a flight at its end, and a close view while it plays" {
+  set_time_limit(2m)
+  tab = open_game()
+  tab.resize(390, 844)
+  tab.click("Harvest Moon")
+  tab.click("Listen first")
+  close_view = tab.bounding_box(css(".world")).width
+  expect close_view.is_near(783.0, 1.0)
+  tab.type("Position", "81400")
+
+  // A star swells for a moment as it appears.
+  tab.set_reduced_motion(true)
+  stars = tab.bounding_boxes(css(".star"))
+  expect stars.size == 16 and stars.count(star => is_in_view(tab, star)) == 16
+  expect is_in_view(tab, tab.bounding_box(css(".whole-path")))
+  tab.click("Play it back")
+  expect tab.bounding_box(css(".world")).width == close_view
 }
