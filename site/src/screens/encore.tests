@@ -2,6 +2,8 @@ import test_tabs { BoundingBox, BrowserTab, css, role, wait }
 import ../helpers {
   Silent, chord_heard, fit, kite_at, open_game, play_notes, plucks_heard, take_off,
 }
+import ../rules/geometry { at }
+import ../rules/sky
 import ../speaker { Loudspeaker }
 
 with test_tabs, Loudspeaker = Silent {}
@@ -260,4 +262,37 @@ test "a phone shows the whole of a flight at its end, and a close view while it 
   expect is_in_view(tab, tab.bounding_box(css(".whole-path")))
   tab.click("Play it back")
   expect tab.bounding_box(css(".world")).width == close_view
+}
+
+// The part of the window that holds every point that a kite can get to.
+fn reach_on_screen(tab: BrowserTab) -> BoundingBox {
+  world = tab.bounding_box(css(".world"))
+  (near, far) = (at(-1e6, -1e6), at(1e6, 1e6))
+  corner = sky.kept_in_sight(near) * (world.width / sky.width)
+  size = sky.kept_in_sight(far) * (world.width / sky.width) - corner
+  BoundingBox { x: world.x + corner.x, y: world.y + corner.y, width: size.x, height: size.y }
+}
+
+// The heading and the buttons take more room after a flight, and most after a finished one.
+test "wherever a kite went, its whole path is in view in a window of any shape" {
+  set_time_limit(4m)
+  tab = open_game()
+  way_in = each("Listen first", "Fly freely", "Fly the tune")
+  tab.click(way_in)
+  if way_in == "Listen first" {
+    tab.type("Position", tab.attribute("Position", "max") else panic("the slider has no end"))
+  } else {
+    if way_in == "Fly the tune" { play_notes(tab, each(0, 7)) }
+    land(tab)
+  }
+
+  for (width, height) in [
+    (340, 640), (390, 844), (667, 375), (844, 390), (768, 1024), (1024, 768), (1280, 800),
+    (1920, 700),
+  ] {
+    tab.resize(width, height)
+    reach = reach_on_screen(tab)
+    expect is_in_view(tab, reach)
+    expect reach.width > 0.9 * F64(width) or reach.height > 0.3 * F64(height)
+  }
 }
