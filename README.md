@@ -48,6 +48,9 @@ lights one lantern, keeping clear of trees and calms a second, and beating the t
 browser remembers your best count for each evening. "Listen first" plays the course as a pilot flies
 it, and "Fly freely" has no ribbons.
 
+At the end of a playback the whole path is drawn, and the picture shrinks to show all of it between the
+heading and the piano roll. Until then, and in a flight, a narrow screen keeps close to the kite.
+
 Flights and fitted flutes aren't stored. "Save as WAV" is how a flight is kept, and one that isn't
 saved is gone after a reload, or once you leave it. Pressing an evening, even the one that's chosen,
 is how its own flutes come back. Each new "Tonight" brings its own too.

@@ -53,6 +53,10 @@ body { margin: 0; background: var(--land); }
   translate: calc(max(0px, var(--spare) / 2) + var(--pan) * min(0px, var(--spare)));
 }
 
+/* To show a whole path, it's never wider than the stage. Of the 810 above the stage's bottom edge,
+   no kite gets into the top 60. */
+.world.whole { --width: min(100cqw, 100cqh * 1600 / 750); }
+
 /* Each drawing is a layer of its own, so that the still ones aren't painted again at every frame. */
 .world > svg {
   position: absolute;

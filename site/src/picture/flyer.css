@@ -13,3 +13,6 @@
 .trail path { fill: none; stroke: var(--tone); }
 .trail .flute-none { stroke-opacity: 0.25; }
 .whole-path { stroke-width: 2.5; stroke-linejoin: round; opacity: 0.6; }
+
+/* A phone draws the whole sky at a quarter of its size. */
+@container (max-width: 760px) or (max-height: 360px) { .whole-path { stroke-width: 4.5; } }

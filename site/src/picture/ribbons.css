@@ -20,6 +20,9 @@
 .star { fill: var(--tone); opacity: 0.85; }
 .burst { fill: none; stroke: var(--tone); stroke-width: 3; opacity: 0; }
 
+/* A phone draws the whole sky at a quarter of its size. */
+@container (max-width: 760px) or (max-height: 360px) { :global(.whole) .star { scale: 1.8; } }
+
 @media (prefers-reduced-motion: no-preference) {
   .star { animation: kindle 1.6s ease-out; }
   .burst { animation: burst 1.2s ease-out; }

@@ -30,7 +30,7 @@ pub view Scene(
   // A narrow screen looks a little ahead of the kite.
   live pan = ((frame.position.x + 70.0 * frame.heading.cos() - 350.0) / 900.0).clamp(0.0, 1.0)
 
-  <div class="world" style.--pan={@pan}>
+  <div class="world" class.whole={shows_path} style.--pan={@pan}>
     <Landscape dusk={@dusk}/>
     <Obstacles air={flown.air}/>
     <svg

@@ -1,7 +1,12 @@
+.encore { position: absolute; inset: 0; display: grid; grid-template: auto minmax(0, 1fr) auto / minmax(0, 1fr); }
 .stage { bottom: 11rem; }
+
+/* The whole path gets just the room between the heading and the deck, however tall they are. */
+.stage.between { grid-row: 2 / 3; bottom: 0; }
+
 .corner { position: absolute; top: 0.9rem; right: 1.2rem; }
 
-.verdict { position: absolute; inset: 0.9rem 0.8rem auto; text-align: center; text-shadow: 0 0 6px var(--land), 0 0 3px var(--land); }
+.verdict { position: relative; margin: 0.9rem 0.8rem 0; text-align: center; text-shadow: 0 0 6px var(--land), 0 0 3px var(--land); }
 .verdict p { margin: 0; color: var(--gold); }
 h1 { margin: 0 2.8rem; font-size: clamp(1.4rem, 4vw, 2.1rem); }
 
@@ -22,8 +27,8 @@ h1 { margin: 0 2.8rem; font-size: clamp(1.4rem, 4vw, 2.1rem); }
 .lanterns .earned { color: var(--paper); }
 
 .deck {
-  position: absolute;
-  inset: auto 0 0;
+  position: relative;
+  grid-row: 3;
   display: grid;
   gap: 0.7rem;
   padding: 0.8rem max(1rem, 50% - 32rem) 0.9rem;
@@ -45,7 +50,7 @@ h1 { margin: 0 2.8rem; font-size: clamp(1.4rem, 4vw, 2.1rem); }
 
 @media (max-height: 480px) {
   .stage { bottom: 7rem; }
-  .verdict { top: 0.3rem; }
+  .verdict { margin-top: 0.3rem; }
   .verdict p { display: none; }
   .lanterns { --lantern-height: 1.2rem; margin-top: 0; }
   .deck { gap: 0.4rem; padding-bottom: 0.4rem; }

@@ -12,43 +12,45 @@ import ./mute { MuteButton }
 import ./roll { Roll }
 
 pub view Encore() {
-  <div class="stage">
-    <Scene
-      flown={playback.piece}
-      clock_ms={playback.position_ms}
-      frame={playback.frame}
-      shows_path={playback.is_at_end}
-    />
-  </div>
-  <header class="verdict">
-    <p>{plan.evening.title}</p>
-    <h1>{heading()}</h1>
-    if game.screen == :encore and not playback.piece.is_free() { <Lanterns/> }
-  </header>
-  <div class="corner"><MuteButton/></div>
-  <footer class="deck">
-    <Roll flown={playback.piece}><Playhead/></Roll>
-    <div class="buttons">
-      <PlayButton/>
-      <span role="timer">
-        "{minutes_and_seconds(playback.position_ms)} / {minutes_and_seconds(playback.length_ms)}"
-      </span>
-      // A disabled button would lose the focus. The save itself ignores a second press.
-      <button aria-disabled={playback.save.running} on.click={playback.save()}>
-        <Icon name={icons.download}/>
-        if playback.save.running { "Saving…" } else { "Save as WAV" }
-      </button>
-      <button on.click={game.launch(game.mode)}>
-        if game.screen == :example { "Fly it yourself" } else { "Fly again" }
-      </button>
-      <button on.click={game.go_home()}>"Choose an evening"</button>
-      if next_evening() is some(next) {
-        <button on.click={game.go_on_to(next)}>
-          "Next evening" <Icon name={icons.arrow_right}/>
-        </button>
-      }
+  <div class="encore">
+    <div class="stage" class.between={playback.is_at_end}>
+      <Scene
+        flown={playback.piece}
+        clock_ms={playback.position_ms}
+        frame={playback.frame}
+        shows_path={playback.is_at_end}
+      />
     </div>
-  </footer>
+    <header class="verdict">
+      <p>{plan.evening.title}</p>
+      <h1>{heading()}</h1>
+      if game.screen == :encore and not playback.piece.is_free() { <Lanterns/> }
+    </header>
+    <div class="corner"><MuteButton/></div>
+    <footer class="deck">
+      <Roll flown={playback.piece}><Playhead/></Roll>
+      <div class="buttons">
+        <PlayButton/>
+        <span role="timer">
+          "{minutes_and_seconds(playback.position_ms)} / {minutes_and_seconds(playback.length_ms)}"
+        </span>
+        // A disabled button would lose the focus. The save itself ignores a second press.
+        <button aria-disabled={playback.save.running} on.click={playback.save()}>
+          <Icon name={icons.download}/>
+          if playback.save.running { "Saving…" } else { "Save as WAV" }
+        </button>
+        <button on.click={game.launch(game.mode)}>
+          if game.screen == :example { "Fly it yourself" } else { "Fly again" }
+        </button>
+        <button on.click={game.go_home()}>"Choose an evening"</button>
+        if next_evening() is some(next) {
+          <button on.click={game.go_on_to(next)}>
+            "Next evening" <Icon name={icons.arrow_right}/>
+          </button>
+        }
+      </div>
+    </footer>
+  </div>
 }
 
 fn heading() -> Text {
