@@ -1,5 +1,5 @@
 import test_tabs { BrowserTab, css, open_tab, wait }
-import ./helpers { Silent, button_names, open_game }
+import ./helpers { Silent, button_names, fit, open_game }
 
 with test_tabs, Loudspeaker = Silent {}
 
@@ -42,6 +42,34 @@ test "a button that leaves the player on the same screen keeps the focus" {
   expect new_name == pressed or not names.has(new_name)
   wait(200ms)
   expect [new_name, pressed].has(tab.name_of(css("button:focus")))
+}
+
+fn times_to_beat(tab: BrowserTab) -> List<Text> { tab.texts(css(".to-beat")) }
+
+test "Harvest Moon's time to beat is shown before, during and after a flight" {
+  tab = open_game()
+  tab.click("Harvest Moon")
+  expect times_to_beat(tab) == ["Time to beat 1:39"]
+  tab.click("Fly the tune")
+  wait(1s)
+  expect times_to_beat(tab) == ["Time to beat 1:39"]
+  tab.click("Pause")
+  tab.click("Land and listen")
+  expect tab.texts(css(".lanterns li"))[2] == "Not lit: Under 1:39"
+}
+
+test "there's no time to beat in a free flight, or without a course" {
+  tab = open_game()
+  tab.click("Harvest Moon")
+  expect times_to_beat(tab).size == 1
+  tab.click("Fly freely")
+  expect times_to_beat(tab) == []
+  tab.click("Pause")
+  tab.click("Land and listen")
+  expect not tab.screen().contains("1:39")
+  tab.click("Choose an evening")
+  fit(tab, [:xu, :xang])
+  expect times_to_beat(tab) == []
 }
 
 test "a damaged journal is treated as an empty one" {
