@@ -9,7 +9,7 @@ test "the page opens ready to fly" {
 }
 
 fn fits_across(tab: BrowserTab, width: Int) -> Bool {
-  tab.bounding_boxes(css("button, h1, .bar, .beads, .roll"))
+  tab.bounding_boxes(css("button, h1, .bar, .beads, .roll, .to-beat"))
     .all(box => 0.0 <= box.x and box.x + box.width <= F64(width))
 }
 
@@ -70,6 +70,20 @@ test "there's no time to beat in a free flight, or without a course" {
   tab.click("Choose an evening")
   fit(tab, [:xu, :xang])
   expect times_to_beat(tab) == []
+}
+
+test "the time that's shown beforehand is the one that the lantern asks for" {
+  set_time_limit(3m)
+  tab = open_game()
+  evenings = tab.texts(css(".evening .title"))
+  tab.click(evenings[each(0..evenings.size)])
+  if each(false, true) { tab.click("Xê") }
+  promised = times_to_beat(tab)
+  tab.click("Fly the tune")
+  expect times_to_beat(tab) == promised
+  tab.click("Pause")
+  tab.click("Land and listen")
+  expect promised == [tab.texts(css(".lanterns li"))[2].replace("Not lit: Under", "Time to beat")]
 }
 
 test "a damaged journal is treated as an empty one" {
