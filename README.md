@@ -48,6 +48,9 @@ lights one lantern, keeping clear of trees and calms a second, and beating the t
 browser remembers your best count for each evening. "Listen first" plays the course as a pilot flies
 it, and "Fly freely" has no ribbons.
 
+The time to beat is a quarter more than the pilot's. It's on the first screen whenever there's a
+course, and by the clock in any flight but a free one.
+
 At the end of a playback the whole path is drawn, and the picture shrinks to show all of it between the
 heading and the piano roll. Until then, and in a flight, a narrow screen keeps close to the kite.
 

@@ -14,6 +14,7 @@
 
 .top-bar .row { flex-shrink: 0; max-width: 60%; flex-wrap: nowrap; }
 .top-bar :global(button) { pointer-events: auto; }
+.clock { display: flex; align-items: baseline; gap: 0.8rem; }
 
 .melody { display: flex; flex-wrap: wrap; align-items: center; gap: 0 1rem; min-width: 0; min-height: 2.25rem; }
 .beads { display: flex; align-items: end; gap: 0.25rem; min-width: 0; height: 2.25rem; }
@@ -80,6 +81,10 @@
   .bead { width: 0.55rem; height: 0.55rem; }
   .bead.long { width: 0.9rem; margin-right: 0.1rem; }
   .beads { gap: 0.15rem; }
+
+  /* The beads need the width, so the time to beat hangs just under the clock and the buttons. */
+  .top-bar .row { position: relative; }
+  .clock :global(.to-beat) { position: absolute; top: calc(100% + 0.3rem); right: 0; }
 }
 
 /* A phone on its side has no height to spare. */

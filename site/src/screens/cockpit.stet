@@ -9,6 +9,7 @@ import ../rules/wind { longest_line, shortest_line }
 import ../words { minutes_and_seconds }
 import ./gauge { Gauge }
 import ./mute { MuteButton }
+import ./to_beat { TimeToBeat }
 
 pub view Cockpit() {
   <div class="stage">
@@ -25,9 +26,12 @@ pub view Cockpit() {
   <header class="top-bar">
     <Beads notes={game.flown.tally.melody.notes} credited={game.flown.tally.credits.size}/>
     <div class="row">
-      <span role="timer">
-        {minutes_and_seconds(game.flown.finished_ms() else game.flown.tally.clock_ms)}
-      </span>
+      <div class="clock">
+        <span role="timer">
+          {minutes_and_seconds(game.flown.finished_ms() else game.flown.tally.clock_ms)}
+        </span>
+        if not game.flown.is_free() { <TimeToBeat/> }
+      </div>
       <MuteButton/>
       <button class="icon" aria-label="Pause" on.click={game.pause()}>
         <Icon name={icons.pause}/>

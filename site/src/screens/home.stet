@@ -12,6 +12,7 @@ import ../rules/flutes { in_meters_a_second }
 import ./lantern { LanternIcon }
 import ./mute { MuteButton }
 import ./rack { Rack }
+import ./to_beat { TimeToBeat }
 
 pub view Home() {
   // The day moves on only here, so that a flight and its lanterns belong to the night it began on.
@@ -77,7 +78,10 @@ view Preview() {
 
 view Evenings() {
   <section aria-label="Evening">
-    <h2>"Choose an evening"</h2>
+    <div class="heading">
+      <h2>"Choose an evening"</h2>
+      if plan.has_course { <TimeToBeat/> }
+    </div>
     <div class="evenings">
       for evening in Evening.all key evening.name {
         <button
