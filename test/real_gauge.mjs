@@ -15,9 +15,11 @@ async function holdGauge(evening) {
   await until("the pause", () => button("Keep flying"));
 }
 
+// The whole pixels that are inside an element.
 function boxOf(selector) {
-  const { x, y, width, height } = document.querySelector(selector).getBoundingClientRect();
-  return { x, y, width, height };
+  const { left, top, right, bottom } = document.querySelector(selector).getBoundingClientRect();
+  const [x, y] = [Math.ceil(left), Math.ceil(top)];
+  return { x, y, width: Math.floor(right) - x, height: Math.floor(bottom) - y };
 }
 
 function moveNeedle(x) {
@@ -32,9 +34,26 @@ await checkPage(async ({ send, run }) => {
     return (await send("Page.captureScreenshot", { clip: { ...box, scale: 1 } })).data;
   };
 
-  await run(holdGauge, "First Breeze");
-  await run(() => document.querySelector(".bar.flute-ho").classList.add("sounding"));
-  const name = await run(boxOf, ".bar.flute-ho span");
-  const middle = name.x + name.width / 2;
-  ok((await picture(name, middle)) === (await picture(name, null)), "the needle hides Hò");
+  // Between them, these two evenings carry all seven flutes.
+  for (const [evening, width] of [["First Breeze", 390], ["Before the Rain", 1024]]) {
+    await send("Emulation.setDeviceMetricsOverride", { width, height: 640, deviceScaleFactor: 1, mobile: false });
+    await run(holdGauge, evening);
+    const bars = await run(() => [...document.querySelectorAll(".bar:not(.drone)")].map((bar) => `.bar.${bar.className.match(/flute-\w+/)}`));
+    ok(bars.length >= 4, "the gauge has lost its bars");
+
+    for (const bar of bars) {
+      const [name, scale] = [await run(boxOf, `${bar} span`), await run(boxOf, ".scale")];
+      for (const isLit of [false, true]) {
+        await run((bar, isLit) => document.querySelector(bar).classList.toggle("sounding", isLit), bar, isLit);
+        const clear = await picture(name, null);
+        for (const share of [0.25, 0.5, 0.75]) {
+          ok((await picture(name, name.x + share * name.width)) === clear, `the needle hides the name on ${bar}`);
+        }
+      }
+
+      ok((await picture(scale, name.x + name.width / 2)) !== (await picture(scale, null)), `${bar} hides the needle`);
+    }
+
+    await run(() => click("Choose an evening"));
+  }
 });
