@@ -20,6 +20,9 @@
 .bar.due { outline: 2px solid var(--tone); }
 .bar.sounding { background: var(--tone); color: var(--ink); }
 
+/* The needle passes behind a name. */
+.bar:not(.drone) span { z-index: 1; background: inherit; }
+
 .bar.drone { top: 3.15rem; height: 0.2rem; place-content: start end; font-size: 0.7rem; font-weight: 400; }
 .bar.drone span { margin-top: 0.4rem; color: var(--dim); }
 .bar.drone.lower { top: 3.4rem; justify-content: start; }
