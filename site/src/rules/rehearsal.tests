@@ -26,6 +26,21 @@ test "a course that the pilot can't fly cleanly is laid out again" {
   }
 }
 
+// Of a century's tunes that are spread, none needs more than the three layouts that these do.
+test "the tunes that are hardest to lay out once they're spread still have a course" {
+  nights: List<(Int, List<Flute>)> = [
+    (22_164, [:xu, :xe, :liu, :u]),
+    (23_511, [:xu, :cong, :liu, :u]),
+    (27_372, [:xang, :cong, :u]),
+  ]
+  for (day, flutes) in nights {
+    setting = Evening.tonight.setting(day)
+    melody = arrange(setting.tune, Kit(flutes), setting.sky.wind) else panic("it has no melody")
+    expect try_layout(melody, setting.sky, usual_margin) is none
+    expect can_be_won(melody, setting.sky)
+  }
+}
+
 test "a course that she can fly is left as it is" {
   for evening in Evening.all {
     fresh = launch(evening)
