@@ -1,10 +1,10 @@
 // The evenings that can be flown: five that are written by hand, and one that changes every day.
 import random { Rng }
-import ./flutes { Flute, Kit, rack }
+import ./flutes { Flute, Kit, is_rising, rack }
 import ./geometry { Circle, at }
-import ./melody { Phrase }
+import ./melody { Phrase, has_three_different }
 import ./sky { Sky, Species, Tree }
-import ./wind { Wind, reach }
+import ./wind { Wind, four_flutes_are_in_reach, reach }
 
 pub table Evening | title: Str         | story: Str {
   breeze          | "First Breeze"     | "An open sky and a short tune. Learn what a dive and a climb sound like."
@@ -20,6 +20,9 @@ pub data Setting { sky: Sky, tune: List<Phrase>, kit: Kit }
 
 // The day is any number that changes daily, and matters only to :tonight.
 pub fn Evening.setting(self, day: Int) -> Setting {
+  // Every tune is written with three different notes or more, and so is played on three flutes.
+  claim has_three_different(result.tune.flat_map(phrase => phrase))
+
   match self {
     :breeze => Setting {
       sky: Sky { wind: 500, gustiness: 0.2, trees: [tree(:banyan, 150.0, 650.0, 95.0)] },
@@ -92,9 +95,27 @@ fn tree(species: Species, x: F64, y: F64, radius: F64) -> Tree {
 fn calm(x: F64, y: F64, radius: F64) -> Circle { Circle { center: at(x, y), radius } }
 
 fn invent_setting(day: Int) -> Setting {
+  claim has_three_different(result.tune.flat_map(phrase => phrase))
+
   var rng = random.new(day)
   wind = Wind(rng.between(45, 85) * 10)
-  kit = Kit(rng.sample(rack.filter(flute => reach(wind, flute) == :within), 5))
+  in_reach = rack.filter(flute => reach(wind, flute) == :within)
+  proof four_flutes_are_in_reach(wind)
+  prove in_reach.has(:xang) and in_reach.has(:xe) and in_reach.has(:cong)
+  prove in_reach.has(:xu) or in_reach.has(:u)
+  prove in_reach.size >= 4
+  drawn = rng.sample(in_reach, 5)
+  kit = Kit(drawn)
+  prove drawn[0] != drawn[1]
+    and drawn[0] != drawn[2]
+    and drawn[0] != drawn[3]
+    and drawn[1] != drawn[2]
+    and drawn[1] != drawn[3]
+    and drawn[2] != drawn[3]
+  prove kit.fitted.has(drawn[0])
+    and kit.fitted.has(drawn[1])
+    and kit.fitted.has(drawn[2])
+    and kit.fitted.has(drawn[3])
   Setting { sky: invent_sky(edit rng, wind), tune: compose(edit rng, kit.fitted), kit }
 }
 
@@ -115,13 +136,21 @@ fn invent_sky(edit rng: Rng, wind: Wind) -> Sky {
 
 // A call, an answer, and the call again, which this time comes home to the lowest flute.
 fn compose(edit rng: Rng, flutes: [Flute]) -> List<Phrase> {
+  proved require is_rising(flutes) and flutes.size >= 4
+  claim has_three_different(result.flat_map(phrase => phrase))
+
   call = wander(edit rng, flutes, 1)
   answer = wander(edit rng, flutes, flutes.size - 2)
-  [call, answer, call[..2] + [flutes[1], flutes[0]]]
+  tune: List<Phrase> = [call, answer, call[..2] + [flutes[1], flutes[0]]]
+  spec notes = tune.flat_map(phrase => phrase)
+  prove notes.has(flutes[0]) and notes.has(flutes[1]) and notes.has(flutes[flutes.size - 2])
+  tune
 }
 
 // Four notes that move by a step or two, and never stay where they are.
 fn wander(edit rng: Rng, flutes: [Flute], first: Int) -> Phrase {
+  claim result.size == 4 and result[0] == flutes[first]
+
   var phrase: Phrase = [flutes[first]], place = first
   while phrase.size < 4 {
     next = place + [-2, -1, -1, 1, 1, 2][rng.below(6)]

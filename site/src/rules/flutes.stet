@@ -21,6 +21,11 @@ pub table Flute | label: Str | pitch: Str | hertz: F64 | slowest: Airspeed | fas
 pub const rack: List<Flute> = [:ho, :xu, :xang, :xe, :cong, :liu, :u]
 pub const most_fitted = 5
 
+// Their places in the table are in order of pitch, so the rules compare those.
+claim every one in rack {
+  every other in rack { (Int(one) < Int(other)) == (one.hertz < other.hertz) }
+}
+
 pub fn Flute.is_drone(self) -> Bool { self is :mother | :father }
 pub fn Flute.sweet_spot(self) -> Airspeed { (@slowest + @fastest) / 2 }
 pub fn Flute.speaks_at(self, airspeed: Airspeed) -> Bool { @slowest <= airspeed <= @fastest }
@@ -29,10 +34,14 @@ pub fn Flute.speaks_at(self, airspeed: Airspeed) -> Bool { @slowest <= airspeed 
 pub type Kit { pub readonly fitted: List<Flute> }
   claim @fitted.size <= most_fitted
   claim every flute in @fitted { not flute.is_drone() }
-  // They're listed once each, lowest first.
-  claim every later in 0..@fitted.size {
-    every earlier in 0..later { Int(@fitted[earlier]) < Int(@fitted[later]) }
+  claim is_rising(@fitted)
+
+// Whether these are listed once each, lowest first.
+pub spec fn is_rising(flutes: [Flute]) -> Bool {
+  every later in 0..flutes.size {
+    every earlier in 0..later { Int(flutes[earlier]) < Int(flutes[later]) }
   }
+}
 
 pub fn Kit.new(flutes: [Flute]) -> Kit {
   claim every flute in result.fitted { flutes.has(flute) }

@@ -1,5 +1,5 @@
 // The second rule: a melody uses only notes that the fitted flutes can reach in the evening's wind.
-import ./flutes { Flute, Kit }
+import ./flutes { Flute, Kit, is_rising }
 import ./wind {
   Gust, Line, Pose, Wind, can_hold, holds_note, line_for, pose_for, reach, steady_airspeed,
   steepest_held,
@@ -41,8 +41,13 @@ pub fn playable(kit: Kit, wind: Wind) -> List<Flute> {
 // A free flight has no notes to follow.
 pub fn Melody.empty(kit: Kit, wind: Wind) -> Melody { Melody { kit, wind, notes: [] } }
 
-spec fn has_three_different(flutes: [Flute]) -> Bool {
+pub spec fn has_three_different(flutes: [Flute]) -> Bool {
   Flute.all.count(flute => flutes.has(flute)) >= 3
+}
+
+proof fn keeps_three(fewer: [Flute], more: [Flute]) {
+  require every flute in fewer { more.has(flute) }
+  claim if has_three_different(fewer) { has_three_different(more) }
 }
 
 // Sets a tune for this kite and this wind, by moving each note to a flute that can be played.
@@ -99,19 +104,11 @@ pub fn arrange(tune: [Phrase], kit: Kit, wind: Wind) -> Melody? {
     }
   }
 
+  // Each note of the scale is somewhere in the tune, so each of its flutes is played.
   prove every place, note in scale { place_in(scale, note) == place and written_notes.has(note) }
   prove every flute in flutes { notes.map(note => note.flute).has(flute) }
-  proof has_as_many(flutes, notes.map(note => note.flute))
+  proof keeps_three(flutes, notes.map(note => note.flute))
   Melody { kit, wind, notes }
-}
-
-proof fn has_as_many(some_flutes: [Flute], more_flutes: [Flute]) {
-  require every flute in some_flutes { more_flutes.has(flute) }
-  claim if has_three_different(some_flutes) { has_three_different(more_flutes) }
-
-  prove every flute: Flute {
-    if some_flutes.has(flute) { more_flutes.has(flute) }
-  }
 }
 
 // Each of these notes once, lowest first.
@@ -121,12 +118,6 @@ fn different(notes: [Flute]) -> List<Flute> {
   claim (result.size >= 3) == has_three_different(notes)
 
   Flute.all.filter(flute => notes.has(flute))
-}
-
-spec fn is_rising(flutes: [Flute]) -> Bool {
-  every later in 0..flutes.size {
-    every earlier in 0..later { Int(flutes[earlier]) < Int(flutes[later]) }
-  }
 }
 
 fn place_in(scale: [Flute], note: Flute) -> Int {
@@ -156,7 +147,6 @@ fn flutes_for(scale: [Flute], choices: [Flute]) -> List<Flute> {
 
   // The lowest note, the middle one and the highest get three different flutes.
   spec middle = scale.size / 2
-  prove 0 < middle * choices.size / scale.size < (scale.size - 1) * choices.size / scale.size
   prove Int(spread[0]) < Int(spread[middle]) < Int(spread[scale.size - 1])
   prove spread.has(spread[0]) and spread.has(spread[middle]) and spread.has(spread[scale.size - 1])
   spread

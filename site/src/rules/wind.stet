@@ -80,6 +80,23 @@ pub fn reach(wind: Wind, flute: Flute) -> Reach {
   if is_too_slow { :needs_more_wind } else { :needs_less_wind }
 }
 
+pub proof fn four_flutes_are_in_reach(wind: Wind) {
+  require 450 <= wind <= 850
+  claim can_hold(wind, :xang) and can_hold(wind, :xe) and can_hold(wind, :cong)
+  claim can_hold(wind, :xu) or can_hold(wind, :u)
+
+  is_held_at_an_end(wind, :xang)
+  is_held_at_an_end(wind, :xe)
+  is_held_at_an_end(wind, :cong)
+  if wind <= 800 { is_held_at_an_end(wind, :xu) } else { is_held_at_an_end(wind, :u) }
+}
+
+proof fn is_held_at_an_end(wind: Wind, flute: Flute) {
+  require holds_note(wind, best_pose(wind, flute, shortest_line), flute)
+    or holds_note(wind, best_pose(wind, flute, longest_line), flute)
+  claim can_hold(wind, flute)
+}
+
 // The round length of line on which level flight is closest to this airspeed.
 pub fn line_for(wind: Wind, airspeed: Int) -> Line {
   round_lines.min_by(line => (level_airspeed(wind, line) - airspeed).abs()) else shortest_line
