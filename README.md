@@ -41,7 +41,8 @@ the note breaks, the ring starts over, and the ribbon waits for you. A tree hold
 moment, and a calm pocket silences it. Night ends a flight after five minutes. A pilot flies each
 course before it's offered. It's laid out again, up to four times in all, if she can't finish it
 cleanly or a tree or a calm is in its way. If each layout that she can fly has one in its way, the
-course is still offered, and leaves out as few as it must.
+course is still offered, and leaves out as few as it must. That's one tree or calm for three of the
+written evenings' choices of flutes in reach.
 
 Afterward you can play the flight back over a piano roll, and save it as a WAV file. Finishing a tune
 lights one lantern, keeping clear of trees and calms a second, and beating the time a third. The
@@ -83,15 +84,19 @@ is how its own flutes come back. Each new "Tonight" brings its own too.
   exactly when at least three fitted flutes are in reach, and then has as many notes as were written.
   A flight's wind is its melody's. If any of the four layouts passes the check below, one is chosen,
   and none that passes has more trees and calms.
+- Proved: every evening's tune, on any night and any flutes that it's arranged for, uses at least three
+  different flutes. The same written note always gets the same flute, and a higher one never gets a
+  lower flute.
 - Checked each time that a course is laid out: a pilot with only the player's controls wins every
   note, and touches no tree or calm. If she can't on any of four layouts, the page offers no tune and
   asks for other flutes.
-- Only tested: that the kite settles at that airspeed, that each ribbon has that slope, that a note
-  moves to the nearest flute, that a layout leaves out only what's in its way, that the page offers
-  the course that was checked, and that a course is always found. The tests try every written evening
-  with every choice of flutes, a year of "Tonight" with its own flutes, and random nights with random
-  ones. A single longer run found a course for every choice of flutes in reach on each night of
-  2027-01-08 to 2031-01-07, which is 72,076 in all.
+- Only tested: that the kite settles at that airspeed, that each ribbon has that slope, just which
+  flute a note moves to and when a tune is spread, that the notes keep their lengths, that a layout
+  leaves out only what's in its way, that the page offers the course that was checked, and that a
+  course is always found. The tests try every written evening with every choice of flutes, a year of
+  "Tonight" with its own flutes, and random nights with random ones. Longer runs, made once, found a
+  course for every choice of flutes in reach on each night of 2027-01-08 to 2031-01-07, and for every
+  tune that's spread up to 2127-01-09.
 
 **Notes are credited in order, once each, after being held long enough.**
 - Proved: the credits are for the melody's first notes, in order and once each. A note is credited
@@ -108,7 +113,8 @@ changes another evening's. Counting the mishaps, setting the time and saving the
 evening are only tested, as are the playback, the WAV file and everything that's drawn.
 test/real_sound.mjs checks that the built page really sounds its flutes and plucks in Chromium, and
 does so again after its sound has been suspended. The sound has been measured, but nobody has yet
-judged it by ear.
+judged it by ear. test/real_wheel.mjs turns Chromium's wheel with keys held, and test/real_gauge.mjs
+checks in its pictures that the needle hides no flute's name.
 
 ## The code
 
