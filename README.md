@@ -41,8 +41,8 @@ the note breaks, the ring starts over, and the ribbon waits for you. A tree hold
 moment, and a calm pocket silences it. Night ends a flight after five minutes. A pilot flies each
 course before it's offered. It's laid out again, up to four times in all, if she can't finish it
 cleanly or a tree or a calm is in its way. If each layout that she can fly has one in its way, the
-course is still offered, and leaves out as few as it must. That's one tree or calm for three of the
-written evenings' choices of flutes in reach.
+course is still offered, and leaves out as few as it must. Among the written evenings, one of Lotus
+Pond's 91 choices of flutes leaves one out, and so do two of Harvest Moon's.
 
 Afterward you can play the flight back over a piano roll, and save it as a WAV file. Finishing a tune
 lights one lantern, keeping clear of trees and calms a second, and beating the time a third. The
