@@ -59,6 +59,40 @@ Flights and fitted flutes aren't stored. "Save as WAV" is how a flight is kept, 
 saved is gone after a reload, or once you leave it. Pressing an evening, even the one that's chosen,
 is how its own flutes come back. Each new "Tonight" brings its own too.
 
+## Tunes of your own
+
+**Writing.** "Write a tune" opens the editor. A tune has a title of 1 to 40 characters, once the spaces
+at its ends are dropped, the sky of one of the five written evenings, and up to 32 notes, of which at
+least three are different. A character is what a reader sees as one, so a letter with its accents or an
+emoji counts once. Any note can end a phrase. The last always does, but that end doesn't stay behind
+when another note is added, unless it was marked. Picking a note plucks it, and each note that the
+tune's own flutes will move is marked. A tune outside the limits isn't saved, and the editor says why.
+Leaving with unsaved changes asks first.
+
+**Hearing.** "Hear the tune" plucks each note and shows which it is. The next comes 0.5 s later, or
+0.8 s after a phrase's end. The editor plays the notes as written, and the first screen plays whatever
+is chosen as it's arranged for the fitted flutes. Pressing it again, changing the tune or the flutes,
+leaving the screen or hiding the tab stops it. Mute silences it.
+
+**Keeping.** Saving puts a tune in the songbook, and chooses it. The songbook is kept in the browser,
+with the last added first, and an edited tune keeps its place. Tunes may share a title, but a title and
+music that are already there leave just the one that was there. It holds 50, and refuses another. The
+page says so if the browser won't store a tune. Deleting asks first, and then First Breeze is chosen.
+
+**Flying.** A tune is chosen and flown as an evening is, but its playback has no "Next evening". For
+its own flutes, rank those in its wind's reach by how often it uses them, the lower first on a tie.
+Take those that it uses, five at most, and go on down the ranking if that's fewer than three. Refitting
+never changes the saved tune.
+
+Lanterns belong to the music, which is the sky, the written notes and the phrase ends. So they outlast
+a new title, or a tune's deletion, and tunes with the same music share them. They're apart from the
+evenings' lanterns, even if the music is an evening's.
+
+**Sending.** "Copy link" gives an address that carries the whole tune, and no lanterns. The page shows
+it if the browser won't copy it. Opening it chooses the tune and offers "Keep it", and only that adds it
+to the songbook. If a link's tune is cut short, can't be read or breaks the limits, the page says so
+and opens as usual.
+
 ## The rules that it keeps
 
 **A flute sounds only when the air across it is within its range.**
