@@ -2,6 +2,7 @@ import ./evenings { Evening }
 import ./flight { Flight }
 import ./flutes { Kit, most_fitted, rack }
 import ./melody { arrange }
+import ./tunes { Music, Notes, Title, Tune, WrittenEvening, WrittenNote }
 
 // A flight that's about to be launched, with the evening's own flutes.
 pub fn launch(evening: Evening, day: Int = 0) -> Flight {
@@ -16,4 +17,35 @@ pub fn launch(evening: Evening, day: Int = 0) -> Flight {
 pub fn every_kit() -> List<Kit> {
   choices = List.filled_by(128, bits => rack.filter(flute => (bits >> Int(flute)) & 1 == 1))
   choices.filter(flutes => flutes.size <= most_fitted).map(flutes => Kit(flutes))
+}
+
+// Reads notes such as "Hò Xự | Xang", where a bar follows the end of a phrase.
+pub fn notes_in(text: Str) -> List<WrittenNote> {
+  var notes = List<WrittenNote>()
+  for word in text.words() {
+    if word == "|" {
+      notes[notes.size - 1].ends_phrase = true
+    } else {
+      flute = rack.first_where(it => it.label == word) else panic("there's no such flute")
+      notes.push(WrittenNote { flute })
+    }
+  }
+
+  notes
+}
+
+pub fn music_of(sky: WrittenEvening, text: Str) -> Music {
+  Music { sky, notes: Notes.of(notes_in("{text} |")) else panic("it's outside the limits") }
+}
+
+pub fn tune_of(title: Str, sky: WrittenEvening = :breeze, text: Str = "Hò Xự Xang") -> Tune {
+  Tune { title: Title.of(title) else panic("it isn't a title"), music: music_of(sky, text) }
+}
+
+// Makes music of any generated values, by filling in the rest of a tune with Xự, Xê and Líu.
+pub fn music_from(sky: WrittenEvening, drawn: [WrittenNote]) -> Music {
+  var notes = drawn[..min(drawn.size, 32)].map(note => note)
+  if tunes.count_different(notes) < 3 { notes = notes[..min(notes.size, 29)] + notes_in("Xự Xê Líu") }
+  notes[notes.size - 1].ends_phrase = true
+  Music { sky, notes: Notes.of(notes) else panic("it's outside the limits") }
 }
