@@ -100,3 +100,20 @@ fn steer(tab: BrowserTab, turn: F64) {
   wait(100ms)
   tab.key_up(key)
 }
+
+// Presses "Hear the tune", and gives each pluck with its time, as in "Xự 0". Each has to be the note
+// that's shown as sounding, and no flute may sound.
+pub fn hear_the_tune(tab: BrowserTab) -> List<Text> {
+  var heard = List<Text>(), ms = 0
+  before = plucks_heard().size
+  tab.click("Hear the tune")
+  while tab.count(css(".note.sounding")) > 0 {
+    for flute in plucks_heard()[before + heard.size..] { heard.push("{flute.label} {ms}") }
+    expect tab.count(css(".note.sounding")) == 1 and chord_heard().is_empty()
+    expect tab.count(css(".note.sounding:nth-child({heard.size})")) == 1
+    wait(50ms)
+    ms += 50
+  }
+
+  heard
+}

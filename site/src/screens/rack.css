@@ -1,6 +1,8 @@
-h2 small { float: right; color: var(--dim); font: 0.85rem/1.5rem var(--font-sans); }
-p { min-height: 3em; margin: 0.5rem 0 0; color: var(--dim); }
+h2 small { margin-left: 0.4rem; color: var(--dim); font: 0.85rem var(--font-sans); }
+[role="status"] { min-height: 3em; margin-top: 0.5rem; scroll-margin-bottom: 7.5rem; }
+p { margin: 0; color: var(--dim); }
 .problem { color: #ffb4a3; }
+.note.sounding { border-radius: 0.2rem; background: var(--tone); box-shadow: 0 0 0 2px var(--tone); color: var(--ink); }
 
 .rack { display: grid; grid-template-columns: repeat(7, minmax(0, 1fr)); gap: 0.15rem; }
 
