@@ -1,0 +1,41 @@
+// A tune as it's carried by a link: its title, its notes and its sky, as in
+// "Q29weQ.bcdCcbA.breeze". The sky is last, and no sky's name begins another's, so a code that's
+// cut short can't be read.
+import codec { base64_url_safe }
+import ./evenings { Evening }
+import ./flutes { rack }
+import ./tunes { Music, Notes, Title, Tune, WrittenEvening, WrittenNote }
+
+pub fn code_of(tune: Tune) -> Text { "{codec.base64_url(tune.title)}.{music_code(tune.music)}" }
+
+pub fn music_code(music: Music) -> Text {
+  var code = ""
+  for note in music.notes { code.push(letter_of(note)) }
+  "{code}.{music.sky.name}"
+}
+
+pub fn tune_in(code: Str) -> Tune? {
+  (title, some(music)) = code.cut('.') else return none
+  bytes = try codec.from_base64_exact(title, base64_url_safe)
+  Tune { title: try Title.of(try bytes.utf8()), music: try music_in(music) }
+}
+
+fn music_in(code: Str) -> Music? {
+  (letters, some(name)) = code.cut('.') else return none
+  var notes = List<WrittenNote>()
+  for letter in letters.bytes { notes.push(try note_of(letter)) }
+  Music { sky: try WrittenEvening.of(try Evening.from_name(name)), notes: try Notes.of(notes) }
+}
+
+// The flutes are a to g, lowest first, and a capital ends a phrase.
+fn letter_of(note: WrittenNote) -> Ascii {
+  Ascii(Int(note.flute) + (if note.ends_phrase { 'A' } else { 'a' }))
+}
+
+fn note_of(letter: u8) -> WrittenNote? {
+  match letter {
+    'a'..='g' => WrittenNote { flute: rack[letter - 'a'] }
+    'A'..='G' => WrittenNote { flute: rack[letter - 'A'], ends_phrase: true }
+    else => none
+  }
+}
