@@ -1,4 +1,5 @@
 // The evenings that can be flown: five that are written by hand, and one that changes every day.
+import json { Json }
 import random { Rng }
 import ./flutes { Flute, Kit, is_rising, rack }
 import ./geometry { Circle, at }
@@ -14,6 +15,8 @@ pub table Evening | title: Str         | story: Str {
   moon            | "Harvest Moon"     | "A full moon, a crowded sky, and a tune that leaps from low to high."
   tonight         | "Tonight"          | "A new wind and a new tune every day, the same for everyone."
 }
+
+pub Evening is Json
 
 // The kit is the one that the tune was written for.
 pub data Setting { sky: Sky, tune: List<Phrase>, kit: Kit }

@@ -1,4 +1,5 @@
 // The flutes, and the first rule: a flute sounds only when the air across it is within its range.
+import json { Json }
 
 // Airspeeds are whole centimeters a second, so that the rules about them are exact.
 pub type Airspeed = Int where 0 <= it <= 3000
@@ -16,6 +17,8 @@ pub table Flute | label: Str | pitch: Str | hertz: F64 | slowest: Airspeed | fas
   mother        | "Mother"   | "F3"       | 174.61     | 260               | 1000
   father        | "Father"   | "D3"       | 146.83     | 880               | 1700
 }
+
+pub Flute is Json
 
 // These are the flutes that a player chooses from, lowest first.
 pub const rack: List<Flute> = [:ho, :xu, :xang, :xe, :cong, :liu, :u]

@@ -1,4 +1,5 @@
 // A tune that a player wrote. Its limits are in its types, so they hold wherever it came from.
+import json { Json }
 import unicode
 import ./evenings { Evening, Setting }
 import ./flutes { Flute, Kit, most_fitted, rack }
@@ -25,6 +26,10 @@ pub type Notes = List<WrittenNote>
 // This is all of a tune that's flown.
 pub data Music { sky: WrittenEvening, notes: Notes }
 pub data Tune { title: Title, music: Music }
+
+pub WrittenNote is Json
+pub Music is Json
+pub Tune is Json
 
 pub fn count_different(notes: [WrittenNote]) -> Int {
   rack.count(flute => notes.any(note => note.flute == flute))
