@@ -29,7 +29,7 @@ fn hear_wheel(event: PointerEvent) {
 
 view Page() {
   <main
-    class="game dark evening-{plan.evening.name}"
+    class="game dark evening-{plan.choice.sky().name}"
     on.keydown={hear_key(event)}
     on.keyup={hands.release(event.code)}
     on.wheel={hear_wheel(event)}

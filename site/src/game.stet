@@ -56,7 +56,7 @@ pub fn show_example() {
 
 pub fn go_on_to(evening: Evening) {
   go_home()
-  plan.choose(evening)
+  plan.choose(:evening(evening))
 }
 
 pub fn go_home() {

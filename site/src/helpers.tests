@@ -1,7 +1,9 @@
-import test_tabs { BrowserTab, css, open_tab, wait }
+import json
+import test_tabs { BrowserTab, css, open_tab, role, wait }
 import ./music/synth { Breath }
 import ./rules/flutes { Flute, Kit, rack }
 import ./rules/geometry { Vector, at, turn_between }
+import ./rules/tunes { Tune }
 import ./speaker { Loudspeaker }
 
 pub data Silent {}
@@ -27,6 +29,22 @@ pub fn open_game() -> BrowserTab {
   tab
 }
 
+pub fn open_with(tunes: [Tune]) -> BrowserTab {
+  tab = open_game()
+  tab.store(:local, "songbook", "\{\"tunes\":{json.encode(tunes)}}")
+  tab
+}
+
+// Each tune in the songbook with its lanterns, as in "Copy 3".
+pub fn songs_listed(tab: BrowserTab) -> List<Text> {
+  titles = tab.texts(css(".songs .title"))
+  List.filled_by(titles.size, place => "{titles[place]} {tab.count(css("#won-song-{place} .lit"))}")
+}
+
+pub fn chosen(tab: BrowserTab) -> List<Text> { tab.texts(css("[aria-pressed=true] .title")) }
+pub fn fitted(tab: BrowserTab) -> List<Text> { tab.texts(css(".flute[aria-pressed=true] b")) }
+pub fn status(tab: BrowserTab) -> List<Text> { tab.texts(role(:status)) }
+
 pub fn take_off() -> BrowserTab {
   tab = open_game()
   tab.click("Fly the tune")
@@ -41,13 +59,13 @@ pub fn button_names(tab: BrowserTab) -> List<Text> {
 
 // Leaves just these flutes on the kite.
 pub fn fit(tab: BrowserTab, flutes: [Flute]) {
-  fitted = tab.texts(css(".flute[aria-pressed=true] b"))
+  before = fitted(tab)
   for flute in rack {
-    if fitted.has(flute.label) and not flutes.has(flute) { tab.click(flute.label) }
+    if before.has(flute.label) and not flutes.has(flute) { tab.click(flute.label) }
   }
 
   for flute in flutes {
-    if not fitted.has(flute.label) { tab.click(flute.label) }
+    if not before.has(flute.label) { tab.click(flute.label) }
   }
 }
 
@@ -101,8 +119,8 @@ fn steer(tab: BrowserTab, turn: F64) {
   tab.key_up(key)
 }
 
-// Presses "Hear the tune", and gives each pluck with its time, as in "Xự 0". Each has to be the note
-// that's shown as sounding, and no flute may sound.
+// Presses "Hear the tune", and gives each pluck with its time, as in "Xự 0". Each has to be the
+// note that's shown as sounding, and no flute may sound.
 pub fn hear_the_tune(tab: BrowserTab) -> List<Text> {
   var heard = List<Text>(), ms = 0
   before = plucks_heard().size

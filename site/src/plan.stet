@@ -1,5 +1,6 @@
-// What's chosen before a flight: the evening and the flutes.
+// What's chosen before a flight: the evening or the tune, and the flutes.
 import time
+import ./rules/choice { Choice }
 import ./rules/evenings { Evening }
 import ./rules/flight { Flight }
 import ./rules/flutes { Flute }
@@ -8,11 +9,11 @@ import ./rules/melody { Melody, arrange }
 import ./rules/pilot { fly_through }
 import ./rules/rehearsal { rehearse }
 
-pub var evening = Evening.breeze
+pub var choice = Choice.evening(:breeze)
 pub var day = today()
 pub var kit = Evening.breeze.setting(0).kit
 
-pub live setting = @evening.setting(@day)
+pub live setting = @choice.setting(@day)
 pub live melody = arrange(@setting.tune, @kit, @setting.sky.wind)
 live rehearsal = if @melody is some(tune) { rehearse(tune, @setting.sky) } else { none }
 pub live has_course = @rehearsal is not none
@@ -28,9 +29,9 @@ fn today() -> Int {
   time.date(Clock.now() + 1m * Window.utc_offset_minutes()).day_number()
 }
 
-// Each evening begins with the flutes that its tune was written for.
-pub fn choose(chosen: Evening) {
-  @evening = chosen
+// Each evening or tune begins with its own flutes.
+pub fn choose(chosen: Choice) {
+  @choice = chosen
   @day = today()
   @kit = @setting.kit
 }
@@ -38,7 +39,7 @@ pub fn choose(chosen: Evening) {
 // A new night brings its own flutes, since the last one's may be out of reach.
 pub fn catch_up() {
   if @day == today() { return }
-  if @evening == :tonight { choose(:tonight) } else { @day = today() }
+  if @choice == :evening(:tonight) { choose(@choice) } else { @day = today() }
 }
 
 pub fn toggle(flute: Flute) { @kit = @kit.toggled(flute) }

@@ -1,9 +1,11 @@
 // Plays a recorded flight back.
+import unicode
 import worker
 import widgets/toasts
 import ./frames { FrameClock }
 import ./music/wav
 import ./plan
+import ./rules/choice { Choice }
 import ./rules/flight { Flight }
 import ./speaker { Loudspeaker }
 
@@ -34,10 +36,22 @@ pub fn seek(ms: Int) { @position_ms = ms.clamp(0, @length_ms) }
 pub action save() {
   skip if running
 
-  (flown, name) = (@piece, "flute-kite-{plan.evening.name}.wav")
+  (flown, name) = (@piece, "flute-kite-{file_name(plan.choice)}.wav")
   match await worker.run(() => wav.record(flown)) {
     some(bytes) => Files.download(Files.from_bytes(name, "audio/wav", bytes))
     none => toasts.show("The music couldn’t be saved. Try again.", kind: :error)
+  }
+}
+
+// A title may have anything in it, so a file is named for just its words.
+fn file_name(choice: Choice) -> Text {
+  match choice {
+    :evening(evening) => evening.name
+    :tune(tune) => {
+      parts = unicode.split_where(tune.title, c => not unicode.is_word_char(c))
+      words = parts.filter(part => not part.is_empty())
+      if words.is_empty() { "tune" } else { unicode.lower(words.join("-")) }
+    }
   }
 }
 

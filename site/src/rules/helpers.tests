@@ -45,7 +45,10 @@ pub fn tune_of(title: Str, sky: WrittenEvening = :breeze, text: Str = "Hò Xự 
 // Makes music of any generated values, by filling in the rest of a tune with Xự, Xê and Líu.
 pub fn music_from(sky: WrittenEvening, drawn: [WrittenNote]) -> Music {
   var notes = drawn[..min(drawn.size, 32)].map(note => note)
-  if tunes.count_different(notes) < 3 { notes = notes[..min(notes.size, 29)] + notes_in("Xự Xê Líu") }
+  if tunes.count_different(notes) < 3 {
+    notes = notes[..min(notes.size, 29)] + notes_in("Xự Xê Líu")
+  }
+
   notes[notes.size - 1].ends_phrase = true
   Music { sky, notes: Notes.of(notes) else panic("it's outside the limits") }
 }

@@ -7,7 +7,7 @@
 .corner { position: absolute; top: 0.9rem; right: 1.2rem; }
 
 .verdict { position: relative; margin: 0.9rem 0.8rem 0; text-align: center; text-shadow: 0 0 6px var(--land), 0 0 3px var(--land); }
-.verdict p { margin: 0; color: var(--gold); }
+.verdict p { margin: 0 2.8rem; color: var(--gold); overflow-wrap: anywhere; white-space: pre-wrap; }
 h1 { margin: 0 2.8rem; font-size: clamp(1.4rem, 4vw, 2.1rem); }
 
 .lanterns {
@@ -51,7 +51,7 @@ h1 { margin: 0 2.8rem; font-size: clamp(1.4rem, 4vw, 2.1rem); }
 @media (max-height: 480px) {
   .stage { bottom: 7rem; }
   .verdict { margin-top: 0.3rem; }
-  .verdict p { display: none; }
+  .verdict p:not(.written) { display: none; }
   .lanterns { --lantern-height: 1.2rem; margin-top: 0; }
   .deck { gap: 0.4rem; padding-bottom: 0.4rem; }
 }

@@ -22,7 +22,7 @@ pub view Encore() {
       />
     </div>
     <header class="verdict">
-      <p>{plan.evening.title}</p>
+      <p class.written={plan.choice is :tune(_)}><bdi>{plan.choice.title()}</bdi></p>
       <h1>{heading()}</h1>
       if game.screen == :encore and not playback.piece.is_free() { <Lanterns/> }
     </header>
@@ -63,7 +63,8 @@ fn heading() -> Text {
 
 fn next_evening() -> Evening? {
   if game.screen == :example or not playback.piece.tally.is_complete() { return none }
-  Evening.all.get(Int(plan.evening) + 1)
+  :evening(evening) = plan.choice else return none
+  Evening.all.get(Int(evening) + 1)
 }
 
 view Lanterns() {

@@ -14,9 +14,11 @@
 }
 
 .planner :global(h2) { margin: 0 0 0.5rem; color: var(--gold); font-size: 1.1rem; }
+.planner :global(h2 small) { margin-left: 0.4rem; color: var(--dim); font: 0.85rem var(--font-sans); }
 h1 { margin: 0 0 0.5rem; font-size: 2.15rem; line-height: 1.1; }
 p { margin: 0; color: var(--dim); }
 .story { min-height: 3em; margin-top: 0.5rem; }
+.story bdi { overflow-wrap: anywhere; white-space: pre-wrap; }
 
 .planner :global(.heading) { display: flex; justify-content: space-between; align-items: baseline; gap: 0.5rem; }
 .evenings { display: grid; grid-template-columns: 1fr 1fr; gap: 0.45rem; }
@@ -36,7 +38,6 @@ p { margin: 0; color: var(--dim); }
 .evening[aria-pressed="true"] { box-shadow: inset 0 0 0 2px var(--gold); }
 .evening small { display: flex; align-items: center; gap: 0.3rem; color: #e4e0f0; }
 .title { grid-column: 1 / -1; }
-.won { display: flex; gap: 0.1rem; }
 
 footer {
   position: sticky;

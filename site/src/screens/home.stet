@@ -4,14 +4,14 @@ import widgets/floating { Placement }
 import widgets/tooltips
 import ../frames { FrameClock }
 import ../game
-import ../journal
 import ../picture/scene { Scene }
 import ../plan
 import ../rules/evenings { Evening }
 import ../rules/flutes { in_meters_a_second }
-import ./lantern { LanternIcon }
+import ./lantern { Won }
 import ./mute { MuteButton }
 import ./rack { Rack }
+import ./songs { Songs }
 import ./to_beat { TimeToBeat }
 
 pub view Home() {
@@ -34,7 +34,8 @@ pub view Home() {
       </p>
     </header>
     <Evenings/>
-    <Rack key={plan.evening.name}/>
+    <Songs/>
+    <Rack key={plan.choice}/>
     <footer>
       <button
         class="primary"
@@ -88,27 +89,26 @@ view Evenings() {
           class="plain evening evening-{evening.name}"
           aria-label={evening.title}
           aria-describedby="won-{evening.name}"
-          aria-pressed={evening == plan.evening}
-          on.click={plan.choose(evening)}
+          aria-pressed={plan.choice == :evening(evening)}
+          on.click={plan.choose(:evening(evening))}
         >
           <span class="title">{evening.title}</span>
           <small>
             <Icon name={icons.wind}/>"{in_meters_a_second(evening.setting(plan.day).sky.wind)} m/s"
           </small>
-          <Won evening={evening}/>
+          <Won choice={:evening(evening)} id="won-{evening.name}"/>
         </button>
       }
     </div>
-    <p class="story">{plan.evening.story}</p>
+    <p class="story">
+      match plan.choice {
+        :evening(evening) => "{evening.story}"
+        :tune(tune) => {
+          "“" <bdi>{tune.title}</bdi> "” is flown under the sky of {tune.music.sky.title}."
+        }
+      }
+    </p>
   </section>
-}
-
-view Won(evening: Evening) {
-  live count = journal.lanterns_for(evening)
-
-  <span id="won-{evening.name}" class="won" role="img" aria-label="{@count} of 3 lanterns">
-    for place in 0..3 { <LanternIcon is_lit={place < @count}/> }
-  </span>
 }
 
 view HowToFly() {

@@ -1,11 +1,8 @@
 import test_tabs { BrowserTab, css, role, wait }
-import ../helpers { Silent, chord_heard, fit, kite_at, open_game, plucks_heard }
+import ../helpers { Silent, chord_heard, fit, fitted, kite_at, open_game, plucks_heard, status }
 import ../speaker { Loudspeaker }
 
 with test_tabs, Loudspeaker = Silent {}
-
-fn fitted(tab: BrowserTab) -> List<Text> { tab.texts(css(".flute[aria-pressed=true] b")) }
-fn status(tab: BrowserTab) -> List<Text> { tab.texts(role(:status)) }
 
 test "the pilot flies behind the first screen, in silence" {
   tab = open_game()

@@ -6,3 +6,5 @@
 .lit { filter: drop-shadow(0 0 0.25rem #ff9a3c); }
 .lit .silk { fill: #ff8a45; }
 .lit .frame { stroke: var(--gold); }
+
+.won { display: flex; gap: 0.1rem; }

@@ -1,4 +1,3 @@
-h2 small { margin-left: 0.4rem; color: var(--dim); font: 0.85rem var(--font-sans); }
 [role="status"] { min-height: 3em; margin-top: 0.5rem; scroll-margin-bottom: 7.5rem; }
 p { margin: 0; color: var(--dim); }
 .problem { color: #ffb4a3; }

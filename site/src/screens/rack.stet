@@ -21,8 +21,11 @@ pub view Rack() {
     none
   }
 
-  live notes = (plan.melody?.notes else [])
-    .map(note => WrittenNote { flute: note.flute, ends_phrase: note.length == :long })
+  live notes = (plan.melody?.notes else []).map(note => WrittenNote {
+    flute: note.flute,
+    ends_phrase: note.length == :long,
+  })
+
   live hearing = hear.player(@notes)
 
   task stop_at_a_change {
