@@ -1,9 +1,12 @@
 // The Flute Kite's Tune. The rules are in rules/, and the drawings in picture/.
 import widgets/toasts
+import ./desk
 import ./game
 import ./hands
 import ./plan
+import ./rules/evenings { Evening }
 import ./screens/cockpit { Cockpit }
+import ./screens/editor { Editor }
 import ./screens/encore { Encore }
 import ./screens/home { Home }
 import ./speaker { Loudspeaker }
@@ -28,14 +31,17 @@ fn hear_wheel(event: PointerEvent) {
 }
 
 view Page() {
+  live sky: Evening = if game.screen == :editor { desk.draft.sky } else { plan.choice.sky() }
+
   <main
-    class="game dark evening-{plan.choice.sky().name}"
+    class="game dark evening-{@sky.name}"
     on.keydown={hear_key(event)}
     on.keyup={hands.release(event.code)}
     on.wheel={hear_wheel(event)}
   >
     match game.screen {
       :home => <Home/>
+      :editor => <Editor/>
       :flying => <Cockpit/>
       :encore | :example => <Encore/>
     }

@@ -10,7 +10,7 @@ import ./rules/evenings { Evening }
 import ./rules/flutes { Flute }
 import ./speaker { Loudspeaker }
 
-pub type Screen = home | flying | encore | example
+pub type Screen = home | editor | flying | encore | example
 pub type Mode = tune | free
 
 pub var screen = Screen.home
@@ -53,6 +53,8 @@ pub fn show_example() {
   playback.play()
   @screen = :example
 }
+
+pub fn show_editor() { @screen = :editor }
 
 pub fn go_on_to(evening: Evening) {
   go_home()

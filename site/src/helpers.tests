@@ -45,6 +45,28 @@ pub fn chosen(tab: BrowserTab) -> List<Text> { tab.texts(css("[aria-pressed=true
 pub fn fitted(tab: BrowserTab) -> List<Text> { tab.texts(css(".flute[aria-pressed=true] b")) }
 pub fn status(tab: BrowserTab) -> List<Text> { tab.texts(role(:status)) }
 
+// Picks notes such as "Hò Xự | Xang" in the editor, where a bar follows the end of a phrase.
+pub fn pick_notes(tab: BrowserTab, notes: Str) {
+  for word in notes.words() { tab.click(if word == "|" { "End of phrase" } else { word }) }
+}
+
+pub fn write(tab: BrowserTab, title: Str, sky: Str, notes: Str) {
+  tab.click("Write a tune")
+  tab.type("Title", title)
+  tab.click(sky)
+  pick_notes(tab, notes)
+}
+
+// The editor's notes, written in the same way.
+pub fn notes_shown(tab: BrowserTab) -> Text {
+  names = tab.texts(css(".notes b"))
+  shown = List.filled_by(names.size, place => {
+    is_end = tab.count(css(".ends:nth-child({place + 1})")) == 1
+    "{names[place]}{if is_end { " |" } else { "" }}"
+  })
+  shown.join(" ")
+}
+
 pub fn take_off() -> BrowserTab {
   tab = open_game()
   tab.click("Fly the tune")

@@ -1,7 +1,35 @@
 // The songbook that's kept in this browser.
+import json
 import storage
-import ./rules/songbook { Songbook }
+import ./rules/songbook { Songbook, most_tunes }
+import ./rules/tunes { Tune }
 
-live saved = storage.slot("songbook", Songbook(), from_text: Songbook.read, shows_notice: false)
+pub type Refusal = full | not_stored
+
+pub fn Refusal.sentence(self) -> Text {
+  match self {
+    :full => "The songbook holds {most_tunes} tunes, and is full. Delete one to make room."
+    :not_stored => "This browser wouldn’t store the tune."
+  }
+}
+
+const storage_key = "songbook"
+
+// The slot is only read. It would go on showing a change that it couldn't store, and make that
+// change with the next one.
+live saved = storage.slot(storage_key, Songbook(), from_text: Songbook.read)
 
 pub live tunes = @saved.value.tunes
+
+pub fn save(tune: Tune) {
+  var book = newest()
+  if not book.save(tune) { fail Refusal.full }
+  store(book)
+}
+
+// This tab may not have heard of another's latest change.
+fn newest() -> Songbook { Songbook.read(Storage.get(:local, storage_key) else "") else Songbook() }
+
+fn store(book: Songbook) {
+  if not Storage.set(:local, storage_key, json.encode(book)) { fail Refusal.not_stored }
+}

@@ -22,3 +22,9 @@ pub fn toggle_mute() {
 pub fn pluck(flute: Flute) {
   if not @is_muted { Loudspeaker.pluck(flute) }
 }
+
+// Gives a flute's pitch on the string, for a press that may be the first to make a sound.
+pub fn sample(flute: Flute) {
+  Loudspeaker.wake()
+  pluck(flute)
+}

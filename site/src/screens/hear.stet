@@ -49,6 +49,7 @@ pub view HearButton(hearing: player) {
   live is_playing = hearing.sounding is not none
 
   <button
+    type="button"
     class="small"
     aria-pressed={@is_playing}
     disabled={not hearing.has_notes}

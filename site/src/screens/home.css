@@ -11,6 +11,7 @@
   padding: 1.4rem 1.6rem 0;
   overflow-y: auto;
   background: var(--panel);
+  scroll-padding-bottom: 7.5rem;
 }
 
 .planner :global(h2) { margin: 0 0 0.5rem; color: var(--gold); font-size: 1.1rem; }
@@ -74,7 +75,7 @@ footer .primary { grid-column: 1 / -1; min-height: 2.9rem; font-size: 1.1rem; }
 
 /* A short window still shows the whole planner, with its buttons in one row. */
 @media (max-height: 760px), (max-width: 760px) {
-  .planner { gap: 0.45rem; padding-top: 0.8rem; }
+  .planner { gap: 0.45rem; padding-top: 0.8rem; scroll-padding-bottom: 4.2rem; }
   .planner :global(h2) { margin-bottom: 0.25rem; }
   h1 { margin-bottom: 0.25rem; font-size: 1.8rem; }
   .evening { padding-block: 0.25rem; }
@@ -84,7 +85,7 @@ footer .primary { grid-column: 1 / -1; min-height: 2.9rem; font-size: 1.1rem; }
 }
 
 @media (max-width: 760px) and (orientation: portrait) {
-  .stage { inset: 0 0 72%; }
-  .planner { inset: 28% 0 0; width: auto; padding: 0.8rem 1rem 0; background: var(--land); }
+  .stage { inset: 0 0 77%; }
+  .planner { inset: 23% 0 0; width: auto; padding: 0.8rem 1rem 0; background: var(--land); }
   footer { margin-inline: -1rem; padding: 0.5rem 1rem; background: var(--land); }
 }

@@ -1,4 +1,4 @@
-[role="status"] { min-height: 3em; margin-top: 0.5rem; scroll-margin-bottom: 7.5rem; }
+[role="status"] { min-height: 3em; margin-top: 0.5rem; }
 p { margin: 0; color: var(--dim); }
 .problem { color: #ffb4a3; }
 .note.sounding { border-radius: 0.2rem; background: var(--tone); box-shadow: 0 0 0 2px var(--tone); color: var(--ink); }

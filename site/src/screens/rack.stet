@@ -4,7 +4,7 @@ import ../rules/flutes { Flute, Kit, in_meters_a_second, most_fitted, rack }
 import ../rules/melody { fewest_flutes }
 import ../rules/tunes { WrittenNote }
 import ../rules/wind { Reach, reach }
-import ../speaker { Loudspeaker }
+import ../speaker
 import ./hear { HearButton }
 
 pub view Rack() {
@@ -46,10 +46,7 @@ pub view Rack() {
     before = plan.kit
     plan.toggle(flute)
     @full_kit = if plan.kit == before { before } else { none }
-    if plan.kit.carries(flute) {
-      Loudspeaker.wake()
-      speaker.pluck(flute)
-    }
+    if plan.kit.carries(flute) { speaker.sample(flute) }
   }
 
   <section aria-label="Flutes">

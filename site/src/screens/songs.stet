@@ -1,4 +1,6 @@
 // The songbook, on the first screen.
+import icons { Icon }
+import ../desk
 import ../plan
 import ../rules/link { code_of }
 import ../rules/songbook { most_tunes }
@@ -10,6 +12,7 @@ pub view Songs() {
   <section aria-label="Songbook">
     <div class="heading">
       <h2>"Your songbook " <small>"{shelf.tunes.size} of {most_tunes}"</small></h2>
+      <button id="write" class="small" on.click={desk.open()}><Icon name={icons.pencil}/>"Write a tune"</button>
     </div>
     if not shelf.tunes.is_empty() {
       <ul class="songs">

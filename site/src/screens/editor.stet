@@ -1,0 +1,190 @@
+// The screen on which a tune is written, beside the sky that it's written for.
+import icons { Icon }
+import ../desk
+import ../game
+import ../picture/scene { Scene }
+import ../rules/flight { Flight }
+import ../rules/flutes { Flute, in_meters_a_second, rack }
+import ../rules/melody { Melody }
+import ../rules/tunes { WrittenEvening, most_notes, setting_for }
+import ../rules/evenings { Evening }
+import ../speaker
+import ./hear { HearButton }
+import ./mute { MuteButton }
+
+live notes = desk.draft.notes()
+live setting = setting_for(desk.draft.sky, @notes)
+
+pub view Editor() {
+  live open_sky = Flight(Melody.empty(@setting.kit, @setting.sky.wind), @setting.sky)
+
+  <div class="stage"><Scene flown={@open_sky} clock_ms={0} frame={@open_sky.now()}/></div>
+  <form class="editor" tabindex="-1" aria-labelledby="editor-heading" on.submit={desk.save()}>
+    <h1 id="editor-heading" tabindex="-1" autofocus>"Write a tune"</h1>
+    <label>
+      <span class="part">"Title"</span>
+      <input
+        dir="auto"
+        autocomplete="off"
+        value={desk.draft.title}
+        on.input={desk.change(draft => draft.title = copy value)}
+      />
+    </label>
+    <Skies/>
+    <Notes/>
+    <Keys/>
+    <footer>
+      <div role="alert">
+        for complaint in desk.complaints { <p>{complaint}</p> }
+      </div>
+      <button class="primary">"Save"</button>
+      <button type="button" on.click={game.go_home()}>"Cancel"</button>
+    </footer>
+  </form>
+  <div class="corner"><MuteButton/></div>
+}
+
+view Skies() {
+  <section aria-label="Sky">
+    <h2 class="part">"Sky"</h2>
+    <div class="skies">
+      for evening in Evening.all key evening.name {
+        sky = WrittenEvening.of(evening) else continue
+        <button
+          type="button"
+          class="plain tile evening-{sky.name}"
+          aria-label={sky.title}
+          aria-pressed={sky == desk.draft.sky}
+          on.click={desk.change(draft => draft.sky = sky)}
+        >
+          {sky.title}
+          <small>
+            <Icon name={icons.wind}/>"{in_meters_a_second(sky.setting(0).sky.wind)} m/s"
+          </small>
+        </button>
+      }
+    </div>
+  </section>
+}
+
+view Notes() {
+  live moves = desk.draft.moves()
+  live hearing = hear.player(@notes)
+
+  task stop_at_a_change {
+    restart on desk.draft.writing()
+
+    @hearing.stop()
+  }
+
+  <section aria-label="Notes">
+    <div class="heading">
+      <h2 class="part">"Notes " <small>"{@notes.size} of {most_notes}"</small></h2>
+      <HearButton hearing={@hearing}/>
+    </div>
+    <div class="notes">
+      for place in 0..min(@notes.size + 1, most_notes) {
+        <Cell
+          place={place}
+          moved_to={@moves.get(place) else none}
+          is_sounding={place == @hearing.sounding}
+        />
+      }
+    </div>
+    <p class="own-flutes">
+      "Its own flutes are {@setting.kit.fitted.map(flute => flute.label).join(", ")}."
+      if @moves.any(flute => flute is not none) { " They’ll move each note that has an arrow." }
+    </p>
+  </section>
+}
+
+// A note, or the empty place after the last one.
+view Cell(place: Int, moved_to: Flute?, is_sounding: Bool) {
+  live note = @notes.get(place)
+  live has_cursor = place == desk.draft.place
+
+  fn choose() {
+    desk.change(draft => draft.go_to(place))
+    if @note is some(note) { speaker.sample(note.flute) }
+  }
+
+  fn name() -> Text {
+    written = @note else return "Add at the end"
+    "Note {place + 1}, {written.flute.label}"
+      + (if written.ends_phrase { ", ends a phrase" } else { "" })
+      + (moved_to.map(flute => ", flown as {flute.label}") else "")
+  }
+
+  <button
+    type="button"
+    class="plain cell"
+    class.note={@note is not none}
+    class.ends={@note?.ends_phrase else false}
+    class.sounding={is_sounding}
+    class.after-gap={@has_cursor and @note is not none and not desk.draft.is_on_note}
+    aria-label={name()}
+    aria-pressed={@has_cursor and (@note is none or desk.draft.is_on_note)}
+    on.click={choose()}
+  >
+    if @note is some(note) {
+      <b class="flute-{note.flute.name}">{note.flute.label}</b>
+      if moved_to is some(flute) { <small class="moved">"→{flute.label}"</small> }
+    } else {
+      <Icon name={icons.plus}/>
+    }
+  </button>
+}
+
+// A disabled button would lose the focus, so these do nothing when there's nothing to do.
+view Keys() {
+  live number = desk.draft.place + 1
+
+  <section class="keys" aria-labelledby="picking">
+    <p id="picking">
+      if desk.draft.is_on_note {
+        "Change note {@number} to"
+      } else if desk.draft.place < @notes.size {
+        "Insert before note {@number}"
+      } else {
+        "Add a note"
+      }
+    </p>
+    <div class="flutes">
+      for flute in rack key flute.name {
+        <button
+          type="button"
+          class="plain pick flute-{flute.name}"
+          aria-label={flute.label}
+          on.click={desk.pick(flute)}
+        >
+          <b>{flute.label}</b>
+          <small>{flute.pitch}</small>
+        </button>
+      }
+    </div>
+    <div class="tools">
+      <button
+        type="button"
+        aria-disabled={not desk.draft.is_on_note}
+        on.click={desk.change(draft => draft.open_gap())}
+      >
+        "Insert before"
+      </button>
+      <button
+        type="button"
+        aria-disabled={desk.draft.current() is none}
+        aria-pressed={desk.draft.is_end_marked()}
+        on.click={desk.change(draft => draft.toggle_end())}
+      >
+        "End of phrase"
+      </button>
+      <button
+        type="button"
+        aria-disabled={desk.draft.current() is none}
+        on.click={desk.change(draft => draft.remove())}
+      >
+        "Remove"
+      </button>
+    </div>
+  </section>
+}
