@@ -1,4 +1,5 @@
 // The Flute Kite's Tune. The rules are in rules/, and the drawings in picture/.
+import widgets/dialog
 import widgets/toasts
 import ./desk
 import ./game
@@ -45,6 +46,7 @@ view Page() {
       :flying => <Cockpit/>
       :encore | :example => <Encore/>
     }
+    <dialog.ConfirmDialog/>
     <toasts.ToastList/>
   </main>
 }

@@ -47,7 +47,9 @@ pub fn status(tab: BrowserTab) -> List<Text> { tab.texts(role(:status)) }
 
 // Picks notes such as "Hò Xự | Xang" in the editor, where a bar follows the end of a phrase.
 pub fn pick_notes(tab: BrowserTab, notes: Str) {
-  for word in notes.words() { tab.click(if word == "|" { "End of phrase" } else { word }) }
+  for word in notes.words() {
+    tab.click(if word == "|" { "End of phrase" } else { word })
+  }
 }
 
 pub fn write(tab: BrowserTab, title: Str, sky: Str, notes: Str) {
@@ -64,6 +66,7 @@ pub fn notes_shown(tab: BrowserTab) -> Text {
     is_end = tab.count(css(".ends:nth-child({place + 1})")) == 1
     "{names[place]}{if is_end { " |" } else { "" }}"
   })
+
   shown.join(" ")
 }
 

@@ -21,14 +21,22 @@ live saved = storage.slot(storage_key, Songbook(), from_text: Songbook.read)
 
 pub live tunes = @saved.value.tunes
 
-pub fn save(tune: Tune) {
+pub fn save(tune: Tune, edited: Tune? = none) {
   var book = newest()
-  if not book.save(tune) { fail Refusal.full }
+  if not book.save(tune, edited: edited) { fail Refusal.full }
+  store(book)
+}
+
+pub fn delete(tune: Tune) {
+  var book = newest()
+  book.delete(tune)
   store(book)
 }
 
 // This tab may not have heard of another's latest change.
-fn newest() -> Songbook { Songbook.read(Storage.get(:local, storage_key) else "") else Songbook() }
+fn newest() -> Songbook {
+  Songbook.read(Storage.get(:local, storage_key) else "") else Songbook()
+}
 
 fn store(book: Songbook) {
   if not Storage.set(:local, storage_key, json.encode(book)) { fail Refusal.not_stored }

@@ -1,7 +1,6 @@
 // The screen on which a tune is written, beside the sky that it's written for.
 import icons { Icon }
 import ../desk
-import ../game
 import ../picture/scene { Scene }
 import ../rules/flight { Flight }
 import ../rules/flutes { Flute, in_meters_a_second, rack }
@@ -20,7 +19,9 @@ pub view Editor() {
 
   <div class="stage"><Scene flown={@open_sky} clock_ms={0} frame={@open_sky.now()}/></div>
   <form class="editor" tabindex="-1" aria-labelledby="editor-heading" on.submit={desk.save()}>
-    <h1 id="editor-heading" tabindex="-1" autofocus>"Write a tune"</h1>
+    <h1 id="editor-heading" tabindex="-1" autofocus>
+      if desk.edited is none { "Write a tune" } else { "Edit a tune" }
+    </h1>
     <label>
       <span class="part">"Title"</span>
       <input
@@ -38,7 +39,7 @@ pub view Editor() {
         for complaint in desk.complaints { <p>{complaint}</p> }
       </div>
       <button class="primary">"Save"</button>
-      <button type="button" on.click={game.go_home()}>"Cancel"</button>
+      <button type="button" on.click={desk.leave()}>"Cancel"</button>
     </footer>
   </form>
   <div class="corner"><MuteButton/></div>

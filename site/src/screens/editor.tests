@@ -45,6 +45,9 @@ test "the editor plucks a note as it's written, and the first screen as it's mov
   fit(tab, [:ho, :xang, :xe, :cong, :liu])
   expect status(tab)
     == ["The tune: Hò Xang Cống Xang Cống Xê Xang Hò Hò Hò Xang Cống Xang Cống Xê Líu"]
+  tab.click("Edit")
+  expect notes_shown(tab)
+    == "Hò Xang Cống Xang Cống Xê Xang Xự Hò | Hò Xang Cống Xang Cống Xê Líu |"
 }
 
 test "the marks and the picture follow the sky" {
@@ -115,13 +118,16 @@ test "the editor takes no 33rd note" {
   expect notes_shown(tab) == "Hò Xang Cống Ú | ".repeat(8).trim()
 }
 
-test "a full songbook refuses a new tune, which stays in the editor" {
+test "a full songbook refuses a new tune, which stays in the editor, but takes an edit" {
   tab = open_with(List.filled_by(50, number => tune_of("Tune {number}")))
   stored = tab.stored(:local, "songbook")
   write(tab, "New", "First Breeze", "Hò Xự | Xê")
   tab.click("Save")
   expect complaints(tab) == ["The songbook holds 50 tunes, and is full. Delete one to make room."]
   expect notes_shown(tab) == "Hò Xự | Xê |" and tab.stored(:local, "songbook") == stored
+  for name in ["Cancel", "Leave", "Tune 7", "Edit", "Xê", "Save"] { tab.click(name) }
+  expect songs_listed(tab) == List.filled_by(50, number => "Tune {number} 0")
+  expect chosen(tab) == ["Tune 7"] and status(tab) == ["The tune: Hò Xự Xang Xê"]
 }
 
 test "a tune that the browser won't store isn't listed, and can be saved later" {
@@ -135,10 +141,38 @@ test "a tune that the browser won't store isn't listed, and can be saved later" 
     tab.click("Save")
     expect songs_listed(tab) == ["New 0", "Old 0"]
   } else {
-    tab.click("Cancel")
+    for name in ["Cancel", "Leave"] { tab.click(name) }
     expect songs_listed(tab) == ["Old 0"]
     write(tab, "Later", "First Breeze", "Hò Xự Xê")
     tab.click("Save")
     expect songs_listed(tab) == ["Later 0", "Old 0"]
   }
+}
+
+test "leaving the editor asks first if anything that would be saved has changed" {
+  tab = open_with([tune_of("Old")])
+  for name in ["Old", "Edit"] { tab.click(name) }
+  each(tab.type("Title", "New"), tab.click(each("Lotus Pond", "Remove", "Ú")))
+  before = notes_shown(tab)
+  tab.click("Cancel")
+  expect tab.has_text(css("dialog"), "Leave without saving?")
+  tab.click("Keep writing")
+  expect notes_shown(tab) == before
+  for name in ["Cancel", "Leave", "Edit"] { tab.click(name) }
+  expect tab.value("Title") == "Old" and notes_shown(tab) == "Hò Xự Xang |"
+  for name in ["Ú", "Remove", "Note 1, Hò", "Cancel"] { tab.click(name) }
+  expect chosen(tab) == ["Old"]
+}
+
+test "a reload asks first only while there's something to lose" {
+  tab = open_game()
+  way_there = each("", "Hò", "Hò,Cancel,Leave", "Hò,Xự,Xê,Save")
+  tab.click("Write a tune")
+  if way_there != "" {
+    tab.type("Title", "A")
+    for name in way_there.split(',') { tab.click(name) }
+  }
+
+  tab.reload()
+  expect tab.browser_messages().has("Leave site?") == (way_there == "Hò")
 }

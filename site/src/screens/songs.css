@@ -18,3 +18,6 @@
 .song[aria-pressed="true"] { box-shadow: inset 0 0 0 2px var(--gold); }
 .song small { color: #e4e0f0; }
 .title { grid-column: 1 / -1; overflow-wrap: anywhere; white-space: pre-wrap; }
+
+.actions { display: grid; grid-auto-flow: column; gap: 0.3rem; margin: 0.3rem 0 0.2rem; }
+.actions button { outline-offset: -2px; }

@@ -1,5 +1,7 @@
 // The songbook, on the first screen.
 import icons { Icon }
+import widgets/dialog
+import widgets/toasts
 import ../desk
 import ../plan
 import ../rules/link { code_of }
@@ -9,15 +11,27 @@ import ../shelf
 import ./lantern { Won }
 
 pub view Songs() {
+  task show_the_chosen {
+    restart on plan.choice
+
+    Window.scroll_into_view("chosen-song")
+  }
+
   <section aria-label="Songbook">
     <div class="heading">
       <h2>"Your songbook " <small>"{shelf.tunes.size} of {most_tunes}"</small></h2>
-      <button id="write" class="small" on.click={desk.open()}><Icon name={icons.pencil}/>"Write a tune"</button>
+      <button id="write" class="small" on.click={desk.open(none)}>
+        <Icon name={icons.pencil}/>"Write a tune"
+      </button>
     </div>
     if not shelf.tunes.is_empty() {
       <ul class="songs">
         for place, tune in shelf.tunes key code_of(tune) {
-          <li><Song tune={tune} place={place}/></li>
+          is_chosen = plan.choice == :tune(tune)
+          <li id={if is_chosen { "chosen-song" }}>
+            <Song tune={tune} place={place}/>
+            if is_chosen { <Actions tune={tune}/> }
+          </li>
         }
       </ul>
     }
@@ -37,4 +51,24 @@ view Song(tune: Tune, place: Int) {
     <small id="about-song-{place}">"{tune.music.sky.title}, {tune.music.notes.size} notes"</small>
     <Won choice={:tune(tune)} id="won-song-{place}"/>
   </button>
+}
+
+view Actions(tune: Tune) {
+  <div class="actions">
+    <button class="small" on.click={desk.open(copy tune)}><Icon name={icons.pencil}/>"Edit"</button>
+    <button class="small" on.click={delete(tune)}><Icon name={icons.trash_2}/>"Delete"</button>
+  </div>
+}
+
+action delete(tune: Tune) {
+  skip if running
+
+  question = "Delete “{tune.title}”?"
+  if not await dialog.confirm(question, accept: "Delete it", is_destructive: true) { return }
+  shelf.delete(tune) catch _ {
+    return toasts.show("This browser wouldn’t change the songbook.", kind: :error)
+  }
+
+  plan.choose(:evening(:breeze))
+  Window.focus("write")
 }

@@ -1,5 +1,7 @@
 import test_tabs { css, wait }
-import ../helpers { Silent, chosen, fit, fitted, open_with, play_notes, songs_listed, status }
+import ../helpers {
+  Silent, chosen, fit, fitted, open_game, open_with, play_notes, songs_listed, status, write,
+}
 import ../rules/helpers as samples { tune_of }
 import ../speaker { Loudspeaker }
 
@@ -74,4 +76,65 @@ test "midnight leaves a tune chosen, with the flutes that were fitted for it" {
   tab.show()
   wait(1s)
   expect chosen(tab) == ["Mine"] and fitted(tab) == ["Hò", "Xự", "Xang", "Cống"]
+}
+
+test "lanterns outlast a new title, and come back with the music that won them" {
+  tab = open_with([tune_of("Copy", text: "Xự Xang Xê Xang | Xang Xự Hò")])
+  tab.store(:local, "journal", `{"best":{"music bcdCcbA.breeze":3}}`)
+  for name in ["Copy", "Edit"] { tab.click(name) }
+  tab.type("Title", "Morning")
+  tab.click("Save")
+  expect songs_listed(tab) == ["Morning 3"]
+  for name in ["Edit", "Note 4, Xang, ends a phrase", "End of phrase", "Save"] { tab.click(name) }
+  expect songs_listed(tab) == ["Morning 0"]
+  for name in ["Edit", "Note 4, Xang", "End of phrase", "Save"] { tab.click(name) }
+  expect songs_listed(tab) == ["Morning 3"]
+}
+
+test "a new tune goes to the top, unless its title and music are there already" {
+  tab = open_with([tune_of("B"), tune_of("A")])
+  write(tab, "A", "First Breeze", "Hò Xự Xang")
+  tab.click("Save")
+  expect songs_listed(tab) == ["B 0", "A 0"] and chosen(tab) == ["A"]
+  write(tab, "A", "First Breeze", "Hò Xự Xê")
+  tab.click("Save")
+  expect songs_listed(tab) == ["A 0", "B 0", "A 0"] and chosen(tab) == ["A"]
+}
+
+test "a tune is deleted after a question, and another with its title stays" {
+  tab = open_with([tune_of("A", sky: :moon), tune_of("B"), tune_of("A")])
+  tab.click(css(".song.evening-moon"))
+  tab.click("Delete")
+  expect tab.has_text(css("dialog"), "Delete “A”?")
+  tab.click("Cancel")
+  expect songs_listed(tab).size == 3 and tab.is_focused("Delete")
+  for name in ["Delete", "Delete it"] { tab.click(name) }
+  expect chosen(tab) == ["First Breeze"] and tab.is_focused("Write a tune")
+  tab.reload()
+  expect songs_listed(tab) == ["B 0", "A 0"] and tab.count(css(".song.evening-moon")) == 0
+}
+
+test "two tabs that change the songbook at once lose none of each other's tunes" {
+  (one, other) = (open_with([tune_of("B"), tune_of("A")]), open_game())
+  for tab in [one, other] {
+    for name in ["A", "Edit"] { tab.click(name) }
+  }
+
+  one.type("Title", "One")
+  other.type("Title", "Other")
+  for tab in [one, other] { tab.click("Save") }
+  for name in ["B", "Delete"] { one.click(name) }
+  for name in ["B", "Edit", "Xê", "Save"] { other.click(name) }
+  one.click("Delete it")
+  for tab in [one, other] { expect songs_listed(tab) == ["Other 0", "B 0", "One 0"] }
+}
+
+test "a tab that hasn't heard of another's tune doesn't save over it" {
+  tab = open_with([tune_of("Theirs")])
+  theirs = tab.stored(:local, "songbook")
+  tab.store(:local, "songbook", none)
+  write(tab, "Mine", "First Breeze", "Hò Xự Xê")
+  tab.store(:local, "songbook", theirs, is_heard: false)
+  tab.click("Save")
+  expect songs_listed(tab) == ["Mine 0", "Theirs 0"]
 }
