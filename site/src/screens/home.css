@@ -18,6 +18,7 @@
 .planner :global(h2 small) { margin-left: 0.4rem; color: var(--dim); font: 0.85rem var(--font-sans); }
 h1 { margin: 0 0 0.5rem; font-size: 2.15rem; line-height: 1.1; }
 p { margin: 0; color: var(--dim); }
+.planner :global(.problem) { color: #ffb4a3; }
 .story { min-height: 3em; margin-top: 0.5rem; }
 .story bdi { overflow-wrap: anywhere; white-space: pre-wrap; }
 

@@ -6,6 +6,7 @@ import ../frames { FrameClock }
 import ../game
 import ../picture/scene { Scene }
 import ../plan
+import ../post
 import ../rules/evenings { Evening }
 import ../rules/flutes { in_meters_a_second }
 import ./lantern { Won }
@@ -33,11 +34,17 @@ pub view Home() {
         "Above the rice fields of Vietnam, kites carry bamboo flutes. Each of yours sings at its own airspeed, so the way that you fly is the tune."
       </p>
     </header>
+    if post.is_link_unreadable {
+      <p class="problem" role="alert">
+        "This link can’t be read. It may have been cut short, so ask for it again."
+      </p>
+    }
     <Evenings/>
     <Songs/>
     <Rack key={plan.choice}/>
     <footer>
       <button
+        id="fly"
         class="primary"
         autofocus
         disabled={not plan.has_course}

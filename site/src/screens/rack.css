@@ -1,6 +1,5 @@
 [role="status"] { min-height: 3em; margin-top: 0.5rem; }
 p { margin: 0; color: var(--dim); }
-.problem { color: #ffb4a3; }
 .note.sounding { border-radius: 0.2rem; background: var(--tone); box-shadow: 0 0 0 2px var(--tone); color: var(--ink); }
 
 .rack { display: grid; grid-template-columns: repeat(7, minmax(0, 1fr)); gap: 0.15rem; }

@@ -21,3 +21,4 @@
 
 .actions { display: grid; grid-auto-flow: column; gap: 0.3rem; margin: 0.3rem 0 0.2rem; }
 .actions button { outline-offset: -2px; }
+.address { word-break: break-all; }

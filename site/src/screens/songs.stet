@@ -1,22 +1,27 @@
-// The songbook, on the first screen.
+// The songbook on the first screen, and above it any tune that came by a link.
 import icons { Icon }
 import widgets/dialog
 import widgets/toasts
 import ../desk
 import ../plan
+import ../post
 import ../rules/link { code_of }
 import ../rules/songbook { most_tunes }
 import ../rules/tunes { Tune }
 import ../shelf
 import ./lantern { Won }
 
+fn is_chosen(tune: Tune) -> Bool { plan.choice is :tune(chosen) and chosen == tune }
+
 pub view Songs() {
   task show_the_chosen {
     restart on plan.choice
 
-    Window.scroll_into_view("chosen-song")
+    is_offered = post.offered is some(tune) and is_chosen(tune)
+    Window.scroll_into_view(if is_offered { "offer" } else { "chosen-song" })
   }
 
+  if post.offered is some(tune) { <Offer tune={tune}/> }
   <section aria-label="Songbook">
     <div class="heading">
       <h2>"Your songbook " <small>"{shelf.tunes.size} of {most_tunes}"</small></h2>
@@ -27,10 +32,9 @@ pub view Songs() {
     if not shelf.tunes.is_empty() {
       <ul class="songs">
         for place, tune in shelf.tunes key code_of(tune) {
-          is_chosen = plan.choice == :tune(tune)
-          <li id={if is_chosen { "chosen-song" }}>
-            <Song tune={tune} place={place}/>
-            if is_chosen { <Actions tune={tune}/> }
+          <li id={if is_chosen(tune) { "chosen-song" }}>
+            <Song tune={tune} name="song-{place}"/>
+            if is_chosen(tune) { <Actions tune={tune}/> }
           </li>
         }
       </ul>
@@ -38,26 +42,69 @@ pub view Songs() {
   </section>
 }
 
+view Offer(tune: Tune) {
+  fn keep() {
+    post.keep(tune) catch reason { return toasts.show(reason.sentence(), kind: :error) }
+    Window.focus("fly")
+  }
+
+  <section id="offer" aria-label="Sent to you">
+    <h2>"Sent to you"</h2>
+    <Song tune={tune} name="offer"/>
+    <div class="actions">
+      <button class="small" on.click={keep()}><Icon name={icons.book_plus}/>"Keep it"</button>
+      if not shelf.tunes.has(tune) { <CopyLink tune={tune}/> }
+    </div>
+  </section>
+}
+
 // Tunes may share a title, so each also shows its sky and its length.
-view Song(tune: Tune, place: Int) {
+view Song(tune: Tune, name: HtmlName) {
   <button
     class="plain song evening-{tune.music.sky.name}"
     aria-label={tune.title}
-    aria-describedby="about-song-{place} won-song-{place}"
-    aria-pressed={plan.choice == :tune(tune)}
+    aria-describedby="about-{name} won-{name}"
+    aria-pressed={is_chosen(tune)}
     on.click={plan.choose(:tune(tune))}
   >
     <bdi class="title">{tune.title}</bdi>
-    <small id="about-song-{place}">"{tune.music.sky.title}, {tune.music.notes.size} notes"</small>
-    <Won choice={:tune(tune)} id="won-song-{place}"/>
+    <small id="about-{name}">"{tune.music.sky.title}, {tune.music.notes.size} notes"</small>
+    <Won choice={:tune(tune)} id="won-{name}"/>
   </button>
 }
 
 view Actions(tune: Tune) {
   <div class="actions">
     <button class="small" on.click={desk.open(copy tune)}><Icon name={icons.pencil}/>"Edit"</button>
+    <CopyLink tune={tune}/>
     <button class="small" on.click={delete(tune)}><Icon name={icons.trash_2}/>"Delete"</button>
   </div>
+}
+
+view CopyLink(tune: Tune) {
+  var uncopied: Text? = none
+
+  action copy_link() {
+    skip if running
+
+    address = post.link_to(tune)
+    if await Clipboard.write(address) {
+      toasts.show("The link is copied.", kind: :success)
+    } else {
+      @uncopied = address
+    }
+  }
+
+  <button class="small" on.click={copy_link()}><Icon name={icons.link}/>"Copy link"</button>
+  if @uncopied is some(address) {
+    <dialog.Dialog aria-label="Link" on.close={@uncopied = none}>
+      <div class="stack">
+        <p>"This browser wouldn’t copy the link, so here it is."</p>
+        <textarea class="address" aria-label="The tune’s link" readonly value={address}></textarea>
+        <button on.click={@uncopied = none}>"Close"</button>
+      </div>
+    </dialog.Dialog>
+  }
 }
 
 action delete(tune: Tune) {
