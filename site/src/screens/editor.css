@@ -78,6 +78,8 @@ footer button { min-height: 2.9rem; }
 [role="alert"] { grid-column: 1 / -1; }
 [role="alert"] p { margin-bottom: 0.4rem; color: #ffb4a3; font-size: 1rem; }
 
+@media (pointer: coarse) { .how { display: none; } }
+
 @media (max-width: 760px) and (orientation: portrait) {
   .stage { inset: 0 0 88%; }
   .editor { inset: 12% 0 0; gap: 0.45rem; width: auto; padding: 0.8rem 1rem 0; background: var(--land); }

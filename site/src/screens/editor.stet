@@ -1,5 +1,6 @@
 // The screen on which a tune is written, beside the sky that it's written for.
 import icons { Icon }
+import widgets/shortcuts { Command }
 import ../desk
 import ../picture/scene { Scene }
 import ../rules/flight { Flight }
@@ -14,11 +15,51 @@ import ./mute { MuteButton }
 live notes = desk.draft.notes()
 live setting = setting_for(desk.draft.sky, @notes)
 
+type Order = pick(Flute) | left | right | insert | toggle_end | remove
+
+const commands = List.filled_by(rack.size, place => {
+  Command {
+    id: Order.pick(rack[place]),
+    label: rack[place].label,
+    keys: shortcuts.Keys("{place + 1}"),
+  }
+})
+  + [
+    Command { id: Order.left, label: "Previous note", keys: "left" },
+    Command { id: Order.right, label: "Next note", keys: "right" },
+    Command { id: Order.insert, label: "Insert before", keys: "i" },
+    Command { id: Order.toggle_end, label: "End of phrase", keys: "e" },
+    Command { id: Order.remove, label: "Remove", keys: "backspace" },
+  ]
+
+// The focus follows the cursor, which is the only place among the notes that Tab stops at.
+live cursor_cell = min(desk.draft.place, most_notes - 1)
+
+fn obey(order: Order) {
+  match order {
+    :pick(flute) => desk.pick(flute)
+    :left => desk.change(draft => draft.go_left())
+    :right => desk.change(draft => draft.go_right())
+    :insert => desk.change(draft => draft.open_gap())
+    :toggle_end => desk.change(draft => draft.toggle_end())
+    :remove => desk.change(draft => draft.remove())
+  }
+
+  Window.focus("cell-{@cursor_cell}")
+}
+
 pub view Editor() {
+  var listener = shortcuts.Listener()
   live open_sky = Flight(Melody.empty(@setting.kit, @setting.sky.wind), @setting.sky)
 
   <div class="stage"><Scene flown={@open_sky} clock_ms={0} frame={@open_sky.now()}/></div>
-  <form class="editor" tabindex="-1" aria-labelledby="editor-heading" on.submit={desk.save()}>
+  <form
+    class="editor"
+    tabindex="-1"
+    aria-labelledby="editor-heading"
+    on.submit={desk.save()}
+    on.keydown={if @listener.press(event, commands) is some(order) { obey(order) }}
+  >
     <h1 id="editor-heading" tabindex="-1" autofocus>
       if desk.edited is none { "Write a tune" } else { "Edit a tune" }
     </h1>
@@ -118,6 +159,8 @@ view Cell(place: Int, moved_to: Flute?, is_sounding: Bool) {
 
   <button
     type="button"
+    id="cell-{place}"
+    tabindex={if place == @cursor_cell { 0 } else { -1 }}
     class="plain cell"
     class.note={@note is not none}
     class.ends={@note?.ends_phrase else false}
@@ -187,5 +230,8 @@ view Keys() {
         "Remove"
       </button>
     </div>
+    <p class="how">
+      "Keys: 1 to 7 pick, ← → move, I inserts, E ends a phrase and Backspace removes."
+    </p>
   </section>
 }

@@ -176,3 +176,31 @@ test "a reload asks first only while there's something to lose" {
   tab.reload()
   expect tab.browser_messages().has("Leave site?") == (way_there == "Hò")
 }
+
+fn press_all(tab: BrowserTab, keys: Str) {
+  for key in keys.words() { tab.press(key) }
+}
+
+test "a tune is written by keys alone, and the title's field keeps its own keys" {
+  tab = open_game()
+  tab.press_in("Write a tune", "enter")
+  press_all(tab, "tab e 1 i 2 backspace left tab tab tab enter")
+  expect tab.value("Title") == "e1i" and notes_shown(tab) == ""
+  press_all(tab, "1 2 e 3 7 backspace 4 left left")
+  expect notes_shown(tab) == "Hò Xự | Xang Xê |" and tab.is_focused("Note 3, Xang")
+  press_all(tab, "5 i 6 right right")
+  expect notes_shown(tab) == "Hò Xự | Líu Cống Xê |" and tab.is_focused("Note 5, Xê, ends a phrase")
+  press_all(tab, "left left tab tab space")
+  expect notes_shown(tab) == "Hò Xự | Xự Cống Xê |"
+  press_all(tab, "tab ".repeat(9) + "enter")
+  expect chosen(tab) == ["e1i"] and tab.count(css("main.evening-lotus")) == 1
+}
+
+test "the keys reach both ends of a full tune" {
+  tab = open_game()
+  tab.click("Write a tune")
+  press_all(tab, "1 2 3 4 ".repeat(8) + "right")
+  expect tab.is_focused("Note 32, Xê, ends a phrase")
+  press_all(tab, "left ".repeat(33) + "backspace 2")
+  expect notes_shown(tab).starts_with("Xự Xự Xang Xê Hò") and tab.is_focused("Note 2, Xự")
+}
