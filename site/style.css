@@ -68,7 +68,7 @@ body { margin: 0; background: var(--land); }
   will-change: transform, opacity;
 }
 
-.game button:not(.primary, .plain) { background: #ffffff14; border-color: var(--hairline); color: var(--paper); }
-.game button:not(.primary, .plain, [aria-disabled="true"]):hover:enabled { background: #ffffff2b; }
+.game button:not(.primary, .danger, .plain) { background: #ffffff14; border-color: var(--hairline); color: var(--paper); }
+.game button:not(.primary, .danger, .plain, [aria-disabled="true"]):hover:enabled { background: #ffffff2b; }
 .game dialog { width: 20rem; background: #151a33; overflow-wrap: anywhere; }
 .game h1, .game h2 { font-weight: 400; }

@@ -18,6 +18,7 @@
 
 .melody { display: flex; flex-wrap: wrap; align-items: center; gap: 0 1rem; min-width: 0; min-height: 2.25rem; }
 .beads { display: flex; align-items: end; gap: 0.25rem; min-width: 0; height: 2.25rem; }
+.beads.many { flex-wrap: wrap; row-gap: 0.5rem; height: auto; }
 
 .bead {
   width: 0.75rem;
@@ -92,4 +93,6 @@
   .stage { bottom: 5rem; }
   .top-bar { padding-block: 0.3rem; }
   .advice { display: none; }
+  .many .bead { width: 0.55rem; height: 0.55rem; }
+  .many .bead.long { width: 0.9rem; margin-right: 0.1rem; }
 }

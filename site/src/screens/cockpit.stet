@@ -50,13 +50,16 @@ pub view Cockpit() {
   if game.is_paused { <PauseMenu/> }
 }
 
+// On a phone, any more than this would be squeezed too thin to see, so they wrap.
+const beads_in_a_row = 16
+
 // The melody, with each note at the height of its pitch.
 view Beads(notes: [Note], credited: Int) {
   <div class="melody">
     <span class="tally">
       if notes.is_empty() { "Free flight" } else { "{credited} of {notes.size} notes" }
     </span>
-    <div class="beads" aria-hidden="true">
+    <div class="beads" class.many={notes.size > beads_in_a_row} aria-hidden="true">
       for index, note in notes key index {
         <i
           class="bead flute-{note.flute.name}"

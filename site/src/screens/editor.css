@@ -74,7 +74,8 @@ footer {
   backdrop-filter: blur(12px);
 }
 
-footer button { min-height: 2.9rem; }
+/* The scroll padding keeps other things from behind these buttons, and isn't meant for them. */
+footer button { min-height: 2.9rem; scroll-margin-block: 6rem -6rem; }
 [role="alert"] { grid-column: 1 / -1; }
 [role="alert"] p { margin-bottom: 0.4rem; color: #ffb4a3; font-size: 1rem; }
 

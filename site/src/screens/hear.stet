@@ -55,7 +55,7 @@ pub view HearButton(hearing: player) {
     disabled={not hearing.has_notes}
     on.click={hearing.toggle()}
   >
-    <Icon name={if @is_playing { icons.square } else { icons.music }}/>
+    <Icon name={if @is_playing { icons.circle_stop } else { icons.music }}/>
     "Hear the tune"
   </button>
 }

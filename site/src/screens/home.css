@@ -52,6 +52,8 @@ footer {
   backdrop-filter: blur(12px);
 }
 
+/* The scroll padding keeps other things from behind these buttons, and isn't meant for them. */
+footer button { scroll-margin-block: 7.5rem -7.5rem; }
 footer .primary { grid-column: 1 / -1; min-height: 2.9rem; font-size: 1.1rem; }
 .corner { position: absolute; top: 0.9rem; right: 1.2rem; }
 
