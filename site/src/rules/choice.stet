@@ -36,3 +36,9 @@ pub fn Choice.journal_page(self, day: Int) -> Text {
     :tune(tune) => "music {music_code(tune.music)}"
   }
 }
+
+// Lanterns are shared by tunes that have the same music, and by nothing else.
+pub proof fn lanterns_belong_to_the_music(tune: Tune, other: Choice, day: Int, other_day: Int) {
+  claim (Choice.tune(tune).journal_page(day) == other.journal_page(other_day))
+    == (other is :tune(twin) and twin.music == tune.music)
+}

@@ -6,9 +6,21 @@ import ./evenings { Evening }
 import ./flutes { rack }
 import ./tunes { Music, Notes, Title, Tune, WrittenEvening, WrittenNote }
 
+// A tune comes back exactly as it was written.
+pub proof fn reads_back(tune: Tune) { claim tune_in(code_of(tune)) == tune }
+
+// A code that's cut short opens no tune at all.
+pub proof fn is_never_read_in_part(tune: Tune, part: Str) {
+  require code_of(tune).starts_with(part) and part != code_of(tune)
+  claim tune_in(part) is none
+}
+
 pub fn code_of(tune: Tune) -> Text { "{codec.base64_url(tune.title)}.{music_code(tune.music)}" }
 
 pub fn music_code(music: Music) -> Text {
+  claim result.bytes.cut('.').0 == music.notes.map(letter_of)
+  claim result.bytes.cut('.').1 == some(music.sky.name.bytes)
+
   var code = ""
   for note in music.notes { code.push(letter_of(note)) }
   "{code}.{music.sky.name}"
@@ -21,6 +33,14 @@ pub fn tune_in(code: Str) -> Tune? {
 }
 
 fn music_in(code: Str) -> Music? {
+  claim if result is some(music) { code.bytes.cut('.').1 == some(music.sky.name.bytes) }
+  claim every music: Music {
+    if code.bytes.cut('.').0 == music.notes.map(letter_of)
+        and code.bytes.cut('.').1 == some(music.sky.name.bytes) {
+      result == music
+    }
+  }
+
   (letters, some(name)) = code.cut('.') else return none
   var notes = List<WrittenNote>()
   for letter in letters.bytes { notes.push(try note_of(letter)) }

@@ -20,6 +20,17 @@ pub fn Songbook.new() -> Songbook { Songbook {} }
 // Puts a tune in the place of the one that it was edited from, or else at the top. Returns false
 // if there's no room.
 pub fn Songbook.save(edit self, tune: Tune, edited: Tune? = none) -> Bool {
+  spec was_there = edited is some(earlier) and old @tunes.has(earlier)
+  claim result == (old @tunes.size < 50 or old @tunes.has(tune) or was_there)
+  claim if result { @tunes.has(tune) } else { identical(self, old self) }
+  claim if not (old @tunes.has(tune) or was_there) and result { @tunes == [tune] + old @tunes }
+  claim if edited is some(earlier) and earlier != tune { not @tunes.has(earlier) }
+
+  // No other tune is lost, changed or added.
+  claim every other: Tune {
+    if other != tune and other != edited { @tunes.has(other) == old @tunes.has(other) }
+  }
+
   place = @tunes.find_where(other => other == edited)
   if @tunes.has(tune) {
     if edited is some(earlier) and earlier != tune { @delete(earlier) }
@@ -33,7 +44,13 @@ pub fn Songbook.save(edit self, tune: Tune, edited: Tune? = none) -> Bool {
   true
 }
 
-pub fn Songbook.delete(edit self, tune: Tune) { @tunes.retain(other => other != tune) }
+pub fn Songbook.delete(edit self, tune: Tune) {
+  claim every other: Tune {
+    @tunes.has(other) == (old @tunes.has(other) and other != tune)
+  }
+
+  @tunes.retain(other => other != tune)
+}
 
 data Pages is Json { tunes: List<RawJson> }
 

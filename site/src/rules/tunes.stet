@@ -3,8 +3,8 @@ import json { Json }
 import unicode
 import ./evenings { Evening, Setting }
 import ./flutes { Flute, Kit, most_fitted, rack }
-import ./melody { Phrase, fewest_flutes }
-import ./wind { Wind, reach }
+import ./melody { Phrase, fewest_flutes, has_three_different, keeps_three }
+import ./wind { Wind, can_hold, three_flutes_are_in_reach, reach }
 
 pub const longest_title = 40
 pub const most_notes = 32
@@ -32,20 +32,45 @@ pub Music is Json
 pub Tune is Json
 
 pub fn count_different(notes: [WrittenNote]) -> Int {
-  rack.count(flute => notes.any(note => note.flute == flute))
+  claim (result >= 3) == has_three_different(notes.map(note => note.flute))
+
+  flutes = notes.map(note => note.flute)
+  Flute.all.count(flute => flutes.has(flute))
 }
 
-pub fn Music.setting(self) -> Setting { setting_for(@sky, @notes) }
+pub fn Music.setting(self) -> Setting {
+  // It's flown as it's written, and has the three different notes that keep it on three flutes.
+  claim result.tune.flat_map(phrase => phrase) == @notes.map(note => note.flute)
+  claim has_three_different(result.tune.flat_map(phrase => phrase))
+
+  // Its own flutes are all in reach, and are enough for it to be arranged.
+  claim result.kit.fitted.size >= 3
+  claim every flute in result.kit.fitted { can_hold(result.sky.wind, flute) }
+
+  setting = setting_for(@sky, @notes)
+  proof keeps_three(@notes.map(note => note.flute), setting.tune.flat_map(phrase => phrase))
+  setting
+}
 
 // The notes needn't make a tune yet, so that the editor can ask what will become of them.
 pub fn setting_for(evening: WrittenEvening, notes: [WrittenNote]) -> Setting {
+  claim result.tune.flat_map(phrase => phrase) == notes.map(note => note.flute)
+  claim result.kit.fitted.size >= 3
+  claim every flute in result.kit.fitted { can_hold(result.sky.wind, flute) }
+
   sky = evening.setting(0).sky
+  proof three_flutes_are_in_reach(sky.wind)
   Setting { tune: phrases_of(notes), kit: own_flutes(notes, sky.wind), sky }
 }
 
 fn phrases_of(notes: [WrittenNote]) -> List<Phrase> {
+  claim result.flat_map(phrase => phrase) == notes.map(note => note.flute)
+
   var phrases = List<Phrase>(), phrase = Phrase()
   for index, note in notes {
+    invariant phrases.flat_map(done => done) + phrase == notes[..index].map(done => done.flute)
+    invariant if index == notes.size { phrase.is_empty() }
+
     phrase.push(note.flute)
     if note.ends_phrase or index == notes.size - 1 { phrases.push(replace(edit phrase, [])) }
   }
@@ -54,11 +79,22 @@ fn phrases_of(notes: [WrittenNote]) -> List<Phrase> {
 }
 
 fn own_flutes(notes: [WrittenNote], wind: Wind) -> Kit {
+  proved require can_hold(wind, :xang) and can_hold(wind, :xe)
+  proved require can_hold(wind, :xu) or can_hold(wind, :cong)
+  claim result.fitted.size >= 3
+  claim every flute in result.fitted { can_hold(wind, flute) }
+
   in_reach = rack.filter(flute => reach(wind, flute) == :within)
+  prove in_reach.has(:xang) and in_reach.has(:xe) and (in_reach.has(:xu) or in_reach.has(:cong))
+  prove in_reach.size >= 3
 
   // The sort is stable, so the lower flute wins a tie.
-  var ranking = in_reach.sorted_by(flute => -notes.count(note => note.flute == flute))
+  ranking = in_reach.sorted_by(flute => -notes.count(note => note.flute == flute))
   used = in_reach.count(flute => notes.any(note => note.flute == flute))
-  ranking.truncate(used.clamp(fewest_flutes, most_fitted))
-  Kit(ranking)
+  prove every flute: Flute { in_reach.count_of(flute) <= 1 }
+  prove every flute: Flute { ranking.count_of(flute) <= 1 }
+  prove ranking[0] != ranking[1] and ranking[0] != ranking[2] and ranking[1] != ranking[2]
+  kit = Kit(ranking[..used.clamp(fewest_flutes, most_fitted)])
+  prove kit.fitted.has(ranking[0]) and kit.fitted.has(ranking[1]) and kit.fitted.has(ranking[2])
+  kit
 }

@@ -91,6 +91,16 @@ pub proof fn four_flutes_are_in_reach(wind: Wind) {
   if wind <= 800 { is_held_at_an_end(wind, :xu) } else { is_held_at_an_end(wind, :u) }
 }
 
+pub proof fn three_flutes_are_in_reach(wind: Wind) {
+  require 430 <= wind <= 850
+  claim can_hold(wind, :xang) and can_hold(wind, :xe)
+  claim can_hold(wind, :xu) or can_hold(wind, :cong)
+
+  is_held_at_an_end(wind, :xang)
+  is_held_at_an_end(wind, :xe)
+  if wind <= 800 { is_held_at_an_end(wind, :xu) } else { is_held_at_an_end(wind, :cong) }
+}
+
 proof fn is_held_at_an_end(wind: Wind, flute: Flute) {
   require holds_note(wind, best_pose(wind, flute, shortest_line), flute)
     or holds_note(wind, best_pose(wind, flute, longest_line), flute)
