@@ -45,7 +45,7 @@ pub spec fn has_three_different(flutes: [Flute]) -> Bool {
   Flute.all.count(flute => flutes.has(flute)) >= 3
 }
 
-pub proof fn keeps_three(fewer: [Flute], more: [Flute]) {
+proof fn keeps_three(fewer: [Flute], more: [Flute]) {
   require every flute in fewer { more.has(flute) }
   claim if has_three_different(fewer) { has_three_different(more) }
 }

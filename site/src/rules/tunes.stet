@@ -3,7 +3,7 @@ import json { Json }
 import unicode
 import ./evenings { Evening, Setting }
 import ./flutes { Flute, Kit, most_fitted, rack }
-import ./melody { Phrase, fewest_flutes, has_three_different, keeps_three }
+import ./melody { Phrase, fewest_flutes, has_three_different }
 import ./wind { Wind, can_hold, three_flutes_are_in_reach, reach }
 
 pub const longest_title = 40
@@ -47,9 +47,7 @@ pub fn Music.setting(self) -> Setting {
   claim result.kit.fitted.size >= 3
   claim every flute in result.kit.fitted { can_hold(result.sky.wind, flute) }
 
-  setting = setting_for(@sky, @notes)
-  proof keeps_three(@notes.map(note => note.flute), setting.tune.flat_map(phrase => phrase))
-  setting
+  setting_for(@sky, @notes)
 }
 
 // The notes needn't make a tune yet, so that the editor can ask what will become of them.
@@ -69,7 +67,6 @@ fn phrases_of(notes: [WrittenNote]) -> List<Phrase> {
   var phrases = List<Phrase>(), phrase = Phrase()
   for index, note in notes {
     invariant phrases.flat_map(done => done) + phrase == notes[..index].map(done => done.flute)
-    invariant if index == notes.size { phrase.is_empty() }
 
     phrase.push(note.flute)
     if note.ends_phrase or index == notes.size - 1 { phrases.push(replace(edit phrase, [])) }
