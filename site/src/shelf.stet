@@ -38,6 +38,15 @@ fn newest() -> Songbook {
   Songbook.read(Storage.get(:local, storage_key) else "") else Songbook()
 }
 
+// Stored text that can't all be read is set aside first, as a slot does, so that it can be mended.
 fn store(book: Songbook) {
-  if not Storage.set(:local, storage_key, json.encode(book)) { fail Refusal.not_stored }
+  if Storage.get(:local, storage_key) is some(text) and json.try_decode<Songbook>(text) is none {
+    set_or_fail("{storage_key}.unread", text)
+  }
+
+  set_or_fail(storage_key, json.encode(book))
+}
+
+fn set_or_fail(name: Str, text: Str) {
+  if not Storage.set(:local, name, text) { fail Refusal.not_stored }
 }

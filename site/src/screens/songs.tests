@@ -138,3 +138,20 @@ test "a tab that hasn't heard of another's tune doesn't save over it" {
   tab.click("Save")
   expect songs_listed(tab) == ["Mine 0", "Theirs 0"]
 }
+
+test "a damaged songbook shows what can be read, and is set aside at the next save" {
+  tab = open_with([tune_of("B", sky: :moon), tune_of("A")])
+  damaged = (tab.stored(:local, "songbook") else "").replace("moon", "fog")
+  tab.store(:local, "songbook", damaged)
+  write(tab, "C", "First Breeze", "Hò Xự Xê")
+  tab.click("Save")
+  expect songs_listed(tab) == ["C 0", "A 0"] and tab.stored(:local, "songbook.unread") == damaged
+}
+
+test "a tune stays if the browser won't store its deletion, and the page says so" {
+  tab = open_with([tune_of("A")])
+  tab.set_storage_full(true)
+  for name in ["A", "Delete", "Delete it"] { tab.click(name) }
+  expect tab.has_text(css(".toasts"), "This browser wouldn’t change the songbook.")
+  expect songs_listed(tab) == ["A 0"] and chosen(tab) == ["A"]
+}
