@@ -1,4 +1,5 @@
-import ./helpers { music_from, music_of, notes_in }
+import random
+import ./helpers { every_kit, music_from, music_of, notes_in }
 import ./lanterns { time_to_beat_ms }
 import ./melody { Melody, arrange }
 import ./rehearsal { Rehearsal, rehearse }
@@ -61,6 +62,28 @@ test "a tune that uses too few flutes in reach is given the lowest of the others
 test "a tune of 32 notes is flown like any other" {
   example = own_course(music_of(:moon, "Hò Xang Cống Ú | ".repeat(8))).example
   expect example.tally.credits.size == 32 and time_to_beat_ms(example) == 233_000
+}
+
+// Its pilot takes four and a half minutes, which is the longest that a search of 12,900 found.
+test "the slowest tune that's known has a course, though night falls before its time to beat" {
+  music = music_of(:lotus, "Xê | Ú | Xang | ".repeat(10) + "Xê | Ú")
+  expect time_to_beat_ms(own_course(music).example) == 332_000
+}
+
+test "long random tunes have a course on their own flutes, and on others" {
+  set_time_limit(2m)
+  sky = WrittenEvening(Evening.all[each(0..5)])
+  var rng = random.new(Int(sky) * 10 + each(0..4))
+  music = music_from(sky, List.filled_by(32, _ => WrittenNote {
+    flute: rack[rng.below(7)],
+    ends_phrase: rng.chance(0.3),
+  }))
+
+  expect own_course(music).example.tally.credits.size == 32
+
+  setting = music.setting()
+  melodies = every_kit().filter_map(kit => arrange(setting.tune, kit, setting.sky.wind))
+  expect rehearse(melodies[rng.below(melodies.size)], setting.sky) is not none
 }
 
 // Takes the best flute that's left, one at a time, as the rule says to.
