@@ -15,10 +15,11 @@ needs https or localhost.
 
 ## How to play
 
-Choose an evening, and fit up to five of the seven flutes. Two drones, Mother and Father, are always
-on the kite. The tune is rearranged for the flutes that you fit, and needs three that the wind can
-reach. There are five written evenings, and "Tonight" is made afresh each day. It changes at the
-player's midnight, though a flight keeps its night until the player goes back to the first screen.
+Choose an evening or a tune of your own, and fit up to five of the seven flutes. Two drones, Mother and
+Father, are always on the kite. The tune is rearranged for the flutes that you fit, and needs three
+that the wind can reach. There are five written evenings, and "Tonight" is made afresh each day. It
+changes at the player's midnight, though a flight keeps its night until the player goes back to the
+first screen.
 
 Each note moves to the nearest flute that's fitted and in reach, or the lower of two that are as near.
 If a tune with three different notes or more would then use fewer than three flutes, it's spread
@@ -69,6 +70,10 @@ when another note is added, unless it was marked. Picking a note plucks it, and 
 tune's own flutes will move is marked. A tune outside the limits isn't saved, and the editor says why.
 Leaving with unsaved changes asks first.
 
+The flutes add a note at the cursor, or change the one that's been pressed. "Insert before" opens a gap
+in front of that one. In a gap, "End of phrase" and "Remove" act on the note before it. The keys are 1
+to 7, ← and →, I, E and Backspace.
+
 **Hearing.** "Hear the tune" plucks each note and shows which it is. The next comes 0.5 s later, or
 0.8 s after a phrase's end. The editor plays the notes as written, and the first screen plays whatever
 is chosen as it's arranged for the fitted flutes. Pressing it again, changing the tune or the flutes,
@@ -77,12 +82,15 @@ leaving the screen or hiding the tab stops it. Mute silences it.
 **Keeping.** Saving puts a tune in the songbook, and chooses it. The songbook is kept in the browser,
 with the last added first, and an edited tune keeps its place. Tunes may share a title, but a title and
 music that are already there leave just the one that was there. It holds 50, and refuses another. The
-page says so if the browser won't store a tune. Deleting asks first, and then First Breeze is chosen.
+page says so if the browser won't store a tune. Deleting asks first, and then First Breeze is chosen. If
+a tune is changed or deleted in another tab while it's being edited, the edit is saved as a new tune. A
+stored tune that's damaged is left out, and the next save copies what was stored to "songbook.unread".
 
 **Flying.** A tune is chosen and flown as an evening is, but its playback has no "Next evening". For
 its own flutes, rank those in its wind's reach by how often it uses them, the lower first on a tie.
 Take those that it uses, five at most, and go on down the ranking if that's fewer than three. Refitting
-never changes the saved tune.
+never changes the saved tune. A long tune's time to beat can be over five minutes, and then any flight
+that finishes before night falls beats it. Its WAV file is named for the words of its title.
 
 Lanterns belong to the music, which is the sky, the written notes and the phrase ends. So they outlast
 a new title, or a tune's deletion, and tunes with the same music share them. They're apart from the
@@ -90,8 +98,9 @@ evenings' lanterns, even if the music is an evening's.
 
 **Sending.** "Copy link" gives an address that carries the whole tune, and no lanterns. The page shows
 it if the browser won't copy it. Opening it chooses the tune and offers "Keep it", and only that adds it
-to the songbook. If a link's tune is cut short, can't be read or breaks the limits, the page says so
-and opens as usual.
+to the songbook. The offer stays, even if something else is chosen, and keeping the tune takes it out of
+the page's address. If a link's tune is cut short, can't be read or breaks the limits, the page says so
+and opens as usual. The tune is in the link's query, so the site's host can see it.
 
 ## The rules that it keeps
 
@@ -118,9 +127,10 @@ and opens as usual.
   exactly when at least three fitted flutes are in reach, and then has as many notes as were written.
   A flight's wind is its melody's. If any of the four layouts passes the check below, one is chosen,
   and none that passes has more trees and calms.
-- Proved: every evening's tune, on any night and any flutes that it's arranged for, uses at least three
-  different flutes. The same written note always gets the same flute, and a higher one never gets a
-  lower flute.
+- Proved: every evening's tune, on any night, and every player's tune, uses at least three different
+  flutes, on any that it's arranged for. The same written note always gets the same flute, and a higher
+  one never gets a lower flute. A player's tune has three flutes of its own or more, all in reach.
+  Which ones those are is only tested.
 - Checked each time that a course is laid out: a pilot with only the player's controls wins every
   note, and touches no tree or calm. If she can't on any of four layouts, the page offers no tune and
   asks for other flutes.
@@ -130,7 +140,8 @@ and opens as usual.
   course is always found. The tests try every written evening with every choice of flutes, a year of
   "Tonight" with its own flutes, and random nights with random ones. Longer runs, made once, found a
   course for every choice of flutes in reach on each night of 2027-01-08 to 2031-01-07, and for every
-  tune that's spread up to 2127-01-09.
+  tune that's spread up to 2127-01-09. Another found one for each of about 12,900 players' tunes, random
+  or repetitive, on their own flutes.
 
 **Notes are credited in order, once each, after being held long enough.**
 - Proved: the credits are for the melody's first notes, in order and once each. A note is credited
@@ -141,25 +152,50 @@ and opens as usual.
   sounding on its ribbon.
 - Only tested: the geometry of being on a ribbon, and that the game's clock follows the real one.
 
+Those three rules are the same code for a player's tune as for an evening's. A tune's limits are part of
+its type, so one from the editor, the songbook or a link is checked against them as it comes in.
+
+**A tune comes back exactly as it was written.**
+- Proved: the code that a link carries reads back as the same title, sky, notes and phrase ends, and if
+  it's cut short anywhere it reads as no tune at all.
+- Only tested: that the code survives being in an address, that the songbook reads back from storage,
+  and that the editor opens and saves just what it shows.
+
+**Saving, keeping or deleting a tune never loses or changes a different one.**
+- Proved: saving adds its tune and takes out only the one that it was edited from, and deleting takes
+  out only its tune. A songbook has 50 tunes at most, and none twice. It refuses a tune only when it's
+  full and the tune would be one more, and is then unchanged.
+- Only tested: that the page makes each change to what was last stored, by any tab, and shows no change
+  that the browser refused. A browser has no lock for this, so if two tabs save within a few
+  milliseconds, one change can be lost.
+
+**Lanterns never show on music that didn't earn them.**
+- Proved: two tunes have the same place in the journal exactly when they have the same music, and no
+  tune has an evening's.
+- Only tested: that the page notes a flight, and shows its lanterns, in the place for what was flown.
+
 It's also proved that no lantern is lit unless every note was credited, that one is then withheld
 only for a mishap or for missing the time, and that noting a flight never lowers a best count, or
 changes another evening's. Counting the mishaps, setting the time and saving the lanterns for the right
-evening are only tested, as are the playback, the WAV file and everything that's drawn.
+evening are only tested, as are the playback, "Hear the tune", the WAV file and everything that's drawn.
 test/real_sound.mjs checks that the built page really sounds its flutes and plucks in Chromium, and
 does so again after its sound has been suspended. The sound has been measured, but nobody has yet
 judged it by ear. test/real_wheel.mjs turns Chromium's wheel with keys held, and test/real_gauge.mjs
-checks in its pictures that the needle hides no flute's name.
+checks in its pictures that the needle hides no flute's name. test/real_link.mjs has Chromium refuse to
+copy a link, and opens the one that's shown.
 
 ## The code
 
 | In site/src | |
 |-|-|
-| rules/ | The game as plain values and functions, with its claims. Start at flutes, melody and tally, which are the three rules |
+| rules/ | The game as plain values and functions, with its claims. Start at flutes, melody and tally, which are the three rules. A player's tune is in tunes, draft, songbook and link |
 | music/ | The synthesizer and the WAV writer, which know nothing of the browser |
 | picture/ | The scene, in SVG |
-| screens/ | The first screen, the flight's instruments and the playback |
-| The rest | The page's state: plan, game, hands, playback, journal and speaker |
+| screens/ | The first screen, the editor, the flight's instruments and the playback |
+| The rest | The page's state: plan, game, hands, playback, journal, speaker, desk (the editor's), shelf (the songbook's) and post (links) |
 
-The page uses Stet's look, icons, dialog, toasts and tooltips. It leaves widgets/shortcuts, since that
-runs a command on a press, and these keys are held. It leaves widgets/tabs for the evenings, which are
-tiles that change the whole scene and have no panel of their own.
+The page uses Stet's look, icons, dialog, toasts and tooltips, and the editor uses widgets/shortcuts. A
+flight leaves that, since it runs a command on a press, and a flight's keys are held. The page leaves
+widgets/tabs for the evenings, which are tiles that change the whole scene and have no panel of their
+own. It leaves extra/data_table for the songbook, which is more such tiles in a fixed order, and
+extra/sortable for the notes, which are inserted and removed but not dragged.
