@@ -1,4 +1,4 @@
-import test_tabs { BrowserTab, css, open_tab, wait }
+import test_tabs { BrowserTab, css, open_blank_tab, open_tab, wait }
 import ./helpers { Silent, button_names, fit, open_game, open_with, write }
 import ./rules/helpers as samples { tune_of }
 
@@ -42,9 +42,12 @@ test "a tune of 32 notes is written on a phone, and the pilot wins them all" {
 
 test "all 32 beads are in view, and clear of each other, the clock and the buttons" {
   set_time_limit(4m)
-  phrase = each("Hò Xang Cống Ú | ", "Hò | Xang | Cống | Ú | ")
-  tab = open_with([tune_of("Long", sky: :moon, text: phrase.repeat(8))])
-  for name in ["Long", "Fly the tune"] { tab.click(name) }
+  tab = open_blank_tab()
+
+  // A touch screen has larger words and buttons, and a note that ends a phrase has a wider bead.
+  if each(false, true) { tab.add_touch_screen() }
+  tab.visit("/?tune=QQ.{each("aceG", "ACEG").repeat(8)}.moon")
+  tab.click("Fly the tune")
   for (width, height) in [(390, 844), (340, 640), (667, 375), (1280, 800)] {
     tab.resize(width, height)
     beads = tab.bounding_boxes(css(".bead"))

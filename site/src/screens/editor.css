@@ -56,7 +56,7 @@ section { display: grid; gap: 0.35rem; }
 .after-gap::before { content: ""; position: absolute; inset: -2px auto -2px -4px; width: 4px; border-radius: 2px; background: var(--gold); }
 
 .flutes { display: grid; grid-template-columns: repeat(7, minmax(0, 1fr)); gap: 0.25rem; }
-.pick { height: 2.9rem; background: var(--tone); color: var(--ink); }
+.pick { height: 2.9rem; background: var(--tone); color: var(--ink); font-size: 0.875rem; }
 .pick small { color: inherit; font-size: 0.66rem; }
 
 .tools { display: grid; grid-template-columns: repeat(3, auto); gap: 0.25rem; }

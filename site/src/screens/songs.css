@@ -1,4 +1,4 @@
-.songs { display: grid; gap: 0.3rem; max-height: 10.5rem; margin: 0; padding: 0; overflow-y: auto; list-style: none; }
+.songs { display: grid; gap: 0.3rem; max-height: 10.5rem; margin: 0.25rem 0 0; padding: 0; overflow-y: auto; list-style: none; }
 
 .song {
   display: grid;
