@@ -60,6 +60,22 @@ Flights and fitted flutes aren't stored. "Save as WAV" is how a flight is kept, 
 saved is gone after a reload, or once you leave it. Pressing an evening, even the one that's chosen,
 is how its own flutes come back. Each new "Tonight" brings its own too.
 
+## Just the tune
+
+A playback with a credited note has a switch, "Just the tune", which is off each time that a playback
+opens. With it on, the piece is only the credited notes, back to back. Each is the last 1 s before its
+credit, or 1.6 s at a phrase's end, and sounds as it was flown, with its pluck at its end. At a join the
+flutes before it fade into those after it over 20 ms. So one that's on both sides carries on, and none
+that lies between the two airspeeds is heard.
+
+The clock, the piano roll, the slider and "Save as WAV" are the short piece's, and the file's name ends
+in "-just-the-tune.wav". The heading and the lanterns are the whole flight's. The picture is the
+flight's at that moment, so the kite's trail shows how it came to a note, and the path at the end is all
+of the flight.
+
+Changing the switch stops the playback and puts it at its end, as after a landing, so "Play it back"
+starts from the beginning. A save that's under way keeps the piece and the name that it began with.
+
 ## Tunes of your own
 
 **Writing.** "Write a tune" opens the editor. A tune has a title of 1 to 40 characters, once the spaces
