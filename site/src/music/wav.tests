@@ -1,3 +1,5 @@
+import codec
+import sha256
 import ../rules/flutes { Flute, Kit, rack }
 import ../rules/helpers as flights
 import ../rules/kite { Controls }
@@ -60,4 +62,10 @@ test "the file keeps time with the flight, and ends in silence" {
   file = record(flown)
   expect [200, 450, 1800, 2200].map(ms => is_heard(file, :ho, ms)) == [false, true, true, false]
   expect excerpt(file, 4300).all(sample => sample.abs() < 0.005)
+}
+
+// This was recorded before there was a short piece. Only a change to the sound should change it.
+test "a whole flight's file stays the same, byte for byte" {
+  file = record(fly_through(flights.launch(:breeze)))
+  expect codec.hex(sha256.sha256(file)[..8]) == "20d73a48869b922e"
 }
