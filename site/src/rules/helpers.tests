@@ -1,12 +1,17 @@
-import ./evenings { Evening }
+import ./choice { Choice }
+import ./evenings { Evening, Setting }
 import ./flight { Flight }
 import ./flutes { Kit, most_fitted, rack }
 import ./melody { arrange }
 import ./tunes { Music, Notes, Title, Tune, WrittenEvening, WrittenNote }
 
 // A flight that's about to be launched, with the evening's own flutes.
-pub fn launch(evening: Evening, day: Int = 0) -> Flight {
-  setting = evening.setting(day)
+pub fn launch(evening: Evening, day: Int = 0) -> Flight { launch_in(evening.setting(day)) }
+
+// The same for a player's tune, with its own flutes.
+pub fn launch_tune(tune: Tune) -> Flight { launch_in(Choice.tune(tune).setting(0)) }
+
+fn launch_in(setting: Setting) -> Flight {
   Flight(
     arrange(setting.tune, setting.kit, setting.sky.wind) else panic("it has no melody"),
     setting.sky,
