@@ -4,11 +4,19 @@ import ../rules/flight { Frame }
 import ../rules/flutes { Airspeed, Flute, Kit }
 import ../rules/sky
 import ./echo { Echo }
+import ./join { Join }
 import ./voices { Pipe, Pluck }
 
 // The air across a kite's flutes, at one time in its flight. The side is where the kite is, from -1
 // on the left to 1.
-pub data Breath { fitted: List<Flute>, airspeed: Airspeed, side: F64 = 0.0, clock_ms: Int = 0 }
+pub data Breath {
+  fitted: List<Flute>,
+  airspeed: Airspeed,
+  side: F64 = 0.0,
+  clock_ms: Int = 0,
+  // In a short piece, the note that's being played. The synthesizer joins each one to the next.
+  note: Int? = none,
+}
 
 pub fn Breath.of(kit: Kit, frame: Frame, clock_ms: Int) -> Breath {
   claim result.airspeed == frame.airspeed and result.clock_ms == clock_ms
@@ -49,6 +57,7 @@ pub type Synth {
   latest: F64 = 0.0,
   remnant: F64 = 0.0,
   pipes: List<Pipe>,
+  join: Join? = none,
   plucks: List<Pluck> = [],
   rng: Rng,
   rush: F64 = 0.0,
@@ -76,10 +85,14 @@ pub fn Synth.blow(edit self, breath: Breath?) {
   claim @is_blowing == (breath is not none)
   claim identical(@breath, breath else old @breath)
 
-  // After a silence or a leap in time, nothing is left of the airspeed before it.
+  // After a silence, a leap in time or a join, nothing is left of the airspeed before it.
   claim if breath is some(next) {
     spec is_unbroken = old @is_blowing and 0 <= next.clock_ms - old @breath.clock_ms <= 100
-    identical(@airspeed, if is_unbroken { old @airspeed } else { F64(next.airspeed) })
+    spec is_same_note = next.note == old @breath.note
+    identical(
+      @airspeed,
+      if is_unbroken and is_same_note { old @airspeed } else { F64(next.airspeed) },
+    )
   }
 
   if breath is some(next) {
@@ -87,6 +100,10 @@ pub fn Synth.blow(edit self, breath: Breath?) {
       @airspeed = F64(next.airspeed)
       @remnant = @latest
       @level = 0.0
+      @join = none
+    } else if next.note != @breath.note {
+      @join = Join(@pipes, @kit, @airspeed.round().to_int_clamped(0, 3000))
+      @airspeed = F64(next.airspeed)
     }
 
     @kit = Kit(next.fitted)
@@ -104,7 +121,8 @@ pub fn Synth.fill(edit self, edit samples: [F32]) {
 
   for index in 0..samples.size / 2 {
     @glide()
-    kite = @level * @kite_sample() + @remnant
+    noise = 2.0 * @rng.float() - 1.0
+    kite = @level * (@kite_sample(noise) + @join_sample(noise)) + @remnant
     @latest = kite
     var string = 0.0
     for edit pluck in @plucks { string += pluck.ring(@rate) }
@@ -125,19 +143,24 @@ fn Synth.glide(edit self) {
   @remnant -= @remnant.clamp(-settling_speed / @rate, settling_speed / @rate)
 }
 
-fn Synth.kite_sample(edit self) -> F64 {
+fn Synth.kite_sample(edit self, noise: F64) -> F64 {
   claim before Pipe.blow(_, kit, speed, _, _) {
     kit == Kit(old @breath.fitted) and speed == (old @airspeed).round().to_int_clamped(0, 3000)
   }
 
   airspeed = @airspeed.round().to_int_clamped(0, 3000)
-  noise = 2.0 * @rng.float() - 1.0
 
   // The wind itself is a rush of noise, which grows louder and brighter with speed.
   @rush += (600.0 + 2.0 * @airspeed) / @rate * (noise - @rush)
   var sound = @rush * (0.02 + @airspeed / 16_000.0)
-  for edit pipe in @pipes { sound += pipe.blow(@kit, airspeed, noise, @rate) }
+  share = @join?.new_share() else 1.0
+  for edit pipe in @pipes { sound += share * pipe.blow(@kit, airspeed, noise, @rate) }
   sound
+}
+
+fn Synth.join_sample(edit self, noise: F64) -> F64 {
+  if @join is some(join) and join.is_over() { @join = none }
+  if edit @join is some(join) { join.fade(noise, @rate) } else { 0.0 }
 }
 
 // Rounds off a loud peak, so that no sample is ever clipped.

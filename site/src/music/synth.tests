@@ -230,19 +230,73 @@ test "leaping from a note back to the launch doesn't click" {
   expect steepest_step(note + left_ear(edit synth, 48)) <= steepest_step(note)
 }
 
-type Move { to: (Airspeed, u8)?, samples: u16 }
+type Move { to: (Airspeed, u8)?, is_other_note: Bool, samples: u16 }
 type Moves = List<Move> where it.size <= 6
 
 // The glide alone can add up to 0.02 to a step, when it's crossing the edge of a range at its
 // fastest.
-test "no start, stop or leap makes the sound jump" (flutes: List<Flute>, moves: Moves) {
+test "no start, stop, leap or join makes the sound jump" (flutes: List<Flute>, moves: Moves) {
   var synth = echoless(48_000.0), last = 0.0
   for move in moves {
     var undisturbed = copy synth
     own_step = (left_ear(edit undisturbed, 1)[0] - last).abs()
-    synth.blow(move.to.map(it => Breath { fitted: flutes, airspeed: it.0, clock_ms: it.1 }))
+    note = if move.is_other_note { 1 } else { 0 }
+    synth.blow(move.to.map(it => Breath { fitted: flutes, airspeed: it.0, clock_ms: it.1, note }))
     sound = left_ear(edit synth, 1000 + Int(move.samples) % 3000)
     expect (sound[0] - last).abs() < own_step + 0.02
     last = sound[sound.size - 1]
   }
+}
+
+// Xê lies between Xự and Líu, and the kite would sound it if it went from one to the other.
+test "at a join the old flute stops within 20 ms, the new one starts, and none between is heard" {
+  (flute, expected_ms) = each((Flute.xu, 20), (Flute.xe, 0), (Flute.liu, 500))
+  var twins = Twins(flute)
+  twins.blow(Breath { fitted: [:xu, :xe, :liu], airspeed: 640, note: 0 })
+  _ = twins.ms_heard(100)
+  twins.blow(Breath { fitted: [:xu, :xe, :liu], airspeed: 1200, note: 1 })
+  expect twins.ms_heard(500) == expected_ms
+}
+
+// The sound at one airspeed for 0.2 s, and then at another for 0.4 s.
+fn joined(before: Breath, after: Breath, extra_samples: Int = 0) -> List<F64> {
+  var synth = echoless(48_000.0)
+  synth.blow(Breath { ..before, note: 0 })
+  first = left_ear(edit synth, 9600 + extra_samples)
+  synth.blow(Breath { ..after, note: 1 })
+  first[extra_samples..] + left_ear(edit synth, 19_200)
+}
+
+// How strongly a flute sounds in each 40 ms, from 50 ms before the join on.
+fn levels(sound: [F64], flute: Flute) -> List<F64> {
+  List.filled_by(40, step => strength(sound[7200 + 480 * step..][..1920], flute.hertz, 48_000.0))
+}
+
+// Each pair of airspeeds is as far below the middle of the flute's range as above it.
+test "a drone or a flute that's on both sides of a join keeps its level, wherever its wave is" {
+  (flute, from, to) =
+    each((Flute.mother, 500, 760), (Flute.father, 1500, 1080), (Flute.u, 1280, 1400))
+  sound = joined(
+    Breath { fitted: [:ho, :xang, :u], airspeed: Airspeed(from) },
+    Breath { fitted: [:ho, :xang, :u], airspeed: Airspeed(to) },
+    extra_samples: each(0, 30, 70, 140),
+  )
+  heard = levels(sound, flute)
+  expect heard[0] > 0.05 and heard.all(level => level > 0.85 * heard[0])
+}
+
+test "a join doesn't click" (flutes: List<Flute>, from: Airspeed, to: Airspeed, extra: u8) {
+  fitted = Kit(flutes).fitted
+  (before, after) = (Breath { fitted, airspeed: from / 2 }, Breath { fitted, airspeed: to / 2 })
+  own_step = max(steepest_step(joined(before, before)), steepest_step(joined(after, after)))
+  expect steepest_step(joined(before, after, extra_samples: extra)[9500..10_700]) < 1.25 * own_step
+}
+
+test "a leap just after a join leaves nothing of the note before it" {
+  var twins = Twins(:xu)
+  twins.blow(Breath { fitted: [:xu], airspeed: 640, note: 0 })
+  _ = twins.ms_heard(100)
+  twins.blow(Breath { fitted: [:xu], airspeed: 1200, note: 1 })
+  twins.blow(Breath { fitted: [:xu], airspeed: 1200, note: 4, clock_ms: 5000 })
+  expect twins.ms_heard(100) <= 3
 }
