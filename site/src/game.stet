@@ -76,7 +76,7 @@ task pause_when_away {
 live breath: Breath? = if @is_flying {
   Breath.of(@flown.tally.melody.kit, @flown.now(), @flown.tally.clock_ms)
 } else if playback.is_playing {
-  Breath.of(playback.piece.tally.melody.kit, playback.frame, playback.position_ms)
+  Breath.in_piece(playback.piece, playback.position_ms)
 } else {
   none
 }

@@ -7,19 +7,21 @@ import ./music/wav
 import ./plan
 import ./rules/choice { Choice }
 import ./rules/flight { Flight }
+import ./rules/piece { Piece }
 import ./speaker { Loudspeaker }
 
-pub var piece = plan.open_sky()
+pub var flown = plan.open_sky()
 pub var position_ms = 0
 pub var is_playing = false
 
-pub live length_ms = @piece.tally.clock_ms
+pub live piece = Piece.whole(@flown)
+pub live length_ms = @piece.length_ms
 pub live frame = @piece.frame_at(@position_ms)
 pub live is_at_end = @position_ms >= @length_ms
 
 // A piece is loaded at its end, where the whole flight can be seen.
-pub fn load(take flown: Flight) {
-  @piece = flown
+pub fn load(take landed: Flight) {
+  @flown = landed
   @position_ms = @length_ms
   @is_playing = false
 }
@@ -36,8 +38,8 @@ pub fn seek(ms: Int) { @position_ms = ms.clamp(0, @length_ms) }
 pub action save() {
   skip if running
 
-  (flown, name) = (@piece, "flute-kite-{file_name(plan.choice)}.wav")
-  match await worker.run(() => wav.record(flown)) {
+  (saved, name) = (@piece, "flute-kite-{file_name(plan.choice)}.wav")
+  match await worker.run(() => wav.record(saved)) {
     some(bytes) => Files.download(Files.from_bytes(name, "audio/wav", bytes))
     none => toasts.show("The music couldn’t be saved. Try again.", kind: :error)
   }

@@ -2,6 +2,7 @@
 import random { Rng }
 import ../rules/flight { Frame }
 import ../rules/flutes { Airspeed, Flute, Kit }
+import ../rules/piece { Piece }
 import ../rules/sky
 import ./echo { Echo }
 import ./join { Join }
@@ -28,6 +29,10 @@ pub fn Breath.of(kit: Kit, frame: Frame, clock_ms: Int) -> Breath {
     side: 2.0 * frame.position.x / sky.width - 1.0,
     clock_ms,
   }
+}
+
+pub fn Breath.in_piece(piece: Piece, ms: Int) -> Breath {
+  Breath { ..Breath.of(piece.flown.tally.melody.kit, piece.frame_at(ms), ms), note: piece.note_at(ms) }
 }
 
 // The breaths of a flight come at least this often. Any other change of time is a new flight, or a

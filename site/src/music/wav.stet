@@ -1,5 +1,5 @@
-// Performs a recorded flight into a WAV file, with the same synthesizer that played it live.
-import ../rules/flight { Flight }
+// Performs a piece into a WAV file, with the same synthesizer that played it live.
+import ../rules/piece { Piece }
 import ./synth { Breath, Synth }
 
 // The flutes have little above 6 kHz, so this rate loses nothing and keeps the file small.
@@ -11,15 +11,14 @@ const block_ms = 10
 // The echo is given this long to die away.
 const tail_ms = 2500
 
-pub fn record(flown: Flight) -> List<u8> {
-  blocks = (flown.tally.clock_ms + tail_ms) / block_ms
+pub fn record(piece: Piece) -> List<u8> {
+  blocks = (piece.length_ms + tail_ms) / block_ms
   var samples = List.filled(rate * channels * block_ms / 1000, F32(0.0))
   var file = header(blocks * samples.size * bytes_per_sample), synth = Synth(F64(rate))
   for block in 0..blocks {
     ms = block * block_ms
-    breath = Breath.of(flown.tally.melody.kit, flown.frame_at(ms), ms)
-    synth.blow(if ms < flown.tally.clock_ms { breath } else { none })
-    for flute in flown.credited_between(ms - block_ms, ms) { synth.pluck(flute) }
+    synth.blow(if ms < piece.length_ms { Breath.in_piece(piece, ms) } else { none })
+    for flute in piece.credited_between(ms - block_ms, ms) { synth.pluck(flute) }
     synth.fill(edit samples)
     for sample in samples {
       file.put_le16(u16.wrap((F64(sample) * 32_767.0).to_int_clamped(-32_767, 32_767)))

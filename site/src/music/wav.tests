@@ -1,5 +1,6 @@
 import codec
 import sha256
+import ../rules/flight { Flight }
 import ../rules/flutes { Flute, Kit, rack }
 import ../rules/helpers as flights
 import ../rules/kite { Controls }
@@ -19,7 +20,7 @@ fn excerpt(file: [u8], from_ms: Int) -> List<F64> {
 
 test "the file has each note of the tune when it was held, and its pluck just after" {
   flown = fly_through(flights.launch(:breeze))
-  file = record(flown)
+  file = record(Piece.whole(flown))
   expect file.starts_with("RIFF") and file.le32(4) == u32(file.size - 8)
   expect file.le16(22) == 2 and file.le32(24) == 24_000 and file.le32(40) == u32(file.size - 44)
 
@@ -50,7 +51,7 @@ test "the file has just the fitted flutes, though the kite passes through every 
   expect rack.all(
     flute => flown.frames.any(frame => (frame.airspeed - flute.sweet_spot()).abs() < 30)
   )
-  file = record(flown)
+  file = record(Piece.whole(flown))
   times = List.filled_by(150, tenth => tenth * 100)
   expect rack.filter(flute => times.any(ms => is_heard(file, flute, ms))) == fitted
 }
@@ -59,13 +60,29 @@ test "the file has just the fitted flutes, though the kite passes through every 
 test "the file keeps time with the flight, and ends in silence" {
   var flown = flights.launch(:breeze)
   flown.advance(2000, Controls { line: 90 })
-  file = record(flown)
+  file = record(Piece.whole(flown))
   expect [200, 450, 1800, 2200].map(ms => is_heard(file, :ho, ms)) == [false, true, true, false]
   expect excerpt(file, 4300).all(sample => sample.abs() < 0.005)
 }
 
 // This was recorded before there was a short piece. Only a change to the sound should change it.
 test "a whole flight's file stays the same, byte for byte" {
-  file = record(fly_through(flights.launch(:breeze)))
+  file = record(Piece.whole(fly_through(flights.launch(:breeze))))
   expect codec.hex(sha256.sha256(file)[..8]) == "20d73a48869b922e"
+}
+
+test "a short piece's file has each note in turn, then its pluck, and time for the echo" {
+  piece = Piece.just_the_tune(fly_through(flights.launch(:breeze)))
+  file = record(piece)
+  expect file.size == 44 + 10_700 * 96
+  ends = [1000, 2000, 3000, 4600, 5600, 6600, 8200]
+  tune = [Flute.xu, :xang, :xe, :xang, :xang, :xu, :ho]
+  for index, flute in tune {
+    expect loudest_flute(excerpt(file, ends[index] - 250), 24_000.0) == flute
+    pluck_at =
+      [-200, 100].map(ms => strength(excerpt(file, ends[index] + ms), 2.0 * flute.hertz, 24_000.0))
+    expect pluck_at[1] > 1.5 * pluck_at[0]
+  }
+
+  expect excerpt(file, 10_500).all(sample => sample.abs() < 0.01)
 }

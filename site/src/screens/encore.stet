@@ -15,8 +15,8 @@ pub view Encore() {
   <div class="encore">
     <div class="stage" class.between={playback.is_at_end}>
       <Scene
-        flown={playback.piece}
-        clock_ms={playback.position_ms}
+        flown={playback.flown}
+        clock_ms={playback.piece.flight_ms(playback.position_ms)}
         frame={playback.frame}
         shows_path={playback.is_at_end}
       />
@@ -24,11 +24,11 @@ pub view Encore() {
     <header class="verdict">
       <p class.written={plan.choice is :tune(_)}><bdi>{plan.choice.title()}</bdi></p>
       <h1>{heading()}</h1>
-      if game.screen == :encore and not playback.piece.is_free() { <Lanterns/> }
+      if game.screen == :encore and not playback.flown.is_free() { <Lanterns/> }
     </header>
     <div class="corner"><MuteButton/></div>
     <footer class="deck">
-      <Roll flown={playback.piece}><Playhead/></Roll>
+      <Roll piece={playback.piece}><Playhead/></Roll>
       <div class="buttons">
         <PlayButton/>
         <span role="timer">
@@ -54,15 +54,15 @@ pub view Encore() {
 }
 
 fn heading() -> Text {
-  (credited, wanted) = (playback.piece.tally.credits.size, playback.piece.ribbons.size)
+  (credited, wanted) = (playback.flown.tally.credits.size, playback.flown.ribbons.size)
   if game.screen == :example { return "As an old hand flies it" }
-  if playback.piece.is_free() { return "A tune of your own" }
+  if playback.flown.is_free() { return "A tune of your own" }
   if credited == wanted { return "You played the whole tune" }
-  "{if playback.piece.is_over() { "Night fell" } else { "You landed" }} after {credited} of {wanted} notes"
+  "{if playback.flown.is_over() { "Night fell" } else { "You landed" }} after {credited} of {wanted} notes"
 }
 
 fn next_evening() -> Evening? {
-  if game.screen == :example or not playback.piece.tally.is_complete() { return none }
+  if game.screen == :example or not playback.flown.tally.is_complete() { return none }
   :evening(evening) = plan.choice else return none
   Evening.all.get(Int(evening) + 1)
 }
@@ -70,7 +70,7 @@ fn next_evening() -> Evening? {
 view Lanterns() {
   <ul class="lanterns">
     for lantern in Lantern.all key lantern.name {
-      is_lit = lantern.is_lit_by(playback.piece, plan.to_beat_ms)
+      is_lit = lantern.is_lit_by(playback.flown, plan.to_beat_ms)
       <li class.earned={is_lit}>
         <LanternIcon is_lit={is_lit}/>
         <span class="sr-only">
@@ -84,7 +84,7 @@ view Lanterns() {
 
 fn asked_by(lantern: Lantern) -> Text {
   match lantern {
-    :whole_tune => playback.piece.finished_ms()
+    :whole_tune => playback.flown.finished_ms()
         .map(ms => "Every note, in {minutes_and_seconds(ms)}")
       else "Every note"
     :clear_air => "Clear of trees and calms"

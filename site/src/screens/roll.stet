@@ -1,29 +1,32 @@
-// A flight as a piano roll. Each flute has a row, and a credited note is a bright block on it.
-import ../rules/flight { Flight }
+// A piece as a piano roll. Each flute has a row, and a credited note is a bright block on it.
+import ../rules/flight { Frame }
 import ../rules/flutes { Flute }
+import ../rules/piece { Piece }
 import ../rules/score { spans_of }
 
 // The highest flute is at the top, and the drones are at the bottom.
-pub view Roll(flown: Flight, children: view()) {
+pub view Roll(piece: Piece, children: view()) {
+  live frames = piece.frames()
+
   <div class="roll">
-    for flute in flown.tally.melody.kit.fitted.reversed() + [Flute.mother, Flute.father]
+    for flute in piece.flown.tally.melody.kit.fitted.reversed() + [Flute.mother, Flute.father]
         key flute.name {
       <span class="name flute-{flute.name}">{flute.label}</span>
-      <Row flown={flown} flute={flute}/>
+      <Row piece={piece} frames={@frames} flute={flute}/>
     }
     <div class="overlay">children()</div>
   </div>
 }
 
 // The drawing's units are milliseconds.
-view Row(flown: Flight, flute: Flute) {
-  live spans = spans_of(flute, flown.tally.melody.kit, flown.frames)
+view Row(piece: Piece, frames: [Frame], flute: Flute) {
+  live spans = spans_of(flute, piece.flown.tally.melody.kit, frames)
   live credits =
-    flown.tally.credits.filter(credit => flown.tally.melody.notes[credit.note].flute == flute)
+    piece.credits.filter(credit => piece.flown.tally.melody.notes[credit.note].flute == flute)
 
   <svg
     class="lane flute-{flute.name}"
-    viewBox="0 0 {max(flown.tally.clock_ms, 1)} 10"
+    viewBox="0 0 {max(piece.length_ms, 1)} 10"
     preserveAspectRatio="none"
     role="img"
     aria-label="{flute.label} sounded {@spans.size.with_noun("time", "times")}"
