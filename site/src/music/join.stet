@@ -1,23 +1,34 @@
 // What's left of one note of a short piece as the next begins, at another airspeed. Gliding between
 // the two would sound every flute on the way, so the one fades into the other.
-import ../rules/flutes { Airspeed, Kit }
+import ../rules/flutes { Airspeed, Flute, Kit }
 import ./voices { Pipe }
 
 // This is within the 25 ms that a flute may take to stop.
 const fade_seconds = 0.02
 
-// These pipes are copies of those that play on. They're in step with them, so a flute that's in both
-// notes doesn't dip.
-pub type Join { pipes: List<Pipe>, kit: Kit, airspeed: Airspeed, seconds: F64 = 0.0 }
+// This is about how long a flute takes to swell, from the edge of its range.
+const lift_seconds = 0.3
+
+// These pipes are copies of those that play on. They're in step with them, so a flute that's in
+// both notes doesn't dip.
+pub type Join { pipes: List<Pipe>, kit: Kit, pub readonly airspeed: Airspeed, seconds: F64 = 0.0 }
 
 pub fn Join.new(take pipes: List<Pipe>, take kit: Kit, airspeed: Airspeed) -> Join {
   Join { pipes, kit, airspeed }
 }
 
-pub fn Join.is_over(self) -> Bool { @seconds >= fade_seconds }
+pub fn Join.is_over(self) -> Bool { @seconds >= lift_seconds }
 
 // How much of the sound is the new note's, from 0 to 1.
 pub fn Join.new_share(self) -> F64 { min(@seconds / fade_seconds, 1.0) }
+
+// A note often begins just as its flute starts to speak, which would be a dip if that flute was
+// already sounding. So it's lent the loudness that it has lost, and keeps most of it until it has
+// swelled.
+pub fn Join.lift(self, flute: Flute, airspeed: Airspeed) -> F64 {
+  lost = @kit.loudness(flute, @airspeed) - @kit.loudness(flute, airspeed)
+  F64(max(lost, 0)) * max(1.0 - (@seconds / lift_seconds).powi(2), 0.0)
+}
 
 // The old note's next sample.
 pub fn Join.fade(edit self, noise: F64, rate: F64) -> F64 {

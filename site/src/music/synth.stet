@@ -2,6 +2,7 @@
 import random { Rng }
 import ../rules/flight { Frame }
 import ../rules/flutes { Airspeed, Flute, Kit }
+import ../rules/geometry { mix }
 import ../rules/piece { Piece }
 import ../rules/sky
 import ./echo { Echo }
@@ -17,6 +18,8 @@ pub data Breath {
   clock_ms: Int = 0,
   // In a short piece, the note that's being played. The synthesizer joins each one to the next.
   note: Int? = none,
+  // The flutes that sound all through that note. Any other would click if it stopped while lifted.
+  steady: List<Flute> = [],
 }
 
 pub fn Breath.of(kit: Kit, frame: Frame, clock_ms: Int) -> Breath {
@@ -32,7 +35,9 @@ pub fn Breath.of(kit: Kit, frame: Frame, clock_ms: Int) -> Breath {
 }
 
 pub fn Breath.in_piece(piece: Piece, ms: Int) -> Breath {
-  Breath { ..Breath.of(piece.flown.tally.melody.kit, piece.frame_at(ms), ms), note: piece.note_at(ms) }
+  breath = Breath.of(piece.flown.tally.melody.kit, piece.frame_at(ms), ms)
+  note = piece.note_at(ms) else return breath
+  Breath { ..breath, note, steady: piece.steady_in(note) }
 }
 
 // The breaths of a flight come at least this often. Any other change of time is a new flight, or a
@@ -149,17 +154,27 @@ fn Synth.glide(edit self) {
 }
 
 fn Synth.kite_sample(edit self, noise: F64) -> F64 {
-  claim before Pipe.blow(_, kit, speed, _, _) {
+  claim before Pipe.blow(_, kit, speed, _, _, _) {
     kit == Kit(old @breath.fitted) and speed == (old @airspeed).round().to_int_clamped(0, 3000)
   }
 
   airspeed = @airspeed.round().to_int_clamped(0, 3000)
+  share = @join?.new_share() else 1.0
 
   // The wind itself is a rush of noise, which grows louder and brighter with speed.
   @rush += (600.0 + 2.0 * @airspeed) / @rate * (noise - @rush)
-  var sound = @rush * (0.02 + @airspeed / 16_000.0)
-  share = @join?.new_share() else 1.0
-  for edit pipe in @pipes { sound += share * pipe.blow(@kit, airspeed, noise, @rate) }
+  wind = if @join is some(join) { mix(F64(join.airspeed), @airspeed, share) } else { @airspeed }
+  var sound = @rush * (0.02 + wind / 16_000.0)
+  for edit pipe in @pipes {
+    lift = if @join is some(join) and @breath.steady.has(pipe.flute) {
+      join.lift(pipe.flute, airspeed)
+    } else {
+      0.0
+    }
+
+    sound += share * pipe.blow(@kit, airspeed, noise, @rate, lift: lift)
+  }
+
   sound
 }
 

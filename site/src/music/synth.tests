@@ -285,11 +285,24 @@ test "a drone or a flute that's on both sides of a join keeps its level, whereve
   expect heard[0] > 0.05 and heard.all(level => level > 0.85 * heard[0])
 }
 
+// Xê is at its loudest at 920, and has a fifth of that at 826.
+test "a steady flute that's softer after a join comes down over 0.3 s, but only if it's in range" {
+  loud = Breath { fitted: [:xe], airspeed: 920 }
+  heard = levels(joined(loud, Breath { ..loud, airspeed: 826, steady: [:xe] }), :xe)
+  unchanged = levels(joined(loud, loud), :xe)
+  for (step, share) in [(3, 1.0), (18, 0.8), (36, 0.2)] {
+    expect (heard[step] / unchanged[step]).is_near(share, 0.1)
+  }
+
+  expect levels(joined(loud, Breath { ..loud, airspeed: 814, steady: [:xe] }), :xe)[8] < 0.004
+}
+
 test "a join doesn't click" (flutes: List<Flute>, from: Airspeed, to: Airspeed, extra: u8) {
   fitted = Kit(flutes).fitted
   (before, after) = (Breath { fitted, airspeed: from / 2 }, Breath { fitted, airspeed: to / 2 })
   own_step = max(steepest_step(joined(before, before)), steepest_step(joined(after, after)))
-  expect steepest_step(joined(before, after, extra_samples: extra)[9500..10_700]) < 1.25 * own_step
+  held = Breath { ..after, steady: Kit(fitted).chord(after.airspeed) }
+  expect steepest_step(joined(before, held, extra_samples: extra)) < 1.25 * own_step
 }
 
 test "a leap just after a join leaves nothing of the note before it" {

@@ -10,10 +10,10 @@ import ../rules/wind { Line }
 import ../rules/pilot { fly_through }
 import ./helpers { loudest_flute, strength }
 
-// A fifth of a second of the left channel, from this time on.
-fn excerpt(file: [u8], from_ms: Int) -> List<F64> {
+// A fifth of a second from this time on. Ear 0 is the left.
+fn excerpt(file: [u8], from_ms: Int, ear: Int = 0) -> List<F64> {
   List.filled_by(4800, index => {
-    word = file.le16(44 + 4 * (from_ms * 24 + index)) else panic("the file is too short")
+    word = file.le16(44 + 2 * ear + 4 * (from_ms * 24 + index)) else panic("the file is too short")
     F64(i16.wrap(word)) / 32_768.0
   })
 }
@@ -85,4 +85,31 @@ test "a short piece's file has each note in turn, then its pluck, and time for t
   }
 
   expect excerpt(file, 10_500).all(sample => sample.abs() < 0.01)
+}
+
+// The least that a flute is heard in any 40 ms around a join, as a share of the softer side's
+// level. It takes both ears together, since the kite is somewhere else after a join.
+fn least_share_at(file: [u8], flute: Flute, join_ms: Int) -> F64 {
+  levels = List.filled_by(66, step => {
+    ears =
+      [0, 1].map(ear => excerpt(file, join_ms - 220 + 10 * step, ear: ear)[..960].map(it => it))
+    ears.sum(ear => strength(ear, flute.hertz, 24_000.0).powi(2)).sqrt()
+  })
+
+  softer_side = min(levels[..15].sum(), levels[51..].sum()) / 15.0
+  expect softer_side > 0.05
+  (levels[15..51].min() else panic("there are no levels")) / softer_side
+}
+
+// A flute's breath and its echo make it waver by a fifth, even while it's blown steadily.
+test "in Steps, Mother sounds through all four joins" {
+  steps = flights.tune_of("Steps", sky: :lotus, text: "Hò Xự Xang | Xự Hò")
+  file = record(Piece.just_the_tune(fly_through(flights.launch_tune(steps))))
+  for ms in [1000, 2000, 3600, 4600] { expect least_share_at(file, :mother, ms) > 0.8 }
+}
+
+// The pilot begins the second Xang at the very edge of its range, where it's barely heard.
+test "in First Breeze, Xang carries on from one phrase into the next" {
+  file = record(Piece.just_the_tune(fly_through(flights.launch(:breeze))))
+  expect least_share_at(file, :xang, 4600) > 0.7
 }

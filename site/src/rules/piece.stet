@@ -54,6 +54,16 @@ pub fn Piece.frame_at(self, ms: Int) -> Frame {
   @flown.frame_at(@flight_ms(ms).clamp(first * frame_ms, last * frame_ms))
 }
 
+// The flutes and drones that sound all through a note of a short piece.
+pub fn Piece.steady_in(self, note: Int) -> List<Flute> {
+  (first, last) = @frames_of(note)
+  Flute.all.filter(
+    flute => @flown.frames[first..last + 1].all(
+      frame => @flown.tally.melody.kit.loudness(flute, frame.airspeed) > 0
+    )
+  )
+}
+
 // There's one for each `frame_ms` of the piece, as there is in a flight.
 pub fn Piece.frames(self) -> List<Frame> {
   List.filled_by(1 + @length_ms / frame_ms, index => @frame_at(index * frame_ms))

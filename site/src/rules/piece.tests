@@ -30,6 +30,13 @@ test "First Breeze's seven notes take 8.2 s" {
   expect piece.length_ms == 8200 and plucks_in(piece) == breeze_plucks
 }
 
+// The fifth note begins low in Xang's range, where Xự speaks too, and then rises out of Xự's.
+test "a flute is steady in a note only if it sounds all through it" {
+  piece = Piece.just_the_tune(fly_through(launch(:breeze)))
+  expect piece.flown.tally.melody.kit.chord(piece.frame_at(4600).airspeed) == [:xu, :xang, :mother]
+  expect piece.steady_in(4) == [:xang, :mother] and piece.steady_in(2) == [:xe, :mother, :father]
+}
+
 test "a player's tune has its long notes at the ends of its phrases" {
   flown = fly_through(launch_tune(tune_of("Steps", sky: :lotus, text: "Hò Xự Xang | Xự Hò")))
   piece = Piece.just_the_tune(flown)
