@@ -112,11 +112,12 @@ test "a button that leaves the player on the same screen keeps the focus" {
   if tab.count(css("button")) != buttons { return }
 
   // The button may have another name for a while, or for good.
-  expect tab.count(css("button:focus")) == 1
-  new_name = tab.name_of(css("button:focus"))
+  focused = css("button:focus, [role=switch]:focus")
+  expect tab.count(focused) == 1
+  new_name = tab.name_of(focused)
   expect new_name == pressed or not names.has(new_name)
   wait(200ms)
-  expect [new_name, pressed].has(tab.name_of(css("button:focus")))
+  expect [new_name, pressed].has(tab.name_of(focused))
 }
 
 fn times_to_beat(tab: BrowserTab) -> List<Text> { tab.texts(css(".to-beat")) }

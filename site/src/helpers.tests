@@ -76,6 +76,11 @@ pub fn take_off() -> BrowserTab {
   tab
 }
 
+pub fn land(tab: BrowserTab) {
+  tab.click("Pause")
+  tab.click("Land and listen")
+}
+
 // The screen's text has each button as "[Name]", "[Name: its text, on]" or "[Name, disabled]".
 pub fn button_names(tab: BrowserTab) -> List<Text> {
   buttons = tab.screen().split('[').list()[1..].map(part => Text(part.cut(']').0))
@@ -108,7 +113,7 @@ pub fn point_in(pair: Str) -> Vector {
 pub fn aim(tab: BrowserTab, point: Vector) { tab.point_at(css(".sky"), point.x, point.y) }
 
 // The points of a path such as "M1 2L3 4".
-fn points_of(tab: BrowserTab, selector: Str) -> List<Vector> {
+pub fn points_of(tab: BrowserTab, selector: Str) -> List<Vector> {
   path = tab.attribute(css(selector), "d") else panic("it isn't a path")
   path.replace("M", "").split('L').list().map(point_in)
 }
@@ -121,12 +126,14 @@ fn route_shown(tab: BrowserTab) -> List<Vector> {
 }
 
 // Plays as a person would: by the arrow keys and the slider, going only by what's on the screen.
-pub fn play_notes(tab: BrowserTab, count: Int) {
+// She goes on until this many notes are won, and then holds this percentage of the next.
+pub fn play_notes(tab: BrowserTab, count: Int, then_hold: Int = 0) {
   var route = List<Vector>(), before = kite_at(tab) + at(0.0, 1.0)
-  for note in 0..count {
+  for note in tab.count(css(".bead.won"))..count + (if then_hold > 0 { 1 } else { 0 }) {
     route.append(route_shown(tab))
     tab.type("Line", tab.texts(css(".mark"))[0].replace(" m", ""))
     while tab.count(css(".bead.won")) == note {
+      if note == count and percent_held(tab) >= then_hold { return }
       now = kite_at(tab)
       while route[0].distance_to(now) < 70.0 { _ = route.remove(0) }
       turn = turn_between((now - before).heading(), (route[0] - now).heading())
@@ -134,6 +141,11 @@ pub fn play_notes(tab: BrowserTab, count: Int) {
       steer(tab, turn)
     }
   }
+}
+
+fn percent_held(tab: BrowserTab) -> Int {
+  if tab.count(css(".hold")) == 0 { return 0 }
+  tab.attribute(css(".hold"), "stroke-dasharray")?.cut(' ').0.to_int() else panic("it has no ring")
 }
 
 fn steer(tab: BrowserTab, turn: F64) {

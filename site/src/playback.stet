@@ -1,4 +1,4 @@
-// Plays a recorded flight back.
+// Plays a recorded flight back, or just its tune.
 import unicode
 import worker
 import widgets/toasts
@@ -11,17 +11,23 @@ import ./rules/piece { Piece }
 import ./speaker { Loudspeaker }
 
 pub var flown = plan.open_sky()
+pub var is_just_the_tune = false
 pub var position_ms = 0
 pub var is_playing = false
 
-pub live piece = Piece.whole(@flown)
+pub live piece = if @is_just_the_tune { Piece.just_the_tune(@flown) } else { Piece.whole(@flown) }
 pub live length_ms = @piece.length_ms
 pub live frame = @piece.frame_at(@position_ms)
 pub live is_at_end = @position_ms >= @length_ms
 
-// A piece is loaded at its end, where the whole flight can be seen.
 pub fn load(take landed: Flight) {
   @flown = landed
+  set_just_the_tune(false)
+}
+
+// A piece is loaded at its end, where the whole flight can be seen.
+pub fn set_just_the_tune(is_on: Bool) {
+  @is_just_the_tune = is_on
   @position_ms = @length_ms
   @is_playing = false
 }
@@ -38,7 +44,9 @@ pub fn seek(ms: Int) { @position_ms = ms.clamp(0, @length_ms) }
 pub action save() {
   skip if running
 
-  (saved, name) = (@piece, "flute-kite-{file_name(plan.choice)}.wav")
+  saved = @piece
+  name =
+    "flute-kite-{file_name(plan.choice)}{if saved.is_short { "-just-the-tune" } else { "" }}.wav"
   match await worker.run(() => wav.record(saved)) {
     some(bytes) => Files.download(Files.from_bytes(name, "audio/wav", bytes))
     none => toasts.show("The music couldn’t be saved. Try again.", kind: :error)

@@ -29,6 +29,7 @@ pub view Encore() {
     <div class="corner"><MuteButton/></div>
     <footer class="deck">
       <Roll piece={playback.piece}><Playhead/></Roll>
+      if not playback.flown.tally.credits.is_empty() { <TuneSwitch/> }
       <div class="buttons">
         <PlayButton/>
         <span role="timer">
@@ -123,4 +124,16 @@ view PlayButton() {
       <Icon name={icons.play}/> "Play it back"
     }
   </button>
+}
+
+view TuneSwitch() {
+  <label class="just-the-tune">
+    <input
+      type="checkbox"
+      role="switch"
+      checked={playback.is_just_the_tune}
+      on.change={playback.set_just_the_tune(checked)}
+    />
+    "Just the tune"
+  </label>
 }

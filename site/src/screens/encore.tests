@@ -1,17 +1,12 @@
-import test_tabs { BoundingBox, BrowserTab, css, role, wait }
+import test_tabs { BoundingBox, BrowserTab, css, open_blank_tab, role, wait }
 import ../helpers {
-  Silent, chord_heard, fit, kite_at, open_game, play_notes, plucks_heard, take_off,
+  Silent, chord_heard, fit, kite_at, land, open_game, play_notes, plucks_heard, take_off,
 }
 import ../rules/geometry { at }
 import ../rules/sky
 import ../speaker { Loudspeaker }
 
 with test_tabs, Loudspeaker = Silent {}
-
-fn land(tab: BrowserTab) {
-  tab.click("Pause")
-  tab.click("Land and listen")
-}
 
 fn number(tab: BrowserTab, selector: Str, name: Str) -> Int {
   tab.attribute(css(selector), name)?.to_int() else panic("it has no such number")
@@ -294,5 +289,47 @@ test "wherever a kite went, its whole path is in view in a window of any shape" 
     reach = reach_on_screen(tab)
     expect is_in_view(tab, reach)
     expect reach.width > 0.9 * F64(width) or reach.height > 0.3 * F64(height)
+  }
+}
+
+// A finished evening has the most buttons, and a touch screen the largest.
+test "on a phone the switch and the buttons are in view, and hide neither the path nor the kite" {
+  set_time_limit(4m)
+  tab = open_blank_tab()
+  tab.add_touch_screen()
+  tab.visit("/")
+  tab.set_frame_rate(10)
+  tab.click("Fly the tune")
+  play_notes(tab, 7)
+  wait(3s)
+  for (width, height) in [(390, 844), (340, 640), (844, 390)] {
+    tab.resize(width, height)
+    for end_ms in ["8200", tab.attribute("Position", "max") else panic("the slider has no end")] {
+      tab.tap(css(".just-the-tune"))
+      expect tab.attribute("Position", "max") == end_ms
+      expect is_in_view(tab, reach_on_screen(tab)) and not tab.overflows_horizontally(css(".deck"))
+      controls = tab.bounding_boxes(css(".deck button, .just-the-tune, .roll"))
+      expect not tab.bounding_box(role(:timer)).overlaps(tab.bounding_box(css(".just-the-tune")))
+      expect controls.size == 7
+      for box in controls {
+        expect 0.0 <= box.x and box.x + box.width <= F64(width) and box.height >= 44.0
+        expect box.y + box.height <= F64(height) and controls.count(it => it.overlaps(box)) == 1
+      }
+    }
+
+    tab.type("Position", "2400")
+    reach = reach_on_screen(tab)
+    expect reach.y + reach.height <= tab.bounding_box(css(".roll")).y
+  }
+}
+
+// The browser would cut the slider's value short if it were given that before the longer piece.
+test "the slider is at the end of whichever piece the switch gives" {
+  tab = open_game()
+  tab.resize(390, 844)
+  tab.click("Listen first")
+  for end_ms in ["8200", "29800"] {
+    tab.click("Just the tune")
+    expect tab.value("Position") == end_ms and is_in_view(tab, tab.bounding_box(css(".whole-path")))
   }
 }

@@ -10,6 +10,10 @@
 .name { align-self: center; color: var(--tone); font-size: 0.72rem; line-height: 1; }
 .lane { width: 100%; height: 100%; background: #ffffff0d; fill: var(--tone); }
 .span { opacity: 0.5; }
+
+/* A note that's played twice in a row would look like one. */
+.short .credit { stroke: var(--land); vector-effect: non-scaling-stroke; }
+
 .overlay { position: absolute; inset: 0 0 0 3rem; }
 
 @media (max-height: 480px) { .roll { height: 5rem; } }

@@ -8,7 +8,7 @@ import ../rules/score { spans_of }
 pub view Roll(piece: Piece, children: view()) {
   live frames = piece.frames()
 
-  <div class="roll">
+  <div class="roll" class.short={piece.is_short}>
     for flute in piece.flown.tally.melody.kit.fitted.reversed() + [Flute.mother, Flute.father]
         key flute.name {
       <span class="name flute-{flute.name}">{flute.label}</span>
