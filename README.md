@@ -67,8 +67,8 @@ opens. With it on, the piece is only the credited notes, back to back. Each is t
 credit, or 1.6 s at a phrase's end, and sounds as it was flown, with its pluck at its end. At a join the
 flutes before it fade into those after it over 20 ms. So one that's on both sides carries on, and none
 that lies between the two airspeeds is heard. A note often begins just as its flute starts to speak, so
-one that sounds before a join, and all through the next note, takes 0.3 s to come down to its loudness
-as flown. That keeps First Breeze's Xang from dipping between its two phrases.
+one that's louder before a join, and sounds all through the next note, takes 0.3 s to glide to its
+loudness and pitch as flown. That keeps First Breeze's Xang from dipping between its two phrases.
 
 The clock, the piano roll, the slider and "Save as WAV" are the short piece's, and the file's name ends
 in "-just-the-tune.wav". The heading and the lanterns are the whole flight's. The picture is the

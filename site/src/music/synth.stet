@@ -18,7 +18,7 @@ pub data Breath {
   clock_ms: Int = 0,
   // In a short piece, the note that's being played. The synthesizer joins each one to the next.
   note: Int? = none,
-  // The flutes that sound all through that note. Any other would click if it stopped while lifted.
+  // The flutes that sound all through that note. Any other would click if it stopped while carried.
   steady: List<Flute> = [],
 }
 
@@ -112,7 +112,7 @@ pub fn Synth.blow(edit self, breath: Breath?) {
       @level = 0.0
       @join = none
     } else if next.note != @breath.note {
-      @join = Join(@pipes, @kit, @airspeed.round().to_int_clamped(0, 3000))
+      @join = Join(@pipes, @kit, @smoothed_airspeed(), next.airspeed, next.steady)
       @airspeed = F64(next.airspeed)
     }
 
@@ -153,12 +153,18 @@ fn Synth.glide(edit self) {
   @remnant -= @remnant.clamp(-settling_speed / @rate, settling_speed / @rate)
 }
 
+fn Synth.smoothed_airspeed(self) -> Airspeed { @airspeed.round().to_int_clamped(0, 3000) }
+
 fn Synth.kite_sample(edit self, noise: F64) -> F64 {
-  claim before Pipe.blow(_, kit, speed, _, _, _) {
-    kit == Kit(old @breath.fitted) and speed == (old @airspeed).round().to_int_clamped(0, 3000)
+  // Only a join gives a pipe any other airspeed, and only if it would be sounding anyway.
+  spec smoothed = (old @airspeed).round().to_int_clamped(0, 3000)
+  claim before Pipe.blow(pipe, kit, speed, _, _) {
+    kit == Kit(old @breath.fitted)
+      and (speed == smoothed
+        or (old @join is not none and pipe.flute.slowest <= smoothed <= pipe.flute.fastest))
   }
 
-  airspeed = @airspeed.round().to_int_clamped(0, 3000)
+  airspeed = @smoothed_airspeed()
   share = @join?.new_share() else 1.0
 
   // The wind itself is a rush of noise, which grows louder and brighter with speed.
@@ -166,13 +172,8 @@ fn Synth.kite_sample(edit self, noise: F64) -> F64 {
   wind = if @join is some(join) { mix(F64(join.airspeed), @airspeed, share) } else { @airspeed }
   var sound = @rush * (0.02 + wind / 16_000.0)
   for edit pipe in @pipes {
-    lift = if @join is some(join) and @breath.steady.has(pipe.flute) {
-      join.lift(pipe.flute, airspeed)
-    } else {
-      0.0
-    }
-
-    sound += share * pipe.blow(@kit, airspeed, noise, @rate, lift: lift)
+    speed = @join?.airspeed_for(pipe.flute, airspeed) else airspeed
+    sound += share * pipe.blow(@kit, speed, noise, @rate)
   }
 
   sound

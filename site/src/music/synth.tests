@@ -285,12 +285,13 @@ test "a drone or a flute that's on both sides of a join keeps its level, whereve
   expect heard[0] > 0.05 and heard.all(level => level > 0.85 * heard[0])
 }
 
-// Xê is at its loudest at 920, and has a fifth of that at 826.
+// Xê is at its loudest at 920, and has a fifth of that at 826. After 0.15 s it's a quarter of the
+// way there, and has 95%.
 test "a steady flute that's softer after a join comes down over 0.3 s, but only if it's in range" {
   loud = Breath { fitted: [:xe], airspeed: 920 }
   heard = levels(joined(loud, Breath { ..loud, airspeed: 826, steady: [:xe] }), :xe)
   unchanged = levels(joined(loud, loud), :xe)
-  for (step, share) in [(3, 1.0), (18, 0.8), (36, 0.2)] {
+  for (step, share) in [(3, 1.0), (18, 0.95), (36, 0.2)] {
     expect (heard[step] / unchanged[step]).is_near(share, 0.1)
   }
 

@@ -6,24 +6,15 @@ pub type Pipe { pub readonly flute: Flute, phase: F64 = 0.0, low: F64 = 0.0, ban
 
 pub fn Pipe.new(flute: Flute) -> Pipe { Pipe { flute } }
 
-// The pipe's next sample. The noise is the turbulence of the air, from -1 to 1. A lift makes
-// the pipe louder, but only if it's sounding.
-pub fn Pipe.blow(
-  edit self,
-  kit: Kit,
-  airspeed: Airspeed,
-  noise: F64,
-  rate: F64,
-  lift: F64 = 0.0,
-) -> F64 {
+// The pipe's next sample. The noise is the turbulence of the air, from -1 to 1.
+pub fn Pipe.blow(edit self, kit: Kit, airspeed: Airspeed, noise: F64, rate: F64) -> F64 {
   // The first rule holds for each sample that's made, and not just for the picture.
   claim if not (kit.carries(@flute) and @flute.slowest <= airspeed <= @flute.fastest) {
     result == 0.0
   }
 
-  own_loudness = kit.loudness(@flute, airspeed)
-  if own_loudness == 0 { return 0.0 }
-  loudness = (F64(own_loudness) + lift) / 100.0
+  loudness = F64(kit.loudness(@flute, airspeed)) / 100.0
+  if loudness == 0.0 { return 0.0 }
 
   // A pipe goes a little sharp as it's blown harder.
   pressure = F64(airspeed - @flute.sweet_spot()) / F64(@flute.fastest - @flute.slowest)

@@ -111,5 +111,5 @@ test "in Steps, Mother sounds through all four joins" {
 // The pilot begins the second Xang at the very edge of its range, where it's barely heard.
 test "in First Breeze, Xang carries on from one phrase into the next" {
   file = record(Piece.just_the_tune(fly_through(flights.launch(:breeze))))
-  expect least_share_at(file, :xang, 4600) > 0.7
+  expect least_share_at(file, :xang, 4600) > 0.8
 }
