@@ -20,8 +20,8 @@ fn Carried.new(flute: Flute, from: Airspeed, to: Airspeed) -> Carried {
 }
 
 pub type Join {
-  // These are copies of the pipes that play on. They're in step with them, so a flute that's in both
-  // notes doesn't dip as one fades into the other.
+  // These are copies of the pipes that play on. They're in step with them, so a flute that's in
+  // both notes doesn't dip as one fades into the other.
   pipes: List<Pipe>,
   kit: Kit,
   pub readonly airspeed: Airspeed,
@@ -31,7 +31,13 @@ pub type Join {
 
 // A note often begins just as its flute starts to speak, which would be a dip if that flute was
 // already sounding. So a steady flute that would be softer is carried over the join.
-pub fn Join.new(take pipes: List<Pipe>, take kit: Kit, from: Airspeed, to: Airspeed, steady: [Flute]) -> Join {
+pub fn Join.new(
+  take pipes: List<Pipe>,
+  take kit: Kit,
+  from: Airspeed,
+  to: Airspeed,
+  steady: [Flute],
+) -> Join {
   softer = steady.filter(flute => kit.loudness(flute, to) < kit.loudness(flute, from))
   Join { pipes, kit, airspeed: from, carried: softer.map(flute => Carried(flute, from, to)) }
 }
@@ -41,8 +47,8 @@ pub fn Join.is_over(self) -> Bool { @seconds >= carry_seconds }
 // How much of the sound is the new note's, from 0 to 1.
 pub fn Join.new_share(self) -> F64 { min(@seconds / fade_seconds, 1.0) }
 
-// A flute that's carried over glides to the new airspeed, slowly at first. That keeps its pitch as well
-// as its loudness, or it would fall out of step with its own echo.
+// A flute that's carried over glides to the new airspeed, slowly at first. That keeps its pitch as
+// well as its loudness, or it would fall out of step with its own echo.
 pub fn Join.airspeed_for(self, flute: Flute, new: Airspeed) -> Airspeed {
   if not flute.speaks_at(new) { return new }
   carried = @carried.first_where(one => one.flute == flute) else return new
@@ -52,6 +58,10 @@ pub fn Join.airspeed_for(self, flute: Flute, new: Airspeed) -> Airspeed {
 
 // The old note's next sample.
 pub fn Join.fade(edit self, noise: F64, rate: F64) -> F64 {
+  claim before Pipe.blow(_, kit, speed, _, _) {
+    kit == old @kit and speed == old @airspeed and old @seconds < 0.025
+  }
+
   var sound = 0.0
   if @seconds < fade_seconds {
     for edit pipe in @pipes { sound += pipe.blow(@kit, @airspeed, noise, rate) }

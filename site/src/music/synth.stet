@@ -35,6 +35,12 @@ pub fn Breath.of(kit: Kit, frame: Frame, clock_ms: Int) -> Breath {
 }
 
 pub fn Breath.in_piece(piece: Piece, ms: Int) -> Breath {
+  // A whole flight has no joins, and sounds as it was recorded.
+  claim if not piece.is_short {
+    identical(result, Breath.of(piece.flown.tally.melody.kit, piece.flown.frame_at(ms), ms))
+      and result.note is none
+  }
+
   breath = Breath.of(piece.flown.tally.melody.kit, piece.frame_at(ms), ms)
   note = piece.note_at(ms) else return breath
   Breath { ..breath, note, steady: piece.steady_in(note) }
@@ -103,6 +109,19 @@ pub fn Synth.blow(edit self, breath: Breath?) {
       @airspeed,
       if is_unbroken and is_same_note { old @airspeed } else { F64(next.airspeed) },
     )
+  }
+
+  // A join doesn't cut the sound off, and nothing else begins one. None outlasts a silence or a
+  // leap.
+  claim if breath is some(next) {
+    spec is_unbroken = old @is_blowing and 0 <= next.clock_ms - old @breath.clock_ms <= 100
+    if not is_unbroken {
+      @join is none
+    } else {
+      identical(@level, old @level)
+        and identical(@pipes, old @pipes)
+        and (next.note != old @breath.note or identical(@join, old @join))
+    }
   }
 
   if breath is some(next) {

@@ -25,7 +25,7 @@ pub type Tally {
   }
   // No moment counts toward two notes, even when the melody repeats one.
   claim every index in 1..@credits.size { @credits[index - 1].to_ms <= @credits[index].from_ms }
-  claim every credit in @credits { credit.to_ms <= @held_from_ms }
+  claim every credit in @credits { 0 <= credit.from_ms and credit.to_ms <= @held_from_ms }
 
 pub fn Tally.new(take melody: Melody) -> Tally {
   claim result.melody == melody and result.credits.is_empty() and result.held_ms() == 0
