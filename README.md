@@ -63,12 +63,15 @@ is how its own flutes come back. Each new "Tonight" brings its own too.
 ## Just the tune
 
 A playback with a credited note has a switch, "Just the tune", which is off each time that a playback
-opens. With it on, the piece is only the credited notes, back to back. Each is the last 1 s before its
-credit, or 1.6 s at a phrase's end, and sounds as it was flown, with its pluck at its end. At a join the
-flutes before it fade into those after it over 20 ms. So one that's on both sides carries on, and none
-that lies between the two airspeeds is heard. A note often begins just as its flute starts to speak, so
-one that's louder before a join, and sounds all through the next note, takes 0.3 s to glide to its
-loudness and pitch as flown. That keeps First Breeze's Xang from dipping between its two phrases.
+opens. It's beside the piano roll, or on a phone beside the clock, and the space bar changes it. With it
+on, the piece is only the credited notes, back to back. Each is the last 1 s before its credit, or 1.6 s
+at a phrase's end, and sounds as it was flown, with its pluck at its end.
+
+At a join the flutes before it fade into those after it over 20 ms. So one that's on both sides carries
+on, and none that lies between the two airspeeds is heard. A note often begins just as its flute starts
+to speak, so a flute or drone that's louder before a join, and sounds all through the next note, takes
+0.3 s to glide to its loudness and pitch as flown. Without that, First Breeze's Xang would all but stop
+between its two phrases.
 
 The clock, the piano roll, the slider and "Save as WAV" are the short piece's, and the file's name ends
 in "-just-the-tune.wav". The heading and the lanterns are the whole flight's. The picture is the
@@ -128,6 +131,8 @@ and opens as usual. The tune is in the link's query, so the site's host can see 
   gives its pipes the flutes that it was last told of, and its smoothed airspeed. After a silence, or
   when the flight's clock goes back or leaps by over 0.1 s, it starts from the new airspeed. So it
   doesn't glide from one flight into the next, through other flutes' ranges.
+- Proved: it also starts from the new airspeed at a join of a short piece. There a pipe may be given
+  another airspeed, but only if it would be sounding anyway, or is the earlier note's and is fading out.
 - Only tested: how quickly the smoothing follows the kite, and that a flute in range really is heard,
   at the right pitch and with no click at a leap. So is the page's part, which gives the synthesizer,
   the WAV file and the gauge the flight's flutes, airspeed and time.
@@ -135,7 +140,8 @@ and opens as usual. The tune is in the link's query, so the site's host can see 
   grow longer than this, and both are tested. The smoothing makes 63% of a change in 25 ms, so a flute
   starts and stops about that much late, or more if the airspeed ends up barely past the edge of its
   range. At a pause it fades over 75 ms. At a leap its wave comes to rest in a few milliseconds, and
-  the new sound fades in over 75. The echo of a click falls to a thousandth in 2.2 s or less.
+  the new sound fades in over 75. At a join the earlier note's flutes fade over 20 ms. The echo of a
+  click falls to a thousandth in 2.2 s or less.
 - The pluck that marks a credited note is a string, which needs no wind.
 
 **Melodies use only notes that the fitted flutes can reach in that evening's wind.**
@@ -173,6 +179,17 @@ and opens as usual. The tune is in the link's query, so the site's host can see 
 Those three rules are the same code for a player's tune as for an evening's. A tune's limits are part of
 its type, so one from the editor, the songbook or a link is checked against them as it comes in.
 
+**"Just the tune" has every credited note, once and in order, and nothing from between them.**
+- Proved: a short piece has one note for each credit, in order and end to end, of 1 s or of 1.6 s for a
+  long note. Each runs up to its credit, and every moment of it is from while a credited note was held.
+  The recording is read within 40 ms of that moment, and only between frames of a credited note.
+- Proved: making either piece leaves its flight as it was. A whole piece has the flight's own length,
+  credits, times and plucks, and gives the synthesizer the flight's breaths, with no join. A join doesn't
+  restart the sound's fade-in or its pipes' waves.
+- Only tested: a short piece's plucks, that a join has no click or dip, which flutes are carried over it,
+  and that the page shows, plays and saves the piece that the switch asks for, with the same heading and
+  lanterns. One test pins the bytes of a whole flight's WAV file from before there was a switch.
+
 **A tune comes back exactly as it was written.**
 - Proved: the code that a link carries reads back as the same title, sky, notes and phrase ends, and if
   it's cut short anywhere it reads as no tune at all.
@@ -206,7 +223,7 @@ copy a link, and opens the one that's shown.
 
 | In site/src | |
 |-|-|
-| rules/ | The game as plain values and functions, with its claims. Start at flutes, melody and tally, which are the three rules. A player's tune is in tunes, draft, songbook and link |
+| rules/ | The game as plain values and functions, with its claims. Start at flutes, melody and tally, which are the three rules. A player's tune is in tunes, draft, songbook and link, and "Just the tune" in piece |
 | music/ | The synthesizer and the WAV writer, which know nothing of the browser |
 | picture/ | The scene, in SVG |
 | screens/ | The first screen, the editor, the flight's instruments and the playback |
