@@ -1,0 +1,58 @@
+# Reviews
+
+## 2027-01-09, of 501719e
+
+Two bugs, both dips in the sound of "Just the tune". No lost data, wrong credit or panic was found.
+Levels below are the height of a flute's own pitch, in both ears together, over 60 ms. They were
+measured, and not judged by ear.
+
+### Bugs
+
+The right answer for both is the ticket's: "The notes run into each other like one long breath", and "A
+drone or flute that sounds on both sides of a join carries on through it, without a dip."
+
+**1. A repeated note sinks to half its level just after its join, and swells again.**
+- Input: choose First Breeze and "Listen first", turn on "Just the tune", and play it or save it. This
+  is the ticket's case 1. Listen to Xang | Xang, which joins at 4.6 s.
+- What it did: in flute-kite-breeze-just-the-tune.wav, Xang is 0.28 at the join, **0.14 at 4.9 s**, and
+  back at 0.28 by 5.3 s. That's 6 dB, in the melody's own flute. The page's real output in Chromium
+  does the same, from about 0.30 to 0.15.
+- It isn't only that join. Harvest Moon on Xự, Líu and Ú has Xự go 0.31, 0.14, 0.28 after 7.6 s, and
+  0.29, 0.16, 0.28 after 12.2 s. On Xang, Xê and Líu it has Xang go 0.30, 0.11, 0.28 after 16.8 s.
+- The 0.3 s glide in README.md makes the dip later and shallower, but it's still there. The test "in
+  First Breeze, Xang carries on from one phrase into the next" passes all the same.
+
+**2. A flute on both sides of a join drops at once, if it stops later in the next note.**
+- Input: fly First Breeze so that Xự is loud as the first note is won. Begin the second note, Xang, at
+  about 7.4 m/s, where Xự is just sounding, slow to 6.8 m/s, and speed up past 7.45 m/s before it's won.
+  Then save the short piece.
+- What it did: Xự is 0.30 before the join at 1.0 s, **0.07 just 40 ms after it**, and 0.25 half a second
+  later. That's 12 dB, and Xự was in its range throughout.
+- This was seen in the WAV writer's output, for flights by the pilot with her aim moved up to 25 units
+  each way at random every 0.4 s, like an unsteady hand. 12 of 300 such flights had a drop like it, of
+  a flute or of Mother. Her clean flights had none.
+- README.md carries over only a flute that "sounds all through the next note", but the ticket has no
+  such exception.
+
+### For the owner to decide
+
+- A full songbook refuses a tune only at "Save", once it's written. The editor says "Delete one to make
+  room", but the only way to the songbook in that tab is to leave, which throws the new tune away.
+- At 667 × 375, after a finished evening, the playback's buttons wrap and the piano roll covers the lowest
+  part of the sky, ribbons included, until the playback ends.
+
+### What was tried
+
+- **The built page in Chromium:** most of the ticket's cases 1, 2, 5, 6 and 7, with flights steered by
+  the pointer; changing the switch and the evening during a save; a flight landed at once; the real sound
+  with the processor slowed 4 and 8 times; a tune of 32 long notes at eight sizes of screen; links and
+  file names for titles in Vietnamese, Hindi, Tamil, Telugu and emoji, and with a path, a newline or only
+  an invisible character; a 51st tune; and saving an edit after its tune was deleted from storage and
+  another was damaged.
+- **The rules, from throwaway tests:** the WAV file around every join of the five evenings and one
+  "Tonight", on every choice of flutes, and of 20 tunes with repeated notes; and 1,781 random tunes of 32
+  notes on random flutes, which all had a course.
+- **The claims:** in a copy, a short piece was made to sound the wrong moments of its flight, mark no
+  joins, and fade far too slowly from the wrong flute. All 137 claims were still proved, so README.md
+  should call those parts only tested.
+- **Not tried:** other browsers, a real phone, and two tabs saving in the same few milliseconds.
