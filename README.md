@@ -127,15 +127,16 @@ and opens as usual. The tune is in the link's query, so the site's host can see 
 
 **A flute sounds only when the air across it is within its range.**
 - Proved: a flute's loudness is above zero exactly when it's on the kite and the airspeed is in its
-  range, and outside that its pipe in the synthesizer makes only silent samples. The synthesizer
-  gives its pipes the flutes that it was last told of, and its smoothed airspeed. After a silence, or
-  when the flight's clock goes back or leaps by over 0.1 s, it starts from the new airspeed. So it
-  doesn't glide from one flight into the next, through other flutes' ranges.
-- Proved: it also starts from the new airspeed at a join of a short piece. There a pipe may be given
-  another airspeed, but only if it would be sounding anyway, or is the earlier note's and is fading out.
+  range, and outside that the synthesizer makes only silence for it. The synthesizer plays the flutes
+  that it was last told of, at an airspeed that it smooths. After a silence, a leap in time (back, or
+  forward by over 0.1 s) or a join that it's told of, it starts from the new airspeed. So it doesn't
+  glide there through other flutes' ranges.
+- Proved: a flute that's carried over a join of "Just the tune" would be sounding anyway.
 - Only tested: how quickly the smoothing follows the kite, and that a flute in range really is heard,
   at the right pitch and with no click at a leap. So is the page's part, which gives the synthesizer,
   the WAV file and the gauge the flight's flutes, airspeed and time.
+- Only tested: that the synthesizer is told of each join, and that what fades out there is just the
+  earlier note's flutes.
 - A flute may take a brief moment to die away, and the echo of the fields may outlast it. Neither may
   grow longer than this, and both are tested. The smoothing makes 63% of a change in 25 ms, so a flute
   starts and stops about that much late, or more if the airspeed ends up barely past the edge of its
@@ -180,15 +181,17 @@ Those three rules are the same code for a player's tune as for an evening's. A t
 its type, so one from the editor, the songbook or a link is checked against them as it comes in.
 
 **"Just the tune" has every credited note, once and in order, and nothing from between them.**
-- Proved: a short piece has one note for each credit, in order and end to end, of 1 s or of 1.6 s for a
-  long note. Each runs up to its credit, and every moment of it is from while a credited note was held.
-  The recording is read within 40 ms of that moment, and only between frames of a credited note.
-- Proved: making either piece leaves its flight as it was. A whole piece has the flight's own length,
-  credits, times and plucks, and gives the synthesizer the flight's breaths, with no join. A join doesn't
-  restart the sound's fade-in or its pipes' waves.
-- Only tested: a short piece's plucks, that a join has no click or dip, which flutes are carried over it,
-  and that the page shows, plays and saves the piece that the switch asks for, with the same heading and
-  lanterns. One test pins the bytes of a whole flight's WAV file from before there was a switch.
+- Proved: the short piece's timing. It has one note for each credit, in order and end to end. Each is
+  the last 1 s before its credit, or 1.6 s for a long note, so every moment is from while a credited
+  note was held. The place that's worked out for it in the flight's recording is within 40 ms of that
+  moment, and is inside a credited note too.
+- Proved: making a short piece never changes the flight. With the switch off, the piece has the flight's
+  own length, notes, plucks and airspeeds, and no joins. A join doesn't stop the sound and start it again.
+- Only tested: that the short piece's sound, plucks, picture, piano roll and WAV file follow that timing,
+  and that the page uses the piece that the switch asks for, with the same heading and lanterns. One test
+  pins the bytes of a whole flight's WAV file from before there was a switch.
+- A flute that's on both sides of a join should carry on with no click or dip. That's only tested, on a
+  few joins, and doesn't always hold: REVIEWS.md has two kinds of dip.
 
 **A tune comes back exactly as it was written.**
 - Proved: the code that a link carries reads back as the same title, sky, notes and phrase ends, and if
