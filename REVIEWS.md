@@ -56,3 +56,57 @@ drone or flute that sounds on both sides of a join carries on through it, withou
   joins, and fade far too slowly from the wrong flute. All 137 claims were still proved, so README.md
   should call those parts only tested.
 - **Not tried:** other browsers, a real phone, and two tabs saving in the same few milliseconds.
+
+## 2027-01-09, a second look, of f916cc3
+
+This looked where the first review didn't: a bad connection, touch, short windows, the editor's input and
+the longest flights. It found two more bugs, and no lost data, wrong credit or panic. The code hasn't
+changed, so the two dips above are still open.
+
+### Bugs
+
+**1. A moment without a connection silences the page until it's reloaded, and the browser gets the blame.**
+- Input: open the page and let it load. Cut the connection, press "Fly the tune" or "Hear the tune" as
+  the first sound of the visit, and bring the connection back 1 s later. Then fly, or play a flight back.
+- The right answer: the flutes sound once the connection is back, by the next flight or playback at the
+  latest. Sound is what SPEC.md asks for, and README.md's only condition is https or localhost. "Save as
+  WAV" does recover from the same cut: it says "Try again", and the next press works.
+- What it did: "Start over", "Listen first" and "Play it back" were all silent, the last over 30 s later.
+  In place of the mute button it said "This browser can’t play the flutes here", which isn't so: after a
+  reload the same tab played them. Nothing suggests a reload, and one throws away an unsaved flight.
+
+**2. On a phone held sideways, the whole path shrinks to a speck, or to nothing.**
+- Input: finish First Breeze, and look at the end of its playback on a touch screen of 800 × 280. That's
+  about what a phone of 360 × 800 leaves on its side, under the browser's bars.
+- The right answer: the path can be seen. README.md has "At the end of a playback the whole path is drawn,
+  and the picture shrinks to show all of it", and the ticket has "shows the whole path at the end".
+- What it did: the path was **6 × 3 pixels**, on a black screen. At 640 × 280 it was 15 × 8. After the
+  ticket's "Steps" at 640 × 280 there was **no picture at all**, and the last button ran off the bottom.
+  For comparison, First Breeze's path is 76 × 44 at 667 × 331, and 202 × 119 at 844 × 390.
+
+### For the owner to decide
+
+- A finger that's held still doesn't keep leading the kite while the picture pans. At 390 × 844, hold one
+  at (330, 330) in a free flight. The aim slides out from under it, and from 5 s on the kite circles about
+  140 pixels to its left. If the finger trembles by one pixel, the kite flies on to the edge of the sky.
+- On a slow connection, the first plucks wait and then sound together. With the sound's script 2 s late,
+  "Hear the tune" was silent for 2 s, and then began at over twice its usual peak.
+- On a phone, the second tap of a double tap on "Fly the tune" lands on the line's slider. At 390 × 844,
+  First Breeze then has 35 m of line in place of 90.
+- At 427 × 267, which is 1280 × 800 zoomed to 300%, the playback's "Fly again" and "Choose an evening" are
+  out of view on a touch screen, and it doesn't scroll. At 568 × 320 the mute button lies over "Under 0:35".
+
+### What was tried
+
+- **The released page in Chromium, by mouse, keys and emulated touch:** a connection that's cut or slow;
+  double presses on eleven buttons at three sizes; each screen at twelve sizes; one finger steering while
+  another works the line; the flight's keys after a click on the sky, the gauge, mute and the slider; a
+  Vietnamese title through an input method; the editor's keys on a number pad, with capitals and under its
+  question; Back after another tab has saved, and back into a flight; storage that's blocked; links with
+  other text on the end; the short piece's slider by keys and while it plays, and the switch changed ten
+  times; and the WAV file of a five-minute flight, which was 29 MB and took 6 s.
+- **The rules, from throwaway tests:** a search through 2,000 tunes for one too slow to fly by nightfall,
+  where the slowest took the pilot 3:38; 600 randomly steered flights, in which no tree held the kite for
+  over 4 s; and 180 flights with frames of 0 to 100 ms, landed just after a credit. At every millisecond
+  of their short pieces, the kite was on the note's ribbon and in its flute's range.
+- **Not tried:** other browsers, a real phone, and listening by ear.
