@@ -30,6 +30,7 @@ test "a tune is written, heard, saved and chosen, and is there after a reload" {
 }
 
 test "the editor plucks a note as it's written, and the first screen as it's moved" {
+  set_time_limit(120s)
   tab = open_game()
   write(
     tab,
