@@ -1,8 +1,12 @@
+import random
 import ./choice { Choice }
 import ./evenings { Evening, Setting }
 import ./flight { Flight }
 import ./flutes { Kit, most_fitted, rack }
+import ./geometry { at }
+import ./kite { Controls }
 import ./melody { arrange }
+import ./pilot { Pilot }
 import ./tunes { Music, Notes, Title, Tune, WrittenEvening, WrittenNote }
 
 // A flight that's about to be launched, with the evening's own flutes.
@@ -16,6 +20,19 @@ fn launch_in(setting: Setting) -> Flight {
     arrange(setting.tune, setting.kit, setting.sky.wind) else panic("it has no melody"),
     setting.sky,
   )
+}
+
+// The pilot flies until she has won this many notes, but her aim slips anew every 0.4 s.
+pub fn fly_unsteadily(take fresh: Flight, seed: Int, notes: Int) -> Flight {
+  var flown = fresh, pilot = Pilot(), rng = random.new(u64(seed)), slip = at(0.0, 0.0)
+  while flown.tally.credits.size < notes and not flown.is_over() {
+    if flown.tally.clock_ms % 400 == 0 { slip = at(rng.float() - 0.5, rng.float() - 0.5) * 80.0 }
+    var controls = pilot.controls(flown)
+    if controls.steering is :toward(point) { controls.steering = :toward(point + slip) }
+    flown.advance(20, controls)
+  }
+
+  flown
 }
 
 // Every choice of flutes that a player can fit.
