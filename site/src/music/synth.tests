@@ -1,4 +1,7 @@
+import ../rules/evenings { Evening }
 import ../rules/flutes { rack }
+import ../rules/helpers as flights
+import ../rules/tally { Credit }
 import ./helpers { loudest_flute, strength }
 
 const rate = 16_000.0
@@ -313,4 +316,72 @@ test "a leap just after a join leaves nothing of the note before it" {
   twins.blow(Breath { fitted: [:xu], airspeed: 1200, note: 1 })
   twins.blow(Breath { fitted: [:xu], airspeed: 1200, note: 4, clock_ms: 5000 })
   expect twins.ms_heard(100) <= 3
+}
+
+// One flute of a short piece, without the wind, the echo or the limiter. It's given a breath at
+// each of a screen's frames.
+fn solo(piece: Piece, flute: Flute, frame_ms: Int) -> List<F64> {
+  sounds = [List.filled(1, Pipe(flute)), []].map(pipes => {
+    var synth = Synth { ..echoless(4000.0), pipes }, sound = List<F64>()
+    var samples = List.filled(8 * frame_ms, F32(0.0))
+    for ms in 0..piece.length_ms + 100 by frame_ms {
+      synth.blow(Breath { ..Breath.in_piece(piece, ms), side: 0.0 })
+      synth.fill(edit samples)
+      sound.extend(samples.chunks(2).map(ears => F64(ears[0] / (1.0 - ears[0] * ears[0]).sqrt())))
+    }
+
+    sound
+  })
+
+  List.filled_by(sounds[0].size, index => sounds[0][index] - sounds[1][index])
+}
+
+// A flute's loudness as flown, and as heard, just before a join and then every 20 ms until it
+// stops.
+fn loudness_from(join: Credit, piece: Piece, flute: Flute, sound: [F64]) -> List<(F64, F64)> {
+  full = if flute.is_drone() { 0.085 } else { 0.2 }
+  var pairs = List<(F64, F64)>()
+  for ms in join.from_ms - 20..join.to_ms - 40 by 20 {
+    flown = piece.flown.tally.melody.kit.loudness(flute, piece.frame_at(ms).airspeed)
+    if flown == 0 { break }
+    from_ms = if ms < join.from_ms { ms - 20 } else { ms }
+    pairs.push(
+      (F64(flown), 100.0 * strength(sound[4 * from_ms..][..160], flute.hertz, 4000.0) / full)
+    )
+  }
+
+  pairs
+}
+
+// The most that's heard in the last millisecond before any silence, which is how much it clicks.
+fn loudest_stop(sound: [F64]) -> F64 {
+  peaks = sound.chunks(4).map(peak)
+  peak(List.filled_by(peaks.size - 1, ms => if peaks[ms + 1] < 1e-6 { peaks[ms] } else { 0.0 }))
+}
+
+// 3 dB is 0.71, and the breath in a flute makes its level waver by less than that.
+test "however a tune is flown, a flute sinks and swells after a join only as it was flown" (
+  evening: Evening,
+  seed: u16,
+) {
+  set_time_limit(4m)
+  piece = Piece.just_the_tune(flights.fly_unsteadily(flights.launch(evening), seed, 5))
+  for flute in piece.flown.tally.melody.kit.fitted + [Flute.mother, :father] {
+    sound = solo(piece, flute, [10, 16, 40][seed % 3])
+    expect loudest_stop(sound) < 0.02
+    for credit in piece.credits.filter(it => it.note > 0) {
+      pairs = loudness_from(credit, piece, flute, sound)
+      (flown, heard) = (pairs.map(pair => pair.0), pairs.map(pair => pair.1))
+      for step in 1..pairs.size {
+        // What's heard is an average, which is too high if the last note ended in a fall.
+        before = max(min(heard[0], flown[0]), peak(heard[1..step]))
+        rim = min(before, peak(heard[step..]))
+        lowest = flown[max(step - 2, 1)..step + 1].min() else panic("there's one at least")
+        expect heard[step] + 1.0 > 0.71 * rim * lowest / peak(flown[1..step + 1])
+
+        // It's never kept louder than it was before the join.
+        expect heard[step] < 1.0 + max(heard[0], peak(flown[..min(step + 3, flown.size)])) / 0.71
+      }
+    }
+  }
 }
