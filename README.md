@@ -68,10 +68,15 @@ on, the piece is only the credited notes, back to back. Each is the last 1 s bef
 at a phrase's end, and sounds as it was flown, with its pluck at its end.
 
 At a join the flutes before it fade into those after it over 20 ms. So one that's on both sides carries
-on, and none that lies between the two airspeeds is heard. A note often begins just as its flute starts
-to speak, so a flute or drone that's louder before a join, and sounds all through the next note, takes
-0.3 s to glide to its loudness and pitch as flown. Without that, First Breeze's Xang would all but stop
-between its two phrases.
+on, and none that lies between the two airspeeds is heard.
+
+A flute or drone that's in range on both sides of a join doesn't sink and swell again, unless that fall
+was flown within the note. It stays as loud as it was until the flight catches up. If the flight won't
+before the flute stops or the note ends, it comes down to the loudest that's still to come, over 0.3 s or
+the time that it has left. So each note ends as loud as it was flown, and a drone that's soft all through
+one note may be loud again in the next. The flute still stops when the airspeed leaves its range. Until
+then it keeps its pitch, which is within an eighth of a semitone of the one flown, and Mother keeps in
+tune with Xang. Otherwise their echoes and overtones would make dips of their own.
 
 The clock, the piano roll, the slider and "Save as WAV" are the short piece's, and the file's name ends
 in "-just-the-tune.wav". The heading and the lanterns are the whole flight's. The picture is the
@@ -131,7 +136,7 @@ and opens as usual. The tune is in the link's query, so the site's host can see 
   that it was last told of, at an airspeed that it smooths. After a silence, a leap in time (back, or
   forward by over 0.1 s) or a join that it's told of, it starts from the new airspeed. So it doesn't
   glide there through other flutes' ranges.
-- Proved: a flute that's carried over a join of "Just the tune" would be sounding anyway.
+- Proved: that holds for a flute that's carried over a join of "Just the tune" too.
 - Only tested: how quickly the smoothing follows the kite, and that a flute in range really is heard,
   at the right pitch and with no click at a leap. So is the page's part, which gives the synthesizer,
   the WAV file and the gauge the flight's flutes, airspeed and time.
@@ -190,8 +195,9 @@ its type, so one from the editor, the songbook or a link is checked against them
 - Only tested: that the short piece's sound, plucks, picture, piano roll and WAV file follow that timing,
   and that the page uses the piece that the switch asks for, with the same heading and lanterns. One test
   pins the bytes of a whole flight's WAV file from before there was a switch.
-- A flute that's on both sides of a join should carry on with no click or dip. That's only tested, on a
-  few joins, and doesn't always hold: REVIEWS.md has two kinds of dip.
+- Only tested: that a flute on both sides of a join has no dip, and stops with no click. The tests hear
+  each flute alone in unsteady flights, and the written evenings' repeated notes in their WAV files. A
+  faint flute's level still wavers with the wind's noise and the echo, as it does in a whole flight.
 
 **A tune comes back exactly as it was written.**
 - Proved: the code that a link carries reads back as the same title, sky, notes and phrase ends, and if

@@ -3,8 +3,9 @@ import random { Rng }
 import ../rules/flight { Frame }
 import ../rules/flutes { Airspeed, Flute, Kit }
 import ../rules/geometry { mix }
-import ../rules/piece { Piece }
+import ../rules/piece { Outlook, Piece }
 import ../rules/sky
+import ./carry { Carry }
 import ./echo { Echo }
 import ./join { Join }
 import ./voices { Pipe, Pluck }
@@ -18,8 +19,8 @@ pub data Breath {
   clock_ms: Int = 0,
   // In a short piece, the note that's being played. The synthesizer joins each one to the next.
   note: Int? = none,
-  // The flutes that sound all through that note. Any other would click if it stopped while carried.
-  steady: List<Flute> = [],
+  // What's to come in that note, for each flute that's sounding.
+  outlooks: List<Outlook> = [],
 }
 
 pub fn Breath.of(kit: Kit, frame: Frame, clock_ms: Int) -> Breath {
@@ -43,7 +44,11 @@ pub fn Breath.in_piece(piece: Piece, ms: Int) -> Breath {
 
   breath = Breath.of(piece.flown.tally.melody.kit, piece.frame_at(ms), ms)
   note = piece.note_at(ms) else return breath
-  Breath { ..breath, note, steady: piece.steady_in(note) }
+  Breath { ..breath, note, outlooks: piece.outlooks_at(ms) }
+}
+
+fn Breath.outlook_for(self, flute: Flute) -> Outlook? {
+  @outlooks.first_where(outlook => outlook.flute == flute)
 }
 
 // The breaths of a flight come at least this often. Any other change of time is a new flight, or a
@@ -116,10 +121,10 @@ pub fn Synth.blow(edit self, breath: Breath?) {
   claim if breath is some(next) {
     spec is_unbroken = old @is_blowing and 0 <= next.clock_ms - old @breath.clock_ms <= 100
     if not is_unbroken {
-      @join is none
+      @join is none and @pipes.all(pipe => pipe.carry is none)
     } else {
       identical(@level, old @level)
-        and identical(@pipes, old @pipes)
+        and identical(waves_in(@pipes), waves_in(old @pipes))
         and (next.note != old @breath.note or identical(@join, old @join))
     }
   }
@@ -130,9 +135,16 @@ pub fn Synth.blow(edit self, breath: Breath?) {
       @remnant = @latest
       @level = 0.0
       @join = none
+      for edit pipe in @pipes { pipe.carry = none }
     } else if next.note != @breath.note {
-      @join = Join(@pipes, @kit, @smoothed_airspeed(), next.airspeed, next.steady)
+      @join = Join(@pipes, copy @kit, @smoothed_airspeed())
+      @carry_into(next)
       @airspeed = F64(next.airspeed)
+    } else {
+      for edit pipe in @pipes {
+        outlook = next.outlook_for(pipe.flute)
+        if edit pipe.carry is some(carry) { carry.look_ahead(outlook) }
+      }
     }
 
     @kit = Kit(next.fitted)
@@ -140,6 +152,28 @@ pub fn Synth.blow(edit self, breath: Breath?) {
   }
 
   @is_blowing = breath is not none
+}
+
+spec fn waves_in(pipes: [Pipe]) -> [(Flute, F64, F64, F64)] {
+  pipes.map(pipe => (pipe.flute, pipe.phase, pipe.low, pipe.band))
+}
+
+// Each flute that sounds on both sides of a join goes on from just as it was.
+fn Synth.carry_into(edit self, next: Breath) {
+  airspeed = @smoothed_airspeed()
+  var xang_pressure: F64? = none
+  for edit pipe in @pipes {
+    var pressure = pipe.pressure(airspeed)
+    loudness = pipe.loudness(@kit, airspeed)
+    pipe.carry = none
+    outlook = next.outlook_for(pipe.flute) else continue
+    if loudness == 0.0 { continue }
+
+    // Mother's overtone is Xang's own note, and would beat against it unless they were in tune.
+    if pipe.flute == :xang { xang_pressure = pressure }
+    if pipe.flute == :mother { pressure = xang_pressure else pressure }
+    pipe.carry = Carry(pressure, loudness, outlook)
+  }
 }
 
 pub fn Synth.pluck(edit self, flute: Flute) { @plucks.push(Pluck(flute)) }
@@ -175,12 +209,8 @@ fn Synth.glide(edit self) {
 fn Synth.smoothed_airspeed(self) -> Airspeed { @airspeed.round().to_int_clamped(0, 3000) }
 
 fn Synth.kite_sample(edit self, noise: F64) -> F64 {
-  // Only a join gives a pipe any other airspeed, and only if it would be sounding anyway.
-  spec smoothed = (old @airspeed).round().to_int_clamped(0, 3000)
-  claim before Pipe.blow(pipe, kit, speed, _, _) {
-    kit == Kit(old @breath.fitted)
-      and (speed == smoothed
-        or (old @join is not none and pipe.flute.slowest <= smoothed <= pipe.flute.fastest))
+  claim before Pipe.blow(_, kit, speed, _, _) {
+    kit == Kit(old @breath.fitted) and speed == (old @airspeed).round().to_int_clamped(0, 3000)
   }
 
   airspeed = @smoothed_airspeed()
@@ -190,11 +220,7 @@ fn Synth.kite_sample(edit self, noise: F64) -> F64 {
   @rush += (600.0 + 2.0 * @airspeed) / @rate * (noise - @rush)
   wind = if @join is some(join) { mix(F64(join.airspeed), @airspeed, share) } else { @airspeed }
   var sound = @rush * (0.02 + wind / 16_000.0)
-  for edit pipe in @pipes {
-    speed = @join?.airspeed_for(pipe.flute, airspeed) else airspeed
-    sound += share * pipe.blow(@kit, speed, noise, @rate)
-  }
-
+  for edit pipe in @pipes { sound += share * pipe.blow(@kit, airspeed, noise, @rate) }
   sound
 }
 

@@ -1,6 +1,7 @@
 import ../rules/evenings { Evening }
 import ../rules/flutes { rack }
 import ../rules/helpers as flights
+import ../rules/pilot { fly_through }
 import ../rules/tally { Credit }
 import ./helpers { loudest_flute, strength }
 
@@ -288,24 +289,27 @@ test "a drone or a flute that's on both sides of a join keeps its level, whereve
   expect heard[0] > 0.05 and heard.all(level => level > 0.85 * heard[0])
 }
 
-// Xê is at its loudest at 920, and has a fifth of that at 826. After 0.15 s it's a quarter of the
-// way there, and has 95%.
-test "a steady flute that's softer after a join comes down over 0.3 s, but only if it's in range" {
+// Xê is at its loudest at 920, and has a fifth of that at 826.
+test "a flute that stays softer after a join comes down over 0.3 s, but only if it's in range" {
   loud = Breath { fitted: [:xe], airspeed: 920 }
-  heard = levels(joined(loud, Breath { ..loud, airspeed: 826, steady: [:xe] }), :xe)
+  soft = Breath { ..loud, airspeed: 826, outlooks: [Outlook { flute: :xe, loudest: 20 }] }
+  heard = levels(joined(loud, soft), :xe)
   unchanged = levels(joined(loud, loud), :xe)
-  for (step, share) in [(3, 1.0), (18, 0.95), (36, 0.2)] {
+  for (step, share) in [(3, 1.0), (18, 0.6), (36, 0.2)] {
     expect (heard[step] / unchanged[step]).is_near(share, 0.1)
   }
 
-  expect levels(joined(loud, Breath { ..loud, airspeed: 814, steady: [:xe] }), :xe)[8] < 0.004
+  expect levels(joined(loud, Breath { ..soft, airspeed: 814 }), :xe)[8] < 0.004
 }
 
 test "a join doesn't click" (flutes: List<Flute>, from: Airspeed, to: Airspeed, extra: u8) {
   fitted = Kit(flutes).fitted
   (before, after) = (Breath { fitted, airspeed: from / 2 }, Breath { fitted, airspeed: to / 2 })
   own_step = max(steepest_step(joined(before, before)), steepest_step(joined(after, after)))
-  held = Breath { ..after, steady: Kit(fitted).chord(after.airspeed) }
+  outlooks = Kit(fitted)
+    .chord(after.airspeed)
+    .map(flute => Outlook { flute, loudest: Kit(fitted).loudness(flute, after.airspeed) })
+  held = Breath { ..after, outlooks }
   expect steepest_step(joined(before, held, extra_samples: extra)) < 1.25 * own_step
 }
 
@@ -384,4 +388,21 @@ test "however a tune is flown, a flute sinks and swells after a join only as it 
       }
     }
   }
+}
+
+// In the page a playback begins wherever each wave has got to, and that decides how they add up.
+test "Xang keeps its level between First Breeze's phrases, however its wave meets Mother's" {
+  set_time_limit(2m)
+  piece = Piece.just_the_tune(fly_through(flights.launch(:breeze)))
+  var synth = Synth(rate), sound = List<F64>()
+  synth.blow(Breath { fitted: [], airspeed: 630 })
+  _ = left_ear(edit synth, 6 * each(0..8))
+  for ms in 2000..5440 by 16 {
+    synth.blow(Breath { ..Breath.in_piece(piece, ms), side: 0.0 })
+    sound.extend(left_ear(edit synth, 256))
+  }
+
+  heard =
+    List.filled_by(42, step => strength(sound[16 * (2540 + 20 * step)..][..960], 349.23, rate))
+  expect heard.all(level => 0.8 < level / heard[0] < 1.25)
 }

@@ -1,10 +1,29 @@
 // The two instruments: a bamboo pipe, and the plucked string that answers a credited note.
 import math { tau }
 import ../rules/flutes { Airspeed, Flute, Kit }
+import ./carry { Carry }
 
-pub type Pipe { pub readonly flute: Flute, phase: F64 = 0.0, low: F64 = 0.0, band: F64 = 0.0 }
+pub type Pipe {
+  pub readonly flute: Flute,
+  pub readonly phase: F64 = 0.0,
+  pub readonly low: F64 = 0.0,
+  pub readonly band: F64 = 0.0,
+  // This lasts from a join until the flute next stops.
+  pub carry: Carry? = none,
+}
 
 pub fn Pipe.new(flute: Flute) -> Pipe { Pipe { flute } }
+
+// From 0 to 1. A carry can make a flute louder, but can't make a silent one sound.
+pub fn Pipe.loudness(self, kit: Kit, airspeed: Airspeed) -> F64 {
+  flown = kit.loudness(@flute, airspeed)
+  if flown == 0 { 0.0 } else { max(F64(flown) / 100.0, @carry?.least else 0.0) }
+}
+
+// A pipe goes a little sharp as it's blown harder.
+pub fn Pipe.pressure(self, airspeed: Airspeed) -> F64 {
+  @carry?.pressure else (F64(airspeed - @flute.sweet_spot()) / F64(@flute.fastest - @flute.slowest))
+}
 
 // The pipe's next sample. The noise is the turbulence of the air, from -1 to 1.
 pub fn Pipe.blow(edit self, kit: Kit, airspeed: Airspeed, noise: F64, rate: F64) -> F64 {
@@ -13,12 +32,14 @@ pub fn Pipe.blow(edit self, kit: Kit, airspeed: Airspeed, noise: F64, rate: F64)
     result == 0.0
   }
 
-  loudness = F64(kit.loudness(@flute, airspeed)) / 100.0
-  if loudness == 0.0 { return 0.0 }
+  if edit @carry is some(carry) { carry.advance(rate) }
+  loudness = @loudness(kit, airspeed)
+  if loudness == 0.0 {
+    @carry = none
+    return 0.0
+  }
 
-  // A pipe goes a little sharp as it's blown harder.
-  pressure = F64(airspeed - @flute.sweet_spot()) / F64(@flute.fastest - @flute.slowest)
-  stride = tau * @flute.hertz * (1.0 + 0.007 * pressure) / rate
+  stride = tau * @flute.hertz * (1.0 + 0.007 * @pressure(airspeed)) / rate
   @phase = (@phase + stride) % tau
   volume = if @flute.is_drone() { 0.085 } else { 0.2 }
   volume * loudness * (@tone(loudness) + @breath(noise, stride))

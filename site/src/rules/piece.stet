@@ -101,14 +101,23 @@ fn Piece.recorded_ms(self, ms: Int) -> Int {
 
 pub fn Piece.frame_at(self, ms: Int) -> Frame { @flown.frame_at(@recorded_ms(ms)) }
 
-// The flutes and drones that sound all through a note of a short piece.
-pub fn Piece.steady_in(self, note: Int) -> List<Flute> {
-  (first, last) = @frames_of(note)
-  Flute.all.filter(
-    flute => @flown.frames[first..last + 1].all(
-      frame => @flown.tally.melody.kit.loudness(flute, frame.airspeed) > 0
-    )
-  )
+// What's to come for a flute that's sounding, until it stops or its note of a short piece ends.
+pub data Outlook { flute: Flute, loudest: Int, stops_in_ms: Int? = none }
+
+pub fn Piece.outlooks_at(self, ms: Int) -> List<Outlook> {
+  note = @note_at(ms) else return []
+  (now, kit) = (@recorded_ms(ms).ceil_div(frame_ms), @flown.tally.melody.kit)
+  to_come = @flown.frames[now..@frames_of(note).1 + 1]
+  kit.chord(to_come[0].airspeed).map(flute => {
+    stop = to_come.find_where(frame => not flute.speaks_at(frame.airspeed))
+    sounding = to_come[..stop else to_come.size].map(frame => kit.loudness(flute, frame.airspeed))
+    Outlook {
+      flute,
+      loudest: sounding.max() else panic("it's sounding now"),
+      // It may stop at any time after the last frame that it's heard in.
+      stops_in_ms: stop.map(frames => (now + frames - 1) * frame_ms - @flight_ms(ms)),
+    }
+  })
 }
 
 // There's one for each `frame_ms` of the piece, as there is in a flight.

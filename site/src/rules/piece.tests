@@ -31,10 +31,18 @@ test "First Breeze's seven notes take 8.2 s" {
 }
 
 // The fifth note begins low in Xang's range, where Xự speaks too, and then rises out of Xự's.
-test "a flute is steady in a note only if it sounds all through it" {
+test "a flute's outlook is its loudest before it stops, or before the note ends" {
   piece = Piece.just_the_tune(fly_through(launch(:breeze)))
-  expect piece.flown.tally.melody.kit.chord(piece.frame_at(4600).airspeed) == [:xu, :xang, :mother]
-  expect piece.steady_in(4) == [:xang, :mother] and piece.steady_in(2) == [:xe, :mother, :father]
+  xang = Outlook { flute: :xang, loudest: 98 }
+  expect piece.outlooks_at(4600) == [
+    Outlook { flute: :xu, loudest: 84, stops_in_ms: 520 },
+    xang,
+    Outlook { ..xang, flute: :mother },
+  ]
+  expect piece.outlooks_at(5200).map(it => it.flute) == [:xang, :mother]
+  expect piece.outlooks_at(5200)[0] == xang and piece.outlooks_at(5200)[1].loudest < 92
+  expect piece.outlooks_at(2000).map(it => (it.flute, it.stops_in_ms))
+    == [(:xe, none), (:mother, none), (:father, none)]
 }
 
 test "a player's tune has its long notes at the ends of its phrases" {
