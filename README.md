@@ -136,12 +136,12 @@ and opens as usual. The tune is in the link's query, so the site's host can see 
   that it was last told of, at an airspeed that it smooths. After a silence, a leap in time (back, or
   forward by over 0.1 s) or a join that it's told of, it starts from the new airspeed. So it doesn't
   glide there through other flutes' ranges.
-- Proved: that holds for a flute that's carried over a join of "Just the tune" too.
+- Proved: that holds for a flute that's carried over a join of "Just the tune" too. What fades out at a
+  join has only the flutes and the smoothed airspeed from just before it.
 - Only tested: how quickly the smoothing follows the kite, and that a flute in range really is heard,
   at the right pitch and with no click at a leap. So is the page's part, which gives the synthesizer,
   the WAV file and the gauge the flight's flutes, airspeed and time.
-- Only tested: that the synthesizer is told of each join, and that what fades out there is just the
-  earlier note's flutes.
+- Only tested: that the synthesizer is told of each join.
 - A flute may take a brief moment to die away, and the echo of the fields may outlast it. Neither may
   grow longer than this, and both are tested. The smoothing makes 63% of a change in 25 ms, so a flute
   starts and stops about that much late, or more if the airspeed ends up barely past the edge of its

@@ -11,7 +11,8 @@ const quickest_seconds = 0.01
 pub type Carry {
   // It keeps its pitch. The echo answers some pitches 4 dB more strongly than others in its range.
   pub readonly pressure: F64,
-  // It's no softer than this, from 0 to 1. This only falls, so a swell is always one that was flown.
+  // It's no softer than this, from 0 to 1. This only falls, so a swell is always one that was
+  // flown.
   pub readonly least: F64,
   // It falls to the loudest that's still to come, and so is as flown by the end of the note.
   goal: F64,
@@ -37,5 +38,7 @@ pub fn Carry.advance(edit self, rate: F64) {
   @seconds += 1.0 / rate
   seconds_left = min(@stops_at else descent_seconds, descent_seconds) - @seconds
   @least -= max(@least - @goal, 0.0) / (max(seconds_left, quickest_seconds) * rate)
-  if @stops_at is some(stop) { @least = min(@least, max(stop - @seconds, 0.0) / quickest_seconds) }
+  if @stops_at is some(stop) {
+    @least = min(@least, max(stop - @seconds, 0.0) / quickest_seconds)
+  }
 }

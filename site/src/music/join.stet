@@ -10,7 +10,7 @@ pub type Join {
   // These are copies of the pipes that play on. They're in step with them, so a flute that's in
   // both notes doesn't dip as one fades into the other.
   pipes: List<Pipe>,
-  kit: Kit,
+  pub readonly kit: Kit,
   pub readonly airspeed: Airspeed,
   seconds: F64 = 0.0,
 }
@@ -29,6 +29,8 @@ pub fn Join.fade(edit self, noise: F64, rate: F64) -> F64 {
   claim before Pipe.blow(_, kit, speed, _, _) {
     kit == old @kit and speed == old @airspeed and old @seconds < 0.025
   }
+
+  claim @kit == old @kit and @airspeed == old @airspeed
 
   var sound = 0.0
   if @seconds < fade_seconds {

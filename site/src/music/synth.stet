@@ -129,6 +129,16 @@ pub fn Synth.blow(edit self, breath: Breath?) {
     }
   }
 
+  // What fades out at a join has the flutes and the airspeed from just before it.
+  claim if @join is some(join) {
+    if @breath.note == old @breath.note {
+      identical(@join, old @join)
+    } else {
+      join.kit == Kit(old @breath.fitted)
+        and join.airspeed == (old @airspeed).round().to_int_clamped(0, 3000)
+    }
+  }
+
   if breath is some(next) {
     if not (@is_blowing and next.follows(@breath)) {
       @airspeed = F64(next.airspeed)
@@ -181,6 +191,10 @@ pub fn Synth.pluck(edit self, flute: Flute) { @plucks.push(Pluck(flute)) }
 // The samples alternate between the left ear and the right.
 pub fn Synth.fill(edit self, edit samples: [F32]) {
   claim identical(@breath, old @breath) and @is_blowing == old @is_blowing
+  claim is_what_remains(@join, old @join)
+
+  // A pipe is blown only by these two, whose claims say with what.
+  claim never uses Pipe.blow except [Synth.kite_sample, Synth.join_sample]
 
   for index in 0..samples.size / 2 {
     @glide()
@@ -196,6 +210,13 @@ pub fn Synth.fill(edit self, edit samples: [F32]) {
   }
 
   @plucks.retain(pluck => not pluck.has_faded())
+}
+
+// A join may end, but never takes on other flutes or another airspeed.
+spec fn is_what_remains(later: Join?, earlier: Join?) -> Bool {
+  if later is some(join) {
+    earlier?.kit == join.kit and earlier?.airspeed == join.airspeed
+  }
 }
 
 fn Synth.glide(edit self) {
@@ -225,6 +246,10 @@ fn Synth.kite_sample(edit self, noise: F64) -> F64 {
 }
 
 fn Synth.join_sample(edit self, noise: F64) -> F64 {
+  claim before Pipe.blow(_, kit, speed, _, _) {
+    old @join is some(join) and kit == join.kit and speed == join.airspeed
+  }
+
   if @join is some(join) and join.is_over() { @join = none }
   if edit @join is some(join) { join.fade(noise, @rate) } else { 0.0 }
 }

@@ -4,7 +4,6 @@ import ./evenings { Evening, Setting }
 import ./flight { Flight }
 import ./flutes { Kit, most_fitted, rack }
 import ./geometry { at }
-import ./kite { Controls }
 import ./melody { arrange }
 import ./pilot { Pilot }
 import ./tunes { Music, Notes, Title, Tune, WrittenEvening, WrittenNote }
