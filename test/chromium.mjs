@@ -5,10 +5,17 @@ import { mkdtempSync, readFileSync, rmSync, writeFileSync } from "node:fs";
 import { createServer } from "node:http";
 import { tmpdir } from "node:os";
 import { extname, join } from "node:path";
+import { setTimeout as sleep } from "node:timers/promises";
 
 const types = { ".html": "text/html", ".js": "text/javascript", ".css": "text/css" };
 
-function serve(request, response) {
+// A script changes these to cut the page's connection, or to slow it.
+export const network = { isCut: false, delayMs: 0 };
+
+async function serve(request, response) {
+  const { isCut, delayMs } = network;
+  await sleep(delayMs);
+  if (isCut) return request.socket.destroy();
   const path = new URL(request.url, "http://page").pathname.replace(/\/$/, "/index.html");
   try {
     const body = readFileSync(join(process.env.SITE, path));
@@ -35,7 +42,8 @@ function connect(chromium) {
 }
 
 // Runs `check` on the page, and fails the script if it throws. It's given `send`, for a DevTools
-// command, and `run`, which calls a function in the page and gives its result.
+// command, `run`, which calls a function in the page and gives its result, and `visit`, which loads
+// the page afresh.
 export async function checkPage(check) {
   const server = createServer(serve).listen(0, "127.0.0.1");
   await once(server, "listening");
@@ -66,9 +74,14 @@ export async function checkPage(check) {
     return result.value;
   };
 
+  const visit = async (path = "/") => {
+    await send("Page.navigate", { url: `http://127.0.0.1:${server.address().port}${path}` });
+    await run(() => until("the first screen", () => button("Fly freely")));
+  };
+
   try {
-    await send("Page.navigate", { url: `http://127.0.0.1:${server.address().port}/` });
-    await check({ send, run });
+    await visit();
+    await check({ send, run, visit });
     process.exitCode = 0;
   } catch (error) {
     console.log(error.message);

@@ -1,0 +1,94 @@
+#!/usr/bin/env node
+// The synthesizer is loaded at a visit's first sound. This cuts Chromium's connection just then, and
+// listens to what reaches the audio output once it's back.
+import { deepEqual, ok } from "node:assert/strict";
+import { setTimeout as sleep } from "node:timers/promises";
+import { checkPage, network } from "./chromium.mjs";
+
+// These run in the page. The tape is the left ear of all that it plays.
+function record() {
+  window.tape = [];
+  const connect = AudioNode.prototype.connect;
+  AudioNode.prototype.connect = function (target) {
+    const recorder = this.context.createScriptProcessor(16384, 2, 1);
+    recorder.onaudioprocess = ({ inputBuffer }) => tape.push(...inputBuffer.getChannelData(0));
+    tape.rate = this.context.sampleRate;
+    connect.call(this, recorder);
+    connect.call(recorder, target);
+    return connect.call(this, target);
+  };
+
+  // The times at which a pitch begins, in seconds.
+  window.onsetsOf = (hertz) => {
+    const [onsets, size] = [[], Math.round(tape.rate / 20)];
+    for (let from = 0, isOn = false; from + size <= tape.length; from += size) {
+      let [real, imaginary] = [0, 0];
+      for (let at = from; at < from + size; at++) {
+        real += tape[at] * Math.cos((2 * Math.PI * hertz * at) / tape.rate);
+        imaginary += tape[at] * Math.sin((2 * Math.PI * hertz * at) / tape.rate);
+      }
+      const level = (2 * Math.hypot(real, imaginary)) / size;
+      if (!isOn && level > 0.1) onsets.push(from / tape.rate);
+      isOn = level > (isOn ? 0.07 : 0.1);
+    }
+    return onsets;
+  };
+}
+
+async function press(...names) {
+  for (const name of names) await click(name);
+}
+
+const says = (words) => until(`“${words}”`, () => document.querySelector("small[role=alert]")?.textContent === words);
+
+async function hears(hertz) {
+  await until(`${hertz} Hz`, () => onsetsOf(hertz).length > 0);
+  await until("the mute button", () => button("Turn sound off") && !document.querySelector("small[role=alert]"));
+}
+
+// Every pluck of First Breeze's flutes, once "Hear the tune" is over.
+async function plucks() {
+  await until("the tune's end", () => button("Hear the tune").ariaPressed === "false");
+  const length = tape.length;
+  await until("the rest of the tape", () => tape.length > length + tape.rate / 2);
+  const strings = Object.entries({ Hò: 523.26, Xự: 587.32, Xang: 698.46, Xê: 784 });
+  return strings.flatMap(([name, hertz]) => onsetsOf(hertz).map((time) => ({ name, time }))).sort((a, b) => a.time - b.time);
+}
+
+const unloaded = "The sound couldn’t be loaded.";
+
+await checkPage(async ({ run, visit }) => {
+  const failAt = async (...names) => {
+    await visit();
+    await run(record);
+    network.isCut = true;
+    await run(press, ...names);
+    await run(says, unloaded);
+  };
+
+  // A kite that climbs straight up sounds Hò.
+  await failAt("Fly the tune");
+  await run(press, "Pause", "Start over");
+  await sleep(300);
+  await run(says, unloaded);
+  network.isCut = false;
+  await run(press, "Pause", "Start over");
+  await run(hears, 261.63);
+  await run(() => click("Turn sound off").then(() => click("Turn sound on")));
+
+  await failAt("Hear the tune");
+  await run(() => until("the tune's end", () => button("Hear the tune").ariaPressed === "false"));
+  network.isCut = false;
+  await run(press, "Hear the tune");
+  const heard = await run(plucks);
+  deepEqual(heard.map(({ name }) => name), ["Xự", "Xang", "Xê", "Xang", "Xang", "Xự", "Hò"]);
+  ok(heard.every(({ time }, at) => at === 0 || time - heard[at - 1].time > 0.25), "the plucks are bunched");
+
+  // The first is a browser with no sound, and the second is one on a page with no https.
+  for (const lack of [() => delete window.AudioContext, () => delete BaseAudioContext.prototype.audioWorklet]) {
+    await visit();
+    await run(lack);
+    await run(press, "Fly the tune");
+    await run(says, "This browser can’t play the flutes here.");
+  }
+});
