@@ -76,13 +76,40 @@ await checkPage(async ({ run, visit }) => {
   await run(hears, 261.63);
   await run(() => click("Turn sound off").then(() => click("Turn sound on")));
 
-  await failAt("Hear the tune");
-  await run(() => until("the tune's end", () => button("Hear the tune").ariaPressed === "false"));
-  network.isCut = false;
-  await run(press, "Hear the tune");
-  const heard = await run(plucks);
-  deepEqual(heard.map(({ name }) => name), ["Xự", "Xang", "Xê", "Xang", "Xang", "Xự", "Hò"]);
-  ok(heard.every(({ time }, at) => at === 0 || time - heard[at - 1].time > 0.25), "the plucks are bunched");
+  for (const delayMs of [0, 1200]) {
+    await failAt("Hear the tune");
+    await run(() => until("the tune's end", () => button("Hear the tune").ariaPressed === "false"));
+    Object.assign(network, { isCut: false, delayMs });
+    await run(press, "Hear the tune");
+    const heard = await run(plucks);
+    deepEqual(heard.map(({ name }) => name), ["Xự", "Xang", "Xê", "Xang", "Xang", "Xự", "Hò"]);
+    ok(heard.every(({ time }, at) => at === 0 || time - heard[at - 1].time > 0.25), "the plucks are bunched");
+    network.delayMs = 0;
+  }
+
+  // Whichever press comes next is heard, and the pluck of Cống that was missed isn't.
+  for (const [hertz, ...names] of [
+    [1174.66, "Cống", "Ú"],
+    [261.63, "Fly freely"],
+    [293.66, "Listen first"],
+    [784, "Write a tune", "Xê"],
+  ]) {
+    await failAt("Cống");
+    network.isCut = false;
+    await run(press, ...names);
+    await run(hears, hertz);
+    deepEqual(await run(() => onsetsOf(880)), []);
+  }
+
+  // The connection is back, and there's another press, before the first try has failed.
+  await visit();
+  await run(record);
+  Object.assign(network, { isCut: true, delayMs: 1000 });
+  await run(press, "Fly freely");
+  await sleep(300);
+  Object.assign(network, { isCut: false, delayMs: 0 });
+  await run(press, "Pause", "Start over");
+  await run(hears, 261.63);
 
   // The first is a browser with no sound, and the second is one on a page with no https.
   for (const lack of [() => delete window.AudioContext, () => delete BaseAudioContext.prototype.audioWorklet]) {
