@@ -13,6 +13,10 @@ synthesized in the page.
 It's written in Stet, whose pages are experimental, and it has been tried only in Chromium. The sound
 needs https or localhost.
 
+The synthesizer is loaded at a visit's first sound. If that fails, the page says so in place of the mute
+button, and each press that starts a sound tries again. "Hear the tune", or the last flute that was
+pressed, waits up to 3 s for it. Any other pluck that comes before it is missed, and isn't played late.
+
 ## How to play
 
 Choose an evening or a tune of your own, and fit up to five of the seven flutes. Two drones, Mother and
@@ -223,7 +227,8 @@ only for a mishap or for missing the time, and that noting a flight never lowers
 changes another evening's. Counting the mishaps, setting the time and saving the lanterns for the right
 evening are only tested, as are the playback, "Hear the tune", the WAV file and everything that's drawn.
 test/real_sound.mjs checks that the built page really sounds its flutes and plucks in Chromium, and
-does so again after its sound has been suspended. The sound has been measured, but nobody has yet
+does so again after its sound has been suspended. test/real_offline.mjs does the same after a connection
+that's cut or slow. The sound has been measured, but nobody has yet
 judged it by ear. test/real_wheel.mjs turns Chromium's wheel with keys held, and test/real_gauge.mjs
 checks in its pictures that the needle hides no flute's name. test/real_link.mjs has Chromium refuse to
 copy a link, and opens the one that's shown.

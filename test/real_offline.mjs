@@ -18,7 +18,7 @@ function record() {
     return connect.call(this, target);
   };
 
-  // The times at which a pitch begins, in seconds.
+  // The times at which a pitch begins, in seconds. The next pluck may jolt one that's dying away.
   window.onsetsOf = (hertz) => {
     const [onsets, size] = [[], Math.round(tape.rate / 20)];
     for (let from = 0, isOn = false; from + size <= tape.length; from += size) {
@@ -28,7 +28,7 @@ function record() {
         imaginary += tape[at] * Math.sin((2 * Math.PI * hertz * at) / tape.rate);
       }
       const level = (2 * Math.hypot(real, imaginary)) / size;
-      if (!isOn && level > 0.1) onsets.push(from / tape.rate);
+      if (!isOn && level > 0.1 && from / tape.rate > (onsets.at(-1) ?? -1) + 0.65) onsets.push(from / tape.rate);
       isOn = level > (isOn ? 0.07 : 0.1);
     }
     return onsets;
@@ -90,7 +90,7 @@ await checkPage(async ({ run, visit }) => {
   // Whichever press comes next is heard, and the pluck of Cống that was missed isn't.
   for (const [hertz, ...names] of [
     [1174.66, "Cống", "Ú"],
-    [261.63, "Fly freely"],
+    [261.63, "Fly the tune"],
     [293.66, "Listen first"],
     [784, "Write a tune", "Xê"],
   ]) {
@@ -101,11 +101,23 @@ await checkPage(async ({ run, visit }) => {
     deepEqual(await run(() => onsetsOf(880)), []);
   }
 
+  // The browser would ask before leaving the editor's unsaved note.
+  await run(press, "Cancel", "Leave", "First Breeze");
+
+  // Presses that wait for a slow connection don't all sound at once when it comes.
+  await visit();
+  await run(record);
+  network.delayMs = 1200;
+  await run(press, "Cống", "Cống", "Ú");
+  await run(hears, 1174.66);
+  deepEqual(await run(() => onsetsOf(880)), []);
+  network.delayMs = 0;
+
   // The connection is back, and there's another press, before the first try has failed.
   await visit();
   await run(record);
   Object.assign(network, { isCut: true, delayMs: 1000 });
-  await run(press, "Fly freely");
+  await run(press, "Fly the tune");
   await sleep(300);
   Object.assign(network, { isCut: false, delayMs: 0 });
   await run(press, "Pause", "Start over");

@@ -68,6 +68,18 @@ async function listen() {
   await click("Ú");
   await click("Cống");
   await hear("a pluck after a call", { hertz: 880, decibels: -60, unwanted: 1175 });
+
+  // The very press that starts it again is heard.
+  await silence();
+  await ear.context.suspend();
+  ear.context.resume = () => Promise.reject(new DOMException("The device is busy.", "InvalidStateError"));
+  await click("Cống");
+  await click("Cống");
+  await until("word that there's no sound", () => document.body.textContent.includes("can’t play the flutes"));
+  delete ear.context.resume;
+  await click("Cống");
+  await click("Ú");
+  await hear("the first pluck after a call", { hertz: 1175, decibels: -60, unwanted: 880 });
 }
 
 await checkPage(({ run }) => run(listen));

@@ -10,6 +10,7 @@ pub data Silent {}
 
 pub Silent is Loudspeaker {
   fn wake(self) {}
+  fn warm_up(self) -> Loudspeaker.warm_up { :ok }
   fn blow(self, _breath: Breath?) {}
   fn pluck(self, _flute: Flute) {}
 }

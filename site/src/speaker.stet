@@ -7,6 +7,10 @@ pub port Loudspeaker {
   // A browser allows sound only after a click or a key press, and may suspend it at any time. So
   // call this from every handler that starts a sound.
   wake()
+
+  // Waits until a wake has brought the sound or failed to. A pluck that comes sooner is missed, and
+  // is never played late.
+  warm_up() within 3s
   blow(breath: Breath?)
   pluck(flute: Flute)
 }
@@ -24,7 +28,10 @@ pub fn pluck(flute: Flute) {
 }
 
 // Gives a flute's pitch on the string, for a press that may be the first to make a sound.
-pub fn sample(flute: Flute) {
+pub action sample(flute: Flute) {
+  restart if running
+
   Loudspeaker.wake()
+  _ = await Loudspeaker.warm_up()
   pluck(flute)
 }

@@ -25,6 +25,7 @@ pub helper player(notes: List<WrittenNote>) {
   task play {
     run while @is_playing
 
+    _ = await Loudspeaker.warm_up()
     var due = Clock.monotonic()
     for index, note in copy notes {
       @place = index

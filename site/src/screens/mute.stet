@@ -3,8 +3,10 @@ import ../speaker
 import ../web_audio
 
 pub view MuteButton() {
-  if web_audio.has_failed {
+  if web_audio.cannot_play {
     <small role="alert">"This browser can’t play the flutes here."</small>
+  } else if web_audio.failed_to_load {
+    <small role="alert">"The sound couldn’t be loaded."</small>
   } else {
     <button
       class="icon"
