@@ -1,6 +1,6 @@
-import test_tabs { css, wait }
-import ./helpers { Silent, aim, kite_at, take_off }
-import ./rules/geometry { at }
+import test_tabs { BrowserTab, css, wait }
+import ./helpers { Silent, aim, kite_at, open_game, take_off }
+import ./rules/geometry { Vector, at }
 import ./speaker { Loudspeaker }
 
 with test_tabs, Loudspeaker = Silent {}
@@ -44,4 +44,57 @@ test "on a phone, the kite flies to where a finger was lifted, and the picture f
   expect kite_at(tab).distance_to(at(1130.0, 400.0)) < 120.0
   wing = tab.bounding_box(css(".wing"))
   expect 100.0 < wing.x and wing.x + wing.width < 290.0
+}
+
+fn fly_freely_on_a_phone() -> BrowserTab {
+  tab = open_game()
+  tab.resize(390, 844)
+  tab.click("Fly freely")
+  tab
+}
+
+// Whether the aim is drawn at this point of the window.
+fn is_aiming_at(tab: BrowserTab, point: Vector) -> Bool {
+  ring = tab.bounding_box(css(".aim"))
+  at(ring.x + ring.width / 2.0, ring.y + ring.height / 2.0).distance_to(point) < 1.0
+}
+
+test "a finger that's held still leads the kite all the way to the sky's edge" {
+  set_time_limit(2m)
+  tab = fly_freely_on_a_phone()
+  tab.finger_down(css("main"), 330.0, 330.0)
+  for _ in 0..50 {
+    wait(200ms)
+    expect is_aiming_at(tab, at(330.0, 330.0))
+  }
+
+  world = tab.bounding_box(css(".world"))
+  expect (world.x + world.width).is_near(390.0, 0.5)
+}
+
+test "a lifted finger leaves the aim at its place in the sky" {
+  set_time_limit(2m)
+  tab = fly_freely_on_a_phone()
+  tab.finger_down(css("main"), 330.0, 330.0)
+  wait(each(0s, 2s))
+  each(tab.finger_up(), tab.cancel_touch())
+  (place, world) = (tab.attribute(css(".aim"), "transform"), tab.bounding_box(css(".world")))
+  wait(3s)
+  expect tab.attribute(css(".aim"), "transform") == place
+  expect tab.bounding_box(css(".world")).x < world.x - 20.0
+}
+
+test "a resting mouse leads the kite, and after a key only once it has moved" {
+  set_time_limit(2m)
+  tab = fly_freely_on_a_phone()
+  tab.point_at(css("main"), 330.0, 330.0)
+  wait(3s)
+  expect is_aiming_at(tab, at(330.0, 330.0))
+  tab.press("left")
+  world = tab.bounding_box(css(".world"))
+  wait(2s)
+  expect tab.count(css(".aim")) == 0 and tab.bounding_box(css(".world")).x != world.x
+  tab.point_at(css("main"), 60.0, 300.0)
+  wait(2s)
+  expect is_aiming_at(tab, at(60.0, 300.0))
 }
