@@ -98,3 +98,40 @@ test "a resting mouse leads the kite, and after a key only once it has moved" {
   wait(2s)
   expect is_aiming_at(tab, at(60.0, 300.0))
 }
+
+// The line's slider is worked by another finger, and a second one on the sky leads until it's
+// lifted.
+test "whatever else happens, the aim stays under a pointer that's still there" {
+  set_time_limit(4m)
+  tab = fly_freely_on_a_phone()
+  point = each(at(40.0, 200.0), at(300.0, 120.0))
+  if point.x < 100.0 {
+    tab.finger_down(css("main"), point.x, point.y)
+  } else {
+    tab.point_at(css("main"), point.x, point.y)
+  }
+
+  wait(1s)
+  match each("window", "line", "slider", "finger") {
+    "window" => tab.resize(600, 700)
+    "line" => tab.press("up")
+    "slider" => {
+      tab.finger_down("Line", 30.0, 15.0, finger: 2)
+      tab.finger_up(finger: 2)
+    }
+    else => {
+      tab.finger_down(css("main"), 200.0, 400.0, finger: 2)
+      wait(500ms)
+      expect is_aiming_at(tab, at(200.0, 400.0))
+      tab.finger_up(finger: 2)
+
+      // A mouse that's been left lying there doesn't take over from a tap.
+      if point.x > 100.0 { tab.point_at(css("main"), point.x, point.y + 0.5) }
+    }
+  }
+
+  for _ in 0..8 {
+    wait(300ms)
+    expect is_aiming_at(tab, point)
+  }
+}
