@@ -36,6 +36,10 @@ m that are fitted and in reach, rounded down. The count of notes and their lengt
 | Let out or take in line | Scroll, or use the slider | ↑ ↓ or W S | Use the slider |
 | Pause | The button | Escape | The button |
 
+A held finger, or a resting mouse, leads the kite to whatever is under it as the picture pans. A lifted
+finger leaves the aim at its place in the sky. ← or → takes the aim away until the pointer next moves. Of
+two fingers on the sky, the last to move leads.
+
 The keys give 80% of the rudder, so that a tap is easier to judge. The pointer and the pilot have all
 of it. With Ctrl or Meta held, the wheel and the keys are the browser's, so zooming leaves the line
 alone.

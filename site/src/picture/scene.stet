@@ -1,4 +1,5 @@
 // The whole picture, at one moment of a flight.
+import page
 import ../rules/flight { Flight, Frame, nightfall_ms }
 import ../rules/geometry { Vector, at }
 import ../rules/sky
@@ -8,7 +9,8 @@ import ./obstacles { Obstacles }
 import ./ribbons { Ribbons }
 import ./shapes { placed }
 
-// `on.aim` gives the point of the sky that's under the pointer, or none when a mouse leaves it.
+// `on.aim` gives the point of the sky that's under the pointer, or none when a mouse leaves it. It
+// goes on doing so as the picture pans, until a finger is lifted or `aim` is taken away.
 pub view Scene(
   flown: Flight,
   clock_ms: Int,
@@ -30,6 +32,32 @@ pub view Scene(
   // A narrow screen looks a little ahead of the kite.
   live pan = ((frame.position.x + 70.0 * frame.heading.cos() - 350.0) / 900.0).clamp(0.0, 1.0)
 
+  // These are the fingers that are on the sky, or else the mouse. The last one to move leads.
+  var pointers = List<PointerEvent>()
+
+  fn point(event: PointerEvent) {
+    @pointers.retain(other => event.touch and other.touch and other.id != event.id)
+    @pointers.push(event)
+    on.aim(point_of(at(event.x, event.y), event.width))
+  }
+
+  // A finger leaves as it's lifted.
+  fn leave(event: PointerEvent) {
+    @pointers.retain(other => other.id != event.id)
+    if not event.touch and @pointers.is_empty() { on.aim(none) }
+  }
+
+  // A browser sends nothing when the picture moves under a pointer that's still.
+  task follow_pointer {
+    restart on frame, aim is none
+
+    if aim is none { @pointers.clear() }
+    pointer = @pointers.last() else return
+    await next_draw()
+    box = page.rect(".sky") else return
+    on.aim(point_of(at(pointer.client_x - box.x, pointer.client_y - box.y), box.width))
+  }
+
   <div class="world" class.whole={shows_path} style.--pan={@pan}>
     <Landscape dusk={@dusk}/>
     <Obstacles air={flown.air}/>
@@ -38,9 +66,9 @@ pub view Scene(
       viewBox="0 0 {sky.width} {sky.height}"
       role="img"
       aria-label="The sky"
-      on.pointerdown={on.aim(point_of(event))}
-      on.pointermove={on.aim(point_of(event))}
-      on.pointerleave={if not event.touch { on.aim(none) }}
+      on.pointerdown={point(event)}
+      on.pointermove={point(event)}
+      on.pointerleave={leave(event)}
     >
       // This hears the pointer wherever the window is larger than the world.
       <rect x="-3000" y="-3000" width="7600" height="6900" fill="transparent"/>
@@ -63,9 +91,8 @@ pub view Scene(
   </div>
 }
 
-fn point_of(event: PointerEvent) -> Vector {
-  at(event.x, event.y) * (sky.width / max(event.width, 1.0))
-}
+// Takes pixels from the corner of a sky that's drawn this wide.
+fn point_of(pixels: Vector, width: F64) -> Vector { pixels * (sky.width / max(width, 1.0)) }
 
 // Wisps drift across the sky, as fast as the evening's wind.
 view Breeze(wind: Int, clock_ms: Int) {
