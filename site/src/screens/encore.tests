@@ -3,6 +3,8 @@ import ../helpers {
   Silent, chord_heard, fit, kite_at, land, open_game, play_notes, plucks_heard, take_off,
 }
 import ../rules/geometry { at }
+import ../rules/helpers as samples { tune_of }
+import ../rules/link { code_of }
 import ../rules/sky
 import ../speaker { Loudspeaker }
 
@@ -292,16 +294,23 @@ test "wherever a kite went, its whole path is in view in a window of any shape" 
   }
 }
 
+// Flies First Breeze to its end, or else Hò Xự Xang | Xự Hò under this title.
+fn finish_on_a_touch_screen(title: Str?) -> BrowserTab {
+  tab = open_blank_tab()
+  tab.add_touch_screen()
+  tune = title.map(it => tune_of(it, sky: :lotus, text: "Hò Xự Xang | Xự Hò"))
+  tab.visit(tune.map(it => "/?tune={code_of(it)}") else "/")
+  tab.set_frame_rate(10)
+  tab.click("Fly the tune")
+  play_notes(tab, if title is none { 7 } else { 5 })
+  wait(3s)
+  tab
+}
+
 // A finished evening has the most buttons, and a touch screen the largest.
 test "on a phone the switch and the buttons are in view, and hide neither the path nor the kite" {
   set_time_limit(4m)
-  tab = open_blank_tab()
-  tab.add_touch_screen()
-  tab.visit("/")
-  tab.set_frame_rate(10)
-  tab.click("Fly the tune")
-  play_notes(tab, 7)
-  wait(3s)
+  tab = finish_on_a_touch_screen(none)
   for (width, height) in [(390, 844), (340, 640), (844, 390)] {
     tab.resize(width, height)
     for end_ms in ["8200", tab.attribute("Position", "max") else panic("the slider has no end")] {
@@ -331,5 +340,50 @@ test "the slider is at the end of whichever piece the switch gives" {
   for end_ms in ["8200", "29800"] {
     tab.click("Just the tune")
     expect tab.value("Position") == end_ms and is_in_view(tab, tab.bounding_box(css(".whole-path")))
+  }
+}
+
+fn is_inside(box: BoundingBox, width: Int, height: Int) -> Bool {
+  0.0 <= box.x <= F64(width) - box.width and 0.0 <= box.y <= F64(height) - box.height
+}
+
+// Everything is in view and apart, and clear of wherever a kite can go, at the end and on the way.
+fn expect_to_fit(tab: BrowserTab, width: Int, height: Int) {
+  tab.resize(width, height)
+  for position in ["2400", tab.attribute("Position", "max") else panic("the slider has no end")] {
+    tab.type("Position", position)
+    controls = tab.bounding_boxes(css("button, .just-the-tune, .roll"))
+    words = tab.bounding_boxes(css(".verdict p, h1, .lanterns li, [role=timer]"))
+    parts = controls + words + [reach_on_screen(tab)]
+    expect tab.bounding_box(css(".world")).width >= 200.0
+    expect controls.all(box => box.width >= 44.0 and box.height >= 44.0)
+    expect not tab.overflows_horizontally(css("button, .verdict"))
+    for box in parts {
+      expect is_inside(box, width, height) and parts.count(it => it.overlaps(box)) == 1
+    }
+  }
+}
+
+test "the playback fits a phone on its side" {
+  set_time_limit(4m)
+  tab = finish_on_a_touch_screen(each(none, "Steps"))
+  for (width, height) in [(800, 280), (568, 280), (640, 280), (568, 320), (667, 375)] {
+    expect_to_fit(tab, width, height)
+  }
+}
+
+test "the playback fits a smaller window by scrolling to its buttons" {
+  set_time_limit(4m)
+  tab = finish_on_a_touch_screen(none)
+  for (width, height) in [(427, 267), (320, 200), (267, 427)] {
+    tab.resize(width, height)
+    tab.scroll_by(css(".encore"), 1000.0, 1000.0)
+    expect is_inside(tab.bounding_box("Next evening"), width, height)
+    for name in [
+      "Fly again", "Choose an evening", "Next evening", "Turn sound off", "Play it back",
+    ] {
+      tab.focus(name)
+      expect is_inside(tab.bounding_box(name), width, height)
+    }
   }
 }
