@@ -387,3 +387,14 @@ test "the playback fits a smaller window by scrolling to its buttons" {
     }
   }
 }
+
+// The sizes are on both sides of each place where the layout changes.
+test "the playback fits any touch screen that's on its side, whatever the tune is called" {
+  set_time_limit(5m)
+  tab = finish_on_a_touch_screen(each(none, "W".repeat(40), "a" + "\n".repeat(38) + "b"))
+  for height in [280, 360, 480, 481, 560, 640, 641, 820] {
+    for width in [568, 660, 761, 932, 1180] {
+      if width > height { expect_to_fit(tab, width, height) }
+    }
+  }
+}
