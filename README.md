@@ -64,6 +64,11 @@ course, and by the clock in any flight but a free one.
 At the end of a playback the whole path is drawn, and the picture shrinks to show all of it between the
 heading and the piano roll. Until then, and in a flight, a narrow screen keeps close to the kite.
 
+On a phone on its side, or in any window that's as short, the roll and the buttons are beside the sky.
+On a sideways touch screen of 568 × 280 or more, the sky is at least 200 pixels wide, everything is in
+view, and nothing covers the path or the kite. There a title of over three lines scrolls. A playback that
+doesn't fit a smaller window scrolls too.
+
 Flights and fitted flutes aren't stored. "Save as WAV" is how a flight is kept, and one that isn't
 saved is gone after a reload, or once you leave it. Pressing an evening, even the one that's chosen,
 is how its own flutes come back. Each new "Tonight" brings its own too.

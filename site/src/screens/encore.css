@@ -1,5 +1,7 @@
-.encore { position: absolute; inset: 0; display: grid; grid-template: auto minmax(0, 1fr) auto / minmax(0, 1fr); }
-.stage { bottom: 11rem; }
+.encore { position: absolute; inset: 0; display: grid; grid-template: auto minmax(0, 1fr) auto / minmax(0, 1fr); overflow: auto; }
+
+/* The picture spills out of the stage, which is no reason to scroll. */
+.stage { bottom: 11rem; contain: layout; }
 
 /* The whole path gets just the room between the heading and the deck, however tall they are. */
 .stage.between { grid-row: 2 / 3; bottom: 0; }
@@ -54,6 +56,7 @@ h1 { margin: 0 2.8rem; font-size: clamp(1.4rem, 4vw, 2.1rem); }
 }
 
 @media (max-width: 359px) { .buttons [role="timer"] { margin-left: 0; font-size: 0.75rem; } }
+@media (max-width: 339px) { .buttons button { min-width: 0; padding-inline: 0.3rem; font-size: 0.85rem; } }
 
 @media (max-height: 480px) {
   .stage { bottom: 7rem; }
@@ -61,4 +64,32 @@ h1 { margin: 0 2.8rem; font-size: clamp(1.4rem, 4vw, 2.1rem); }
   .verdict p:not(.written) { display: none; }
   .lanterns { --lantern-height: 1.2rem; margin-top: 0; }
   .deck { row-gap: 0.4rem; padding-bottom: 0.4rem; }
+}
+
+/* A finger needs larger buttons, so on a tablet the kite keeps between them and the heading. */
+@media (orientation: landscape) and (pointer: coarse) {
+  .stage { grid-row: 2 / 3; bottom: 0; }
+  .verdict p { max-height: 3lh; overflow-y: auto; }
+  .verdict p, h1 { margin-inline: 8.5rem; }
+  .corner { max-width: 8rem; }
+}
+
+/* A phone on its side has the deck beside the sky, and the mute button in the deck's top corner. */
+@media (orientation: landscape) and ((max-height: 480px) or ((pointer: coarse) and (max-height: 640px))) {
+  .encore { grid-template: auto minmax(5rem, 1fr) / minmax(8rem, 1fr) 18rem; }
+  .stage, .stage.between { grid-area: 2 / 1 / 3 / 2; inset: 0 0.3rem; }
+  .stage :global(.world) { --width: min(100cqw, 100cqh * 1600 / 810); }
+
+  .verdict { margin: 0.3rem 0.3rem 0; font-size: 0.8rem; }
+  .verdict p { max-height: 3lh; margin: 0; overflow-y: auto; }
+  h1 { margin: 0; font-size: 1.15rem; }
+  .lanterns { --lantern-height: 1.1rem; gap: 0 0.7rem; margin-top: 0.1rem; padding: 0.15rem 0.6rem; border-radius: 0.8rem; }
+  .lanterns li { gap: 0.25rem; }
+
+  .corner { z-index: 1; grid-area: 1 / 2 / 3 / 3; inset: 4px 0.5rem auto auto; max-width: 8rem; font-size: 0.8rem; line-height: 1.1; }
+  .deck { grid-area: 1 / 2 / 3 / 3; grid-template: 44px minmax(5rem, 1fr) auto / minmax(0, 1fr); gap: 4px; padding: 4px 0.5rem; background: var(--land); }
+  .just-the-tune { grid-row: 1; justify-self: start; margin: 0; }
+  .deck :global(.roll) { grid-row: 2; align-self: center; height: min(100%, 9rem); }
+  .buttons { grid-area: 3 / 1; display: grid; grid-template-columns: auto auto; gap: 4px; }
+  .buttons button { min-width: 0; padding-inline: 0.3rem; font-size: 0.85rem; }
 }

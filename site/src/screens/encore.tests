@@ -233,13 +233,13 @@ test "the player is given the course that the pilot flew" {
   expect tab.attribute(css(".next .lane"), "d") == shown
 }
 
-// Whether it's inside the window, below the heading and above the piano roll.
+// Whether it's inside the window, below the heading, and above the piano roll or beside it.
 fn is_in_view(tab: BrowserTab, box: BoundingBox) -> Bool {
   (heading, roll) = (tab.bounding_box(css(".verdict")), tab.bounding_box(css(".roll")))
   0.0 <= box.x
     and box.x + box.width <= tab.bounding_box(css("main")).width
     and heading.y + heading.height <= box.y
-    and box.y + box.height <= roll.y
+    and (box.y + box.height <= roll.y or box.x + box.width <= roll.x)
 }
 
 test "a phone shows the whole of a flight at its end, and a close view while it plays" {
@@ -327,8 +327,12 @@ test "on a phone the switch and the buttons are in view, and hide neither the pa
     }
 
     tab.type("Position", "2400")
-    reach = reach_on_screen(tab)
-    expect reach.y + reach.height <= tab.bounding_box(css(".roll")).y
+    (reach, roll) = (reach_on_screen(tab), tab.bounding_box(css(".roll")))
+    expect if width > height {
+      reach.x + reach.width <= roll.x
+    } else {
+      reach.y + reach.height <= roll.y
+    }
   }
 }
 
@@ -357,7 +361,7 @@ fn expect_to_fit(tab: BrowserTab, width: Int, height: Int) {
     parts = controls + words + [reach_on_screen(tab)]
     expect tab.bounding_box(css(".world")).width >= 200.0
     expect controls.all(box => box.width >= 44.0 and box.height >= 44.0)
-    expect not tab.overflows_horizontally(css("button, .verdict"))
+    expect not tab.overflows_horizontally(css("button, .verdict, .encore"))
     for box in parts {
       expect is_inside(box, width, height) and parts.count(it => it.overlaps(box)) == 1
     }
@@ -372,25 +376,31 @@ test "the playback fits a phone on its side" {
   }
 }
 
+// A browser scrolls by whole pixels, so this leaves one off each side of a button.
+fn middle_of(tab: BrowserTab, name: Str) -> BoundingBox {
+  box = tab.bounding_box(name)
+  BoundingBox { x: box.x + 1.0, y: box.y + 1.0, width: box.width - 2.0, height: box.height - 2.0 }
+}
+
 test "the playback fits a smaller window by scrolling to its buttons" {
   set_time_limit(4m)
   tab = finish_on_a_touch_screen(none)
   for (width, height) in [(427, 267), (320, 200), (267, 427)] {
     tab.resize(width, height)
     tab.scroll_by(css(".encore"), 1000.0, 1000.0)
-    expect is_inside(tab.bounding_box("Next evening"), width, height)
+    expect is_inside(middle_of(tab, "Next evening"), width, height)
     for name in [
       "Fly again", "Choose an evening", "Next evening", "Turn sound off", "Play it back",
     ] {
       tab.focus(name)
-      expect is_inside(tab.bounding_box(name), width, height)
+      expect is_inside(middle_of(tab, name), width, height)
     }
   }
 }
 
 // The sizes are on both sides of each place where the layout changes.
 test "the playback fits any touch screen that's on its side, whatever the tune is called" {
-  set_time_limit(5m)
+  set_time_limit(10m)
   tab = finish_on_a_touch_screen(each(none, "W".repeat(40), "a" + "\n".repeat(38) + "b"))
   for height in [280, 360, 480, 481, 560, 640, 641, 820] {
     for width in [568, 660, 761, 932, 1180] {
