@@ -96,4 +96,14 @@ await checkPage(async ({ send, run, visit }) => {
     });
 
   await expectToKeepToItsLines(`a${"\u0301".repeat(2000)}`, [1280, 800]);
+
+  // Marks pile up above a letter and below it, and on any line of a title that wraps.
+  const pile = "\u0301\u0316\u0308\u0324".repeat(15);
+  await expectToKeepToItsLines(`WWW${pile} `.repeat(10).trim(), [390, 844]);
+  await expectToKeepToItsLines(`${"W".repeat(20)}${pile}${pile} a${pile}`, [568, 280]);
+
+  await tour("Ẩn Ễ Ỗ ặ ỵ", [390, 844], async (screen) => {
+    const rows = await run(rowsChanged, await picture(), await picture("dialog h2, :is(p, span):has(bdi), bdi { overflow: visible !important }"));
+    equal(rows.length, 0, `${screen} cuts off an accent`);
+  });
 });
