@@ -104,7 +104,8 @@ starts from the beginning. A save that's under way keeps the piece and the name 
 **Writing.** "Write a tune" opens the editor. A tune has a title of 1 to 40 characters, once the spaces
 at its ends are dropped, the sky of one of the five written evenings, and up to 32 notes, of which at
 least three are different. A character is what a reader sees as one, so a letter with its accents or an
-emoji counts once. Any note can end a phrase. The last always does, but that end doesn't stay behind
+emoji counts once. Wherever a title is shown, what would rise or hang beyond its own lines is cut off, but
+it's kept exactly. Any note can end a phrase. The last always does, but that end doesn't stay behind
 when another note is added, unless it was marked. Picking a note plucks it, and each note that the
 tune's own flutes will move is marked. A tune outside the limits isn't saved, and the editor says why.
 Leaving with unsaved changes asks first.
@@ -240,7 +241,8 @@ does so again after its sound has been suspended. test/real_offline.mjs does the
 that's cut or slow. The sound has been measured, but nobody has yet
 judged it by ear. test/real_wheel.mjs turns Chromium's wheel with keys held, and test/real_gauge.mjs
 checks in its pictures that the needle hides no flute's name. test/real_link.mjs has Chromium refuse to
-copy a link, and opens the one that's shown.
+copy a link, and opens the one that's shown. test/real_title.mjs checks in its pictures that a title draws
+over nothing else.
 
 ## The code
 
@@ -255,5 +257,6 @@ copy a link, and opens the one that's shown.
 The page uses Stet's look, icons, dialog, toasts and tooltips, and the editor uses widgets/shortcuts. A
 flight leaves that, since it runs a command on a press, and a flight's keys are held. The page leaves
 widgets/tabs for the evenings, which are tiles that change the whole scene and have no panel of their
-own. It leaves extra/data_table for the songbook, which is more such tiles in a fixed order, and
+own. It asks before a deletion in dialog's AlertDialog, since `confirm` takes only text, and
+couldn't clip a title. It leaves extra/data_table for the songbook, which is more such tiles in a fixed order, and
 extra/sortable for the notes, which are inserted and removed but not dragged.

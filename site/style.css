@@ -72,3 +72,7 @@ body { margin: 0; background: var(--land); }
 .game button:not(.primary, .danger, .plain, [aria-disabled="true"]):hover:enabled { background: #ffffff2b; }
 .game dialog { width: 20rem; background: #151a33; overflow-wrap: anywhere; }
 .game h1, .game h2 { font-weight: 400; }
+
+/* Any title that a player wrote goes in one of these, since accents can be piled up without end. Its
+   lines are tall enough for the two on a Vietnamese capital. */
+.fenced { display: inline-block; max-width: 100%; padding-inline: 0.1em; overflow: clip; line-height: 1.7; overflow-wrap: anywhere; white-space: pre-wrap; }

@@ -50,7 +50,8 @@ async function rowsChanged(...pictures) {
   return [...rows];
 }
 
-const still = ".stage, .toasts { visibility: hidden !important } * { transition: none !important; animation: none !important; caret-color: transparent !important }";
+// A round corner may come out a shade different each time that it's painted.
+const still = ".stage, .toasts { visibility: hidden !important } * { border-radius: 0 !important; transition: none !important; animation: none !important; caret-color: transparent !important }";
 
 // Each is a screen, and the way there from the last.
 const screens = [

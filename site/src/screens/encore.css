@@ -9,7 +9,7 @@
 .corner { position: absolute; top: 0.9rem; right: 1.2rem; }
 
 .verdict { position: relative; margin: 0.9rem 0.8rem 0; text-align: center; text-shadow: 0 0 6px var(--land), 0 0 3px var(--land); }
-.verdict p { margin: 0 2.8rem; color: var(--gold); overflow-wrap: anywhere; white-space: pre-wrap; }
+.verdict p { margin: 0 2.8rem; color: var(--gold); }
 h1 { margin: 0 2.8rem; font-size: clamp(1.4rem, 4vw, 2.1rem); }
 
 .lanterns {
@@ -69,7 +69,7 @@ h1 { margin: 0 2.8rem; font-size: clamp(1.4rem, 4vw, 2.1rem); }
 /* A finger needs larger buttons, so on a tablet the kite keeps between them and the heading. */
 @media (orientation: landscape) and (pointer: coarse) {
   .stage { grid-row: 2 / 3; bottom: 0; }
-  .verdict p { max-height: 3lh; overflow-y: auto; }
+  .verdict p { max-height: 5.2em; overflow-y: auto; }
   .verdict p, h1 { margin-inline: 8.5rem; }
   .corner { max-width: 8rem; }
 }
@@ -81,7 +81,7 @@ h1 { margin: 0 2.8rem; font-size: clamp(1.4rem, 4vw, 2.1rem); }
   .stage :global(.world) { --width: min(100cqw, 100cqh * 1600 / 810); }
 
   .verdict { margin: 0.3rem 0.3rem 0; font-size: 0.8rem; }
-  .verdict p { max-height: 3lh; margin: 0; overflow-y: auto; }
+  .verdict p { max-height: 5.2em; margin: 0; overflow-y: auto; }
   h1 { margin: 0; font-size: 1.15rem; }
   .lanterns { --lantern-height: 1.1rem; gap: 0 0.7rem; margin-top: 0.1rem; padding: 0.15rem 0.6rem; border-radius: 0.8rem; }
   .lanterns li { gap: 0.25rem; }

@@ -22,7 +22,8 @@ pub view Encore() {
       />
     </div>
     <header class="verdict">
-      <p class.written={plan.choice is :tune(_)}><bdi>{plan.choice.title()}</bdi></p>
+      is_written = plan.choice is :tune(_)
+      <p class.written={is_written}><bdi class.fenced={is_written}>{plan.choice.title()}</bdi></p>
       <h1>{heading()}</h1>
       if game.screen == :encore and not playback.flown.is_free() { <Lanterns/> }
     </header>

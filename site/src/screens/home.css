@@ -20,7 +20,6 @@ h1 { margin: 0 0 0.5rem; font-size: 2.15rem; line-height: 1.1; }
 p { margin: 0; color: var(--dim); }
 .planner :global(.problem) { color: #ffb4a3; }
 .story { min-height: 3em; margin-top: 0.5rem; }
-.story bdi { overflow-wrap: anywhere; white-space: pre-wrap; }
 
 .planner :global(.heading) { display: flex; justify-content: space-between; align-items: baseline; gap: 0.5rem; }
 .evenings { display: grid; grid-template-columns: 1fr 1fr; gap: 0.45rem; }

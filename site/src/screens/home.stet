@@ -111,7 +111,8 @@ view Evenings() {
       match plan.choice {
         :evening(evening) => "{evening.story}"
         :tune(tune) => {
-          "“" <bdi>{tune.title}</bdi> "” is flown under the sky of {tune.music.sky.title}."
+          <span class="fenced">"“" <bdi>{tune.title}</bdi> "”"</span>
+          " is flown under the sky of {tune.music.sky.title}."
         }
       }
     </p>

@@ -17,8 +17,11 @@
 .song:hover { filter: brightness(1.2); }
 .song[aria-pressed="true"] { box-shadow: inset 0 0 0 2px var(--gold); }
 .song small { color: #e4e0f0; }
-.title { grid-column: 1 / -1; overflow-wrap: anywhere; white-space: pre-wrap; }
+.title { grid-column: 1 / -1; }
 
 .actions { display: grid; grid-auto-flow: column; gap: 0.3rem; margin: 0.3rem 0 0.2rem; }
 .actions button { outline-offset: -2px; }
 .address { word-break: break-all; }
+
+#delete-question { margin: 0 0 1rem; color: inherit; font: 1.05rem var(--font-sans); }
+.answers { display: flex; justify-content: end; gap: 0.5rem; }

@@ -14,6 +14,9 @@ import ./lantern { Won }
 fn is_chosen(tune: Tune) -> Bool { plan.choice is :tune(chosen) and chosen == tune }
 
 pub view Songs() {
+  // The question outlasts the tune's row, which another tab may take away.
+  var to_delete: Tune? = none
+
   task show_the_chosen {
     restart on plan.choice
 
@@ -34,12 +37,15 @@ pub view Songs() {
         for place, tune in shelf.tunes key code_of(tune) {
           <li id={if is_chosen(tune) { "chosen-song" }}>
             <Song tune={tune} name="song-{place}"/>
-            if is_chosen(tune) { <Actions tune={tune}/> }
+            if is_chosen(tune) { <Actions tune={tune} on.delete={@to_delete = tune}/> }
           </li>
         }
       </ul>
     }
   </section>
+  if @to_delete is some(tune) {
+    <DeleteQuestion tune={tune} on.close={@to_delete = none}/>
+  }
 }
 
 view Offer(tune: Tune) {
@@ -67,17 +73,17 @@ view Song(tune: Tune, name: HtmlName) {
     aria-pressed={is_chosen(tune)}
     on.click={plan.choose(:tune(tune))}
   >
-    <bdi class="title">{tune.title}</bdi>
+    <bdi class="title fenced">{tune.title}</bdi>
     <small id="about-{name}">"{tune.music.sky.title}, {tune.music.notes.size} notes"</small>
     <Won choice={:tune(tune)} id="won-{name}"/>
   </button>
 }
 
-view Actions(tune: Tune) {
+view Actions(tune: Tune, on.delete) {
   <div class="actions">
     <button class="small" on.click={desk.open(copy tune)}><Icon name={icons.pencil}/>"Edit"</button>
     <CopyLink tune={tune}/>
-    <button class="small" on.click={delete(tune)}><Icon name={icons.trash_2}/>"Delete"</button>
+    <button class="small" on.click={on.delete()}><Icon name={icons.trash_2}/>"Delete"</button>
   </div>
 }
 
@@ -107,15 +113,25 @@ view CopyLink(tune: Tune) {
   }
 }
 
-action delete(tune: Tune) {
-  skip if running
+// dialog.confirm takes only text, and so couldn't fence the title.
+view DeleteQuestion(tune: Tune, on.close) {
+  fn delete() {
+    on.close()
+    shelf.delete(tune) catch _ {
+      return toasts.show("This browser wouldn’t change the songbook.", kind: :error)
+    }
 
-  question = "Delete “{tune.title}”?"
-  if not await dialog.confirm(question, accept: "Delete it", is_destructive: true) { return }
-  shelf.delete(tune) catch _ {
-    return toasts.show("This browser wouldn’t change the songbook.", kind: :error)
+    plan.choose(:evening(:breeze))
+    Window.focus("write")
   }
 
-  plan.choose(:evening(:breeze))
-  Window.focus("write")
+  <dialog.AlertDialog aria-labelledby="delete-question" on.close={on.close()}>
+    <h2 id="delete-question">
+      "Delete " <span class="fenced">"“" <bdi>{tune.title}</bdi> "”?"</span>
+    </h2>
+    <div class="answers">
+      <button autofocus on.click={on.close()}>"Cancel"</button>
+      <button class="danger" on.click={delete()}>"Delete it"</button>
+    </div>
+  </dialog.AlertDialog>
 }
