@@ -55,9 +55,15 @@ async function plucks() {
   return strings.flatMap(([name, hertz]) => onsetsOf(hertz).map((time) => ({ name, time }))).sort((a, b) => a.time - b.time);
 }
 
+function underTheMessage() {
+  const message = document.querySelector("small[role=alert]").getBoundingClientRect();
+  const isUnder = (box) => box.left < message.right && message.left < box.right && box.top < message.bottom && message.top < box.bottom;
+  return [...document.querySelectorAll("h1, bdi, button, label, .roll")].filter((part) => isUnder(part.getBoundingClientRect())).map((part) => part.textContent);
+}
+
 const unloaded = "The sound couldn’t be loaded.";
 
-await checkPage(async ({ run, visit }) => {
+await checkPage(async ({ send, run, visit }) => {
   const failAt = async (...names) => {
     await visit();
     await run(record);
@@ -122,6 +128,13 @@ await checkPage(async ({ run, visit }) => {
   Object.assign(network, { isCut: false, delayMs: 0 });
   await run(press, "Pause", "Start over");
   await run(hears, 261.63);
+
+  await failAt("Listen first");
+  for (const [width, height] of [[390, 844], [568, 280], [800, 600]]) {
+    await send("Emulation.setDeviceMetricsOverride", { width, height, deviceScaleFactor: 1, mobile: false });
+    deepEqual(await run(underTheMessage), []);
+  }
+  network.isCut = false;
 
   // The first is a browser with no sound, and the second is one on a page with no https.
   for (const lack of [() => delete window.AudioContext, () => delete BaseAudioContext.prototype.audioWorklet]) {

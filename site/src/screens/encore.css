@@ -8,7 +8,10 @@
 
 .corner { position: absolute; top: 0.9rem; right: 1.2rem; }
 
-.verdict { position: relative; margin: 0.9rem 0.8rem 0; text-align: center; text-shadow: 0 0 6px var(--land), 0 0 3px var(--land); }
+/* Word that there's no sound is wider than the mute button, so the heading moves down for it. */
+.encore:has(.corner :global(small)) { --notice: 1.5rem; }
+
+.verdict { position: relative; margin: 0.9rem 0.8rem 0; padding-top: var(--notice, 0); text-align: center; text-shadow: 0 0 6px var(--land), 0 0 3px var(--land); }
 .verdict p { margin: 0 2.8rem; color: var(--gold); }
 h1 { margin: 0 2.8rem; font-size: clamp(1.4rem, 4vw, 2.1rem); }
 
@@ -70,8 +73,7 @@ h1 { margin: 0 2.8rem; font-size: clamp(1.4rem, 4vw, 2.1rem); }
 @media (orientation: landscape) and (pointer: coarse) {
   .stage { grid-row: 2 / 3; bottom: 0; }
   .verdict p { max-height: 5.2em; overflow-y: auto; }
-  .verdict p, h1 { margin-inline: 8.5rem; }
-  .corner { max-width: 8rem; }
+  .verdict p, h1 { margin-inline: 3.4rem; }
 }
 
 /* A phone on its side has the deck beside the sky, and the mute button in the deck's top corner. */
@@ -80,7 +82,7 @@ h1 { margin: 0 2.8rem; font-size: clamp(1.4rem, 4vw, 2.1rem); }
   .stage, .stage.between { grid-area: 2 / 1 / 3 / 2; inset: 0 0.3rem; }
   .stage :global(.world) { --width: min(100cqw, 100cqh * 1600 / 810); }
 
-  .verdict { margin: 0.3rem 0.3rem 0; font-size: 0.8rem; }
+  .verdict { margin: 0.3rem 0.3rem 0; padding: 0; font-size: 0.8rem; }
   .verdict p { max-height: 5.2em; margin: 0; overflow-y: auto; }
   h1 { margin: 0; font-size: 1.15rem; }
   .lanterns { --lantern-height: 1.1rem; gap: 0 0.7rem; margin-top: 0.1rem; padding: 0.15rem 0.6rem; border-radius: 0.8rem; }
