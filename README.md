@@ -232,17 +232,17 @@ its type, so one from the editor, the songbook or a link is checked against them
   tune has an evening's.
 - Only tested: that the page notes a flight, and shows its lanterns, in the place for what was flown.
 
-It's also proved that no lantern is lit unless every note was credited, that one is then withheld
-only for a mishap or for missing the time, and that noting a flight never lowers a best count, or
-changes another evening's. Counting the mishaps, setting the time and saving the lanterns for the right
-evening are only tested, as are the playback, "Hear the tune", the WAV file and everything that's drawn.
-test/real_sound.mjs checks that the built page really sounds its flutes and plucks in Chromium, and
-does so again after its sound has been suspended. test/real_offline.mjs does the same after a connection
-that's cut or slow. The sound has been measured, but nobody has yet
-judged it by ear. test/real_wheel.mjs turns Chromium's wheel with keys held, and test/real_gauge.mjs
-checks in its pictures that the needle hides no flute's name. test/real_link.mjs has Chromium refuse to
-copy a link, and opens the one that's shown. test/real_title.mjs checks in its pictures that a title draws
-over nothing else.
+It's also proved that no lantern is lit unless every note was credited, that one is then withheld only
+for a mishap or for missing the time, and that noting a flight never lowers a best count, or changes
+another evening's. Counting the mishaps, setting the time and saving the lanterns for the right evening
+are only tested, as are steering, loading the sound, the playback, "Hear the tune", the WAV file and
+everything that's drawn. test/real_sound.mjs checks that the built page really sounds its flutes and
+plucks in Chromium, and does so again after its sound has been suspended. test/real_offline.mjs does the
+same after a connection that's cut or slow. The sound has been measured, but nobody has yet judged it by
+ear. test/real_wheel.mjs turns Chromium's wheel with keys held, and test/real_gauge.mjs checks in its
+pictures that the needle hides no flute's name. test/real_link.mjs has Chromium refuse to copy a link,
+and opens the one that's shown. test/real_title.mjs checks in its pictures that a title draws over
+nothing else.
 
 ## The code
 
@@ -257,6 +257,6 @@ over nothing else.
 The page uses Stet's look, icons, dialog, toasts and tooltips, and the editor uses widgets/shortcuts. A
 flight leaves that, since it runs a command on a press, and a flight's keys are held. The page leaves
 widgets/tabs for the evenings, which are tiles that change the whole scene and have no panel of their
-own. It asks before a deletion in dialog's AlertDialog, since `confirm` takes only text, and
-couldn't clip a title. It leaves extra/data_table for the songbook, which is more such tiles in a fixed order, and
+own. It asks before a deletion in dialog's AlertDialog, since `confirm` takes only text, and couldn't
+clip a title. It leaves extra/data_table for the songbook, which is more such tiles in a fixed order, and
 extra/sortable for the notes, which are inserted and removed but not dragged.

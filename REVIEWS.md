@@ -1,5 +1,8 @@
 # Reviews
 
+The four bugs below have since been fixed. So have the still finger, the bunched plucks and the playback
+in small windows, which were left to the owner.
+
 ## 2027-01-09, of 501719e
 
 Two bugs, both dips in the sound of "Just the tune". No lost data, wrong credit or panic was found.
