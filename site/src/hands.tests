@@ -22,6 +22,13 @@ test "a key turns the kite for as long as it's held" {
   expect (kite_at(tab).x - 800.0) * direction > 280.0
 }
 
+test "← and → together cancel out" {
+  tab = take_off()
+  for key in ["left", "right"] { tab.key_down(key) }
+  wait(2s)
+  expect kite_at(tab).x == 800.0 and kite_at(tab).y < 520.0
+}
+
 test "the kite flies to the pointer, until a key takes over" {
   set_time_limit(2m)
   tab = take_off()
@@ -97,6 +104,29 @@ test "a resting mouse leads the kite, and after a key only once it has moved" {
   tab.point_at(css("main"), 60.0, 300.0)
   wait(2s)
   expect is_aiming_at(tab, at(60.0, 300.0))
+}
+
+test "a mouse has no aim while it's off the sky, or after a pause until it moves" {
+  set_time_limit(2m)
+  tab = open_game()
+  tab.resize(1280, 800)
+  tab.click("Fly freely")
+  tab.point_at(css("main"), 900.0, 300.0)
+  wait(300ms)
+  expect is_aiming_at(tab, at(900.0, 300.0))
+  tab.hover("Pause")
+  wait(300ms)
+  expect tab.count(css(".aim")) == 0
+  tab.point_at(css("main"), 900.0, 300.0)
+  wait(300ms)
+  expect is_aiming_at(tab, at(900.0, 300.0))
+
+  for _ in 0..2 { tab.press("escape") }
+  paused_at = kite_at(tab)
+  wait(1s)
+  expect kite_at(tab) != paused_at and tab.count(css(".aim")) == 0
+  tab.point_at(css("main"), 905.0, 300.0)
+  expect is_aiming_at(tab, at(905.0, 300.0))
 }
 
 // The line's slider is worked by another finger, and a second one on the sky leads until it's

@@ -1,11 +1,14 @@
+import codec
+import sha256
 import test_tabs { BrowserTab, css, role, wait }
 import ./helpers {
-  Silent, chord_heard, kite_at, land, open_game, play_notes, plucks_heard, points_of, take_off,
-  write,
+  Silent, chord_heard, kite_at, land, open_game, open_with, play_notes, plucks_heard, points_of,
+  take_off, write,
 }
 import ./music/helpers as sounds { strength }
 import ./music/synth { Synth }
 import ./rules/flutes { Flute }
+import ./rules/helpers as samples { tune_of }
 
 with test_tabs, Loudspeaker = Silent {}
 
@@ -95,6 +98,21 @@ test "the short piece has a file of its own, and leaves the whole flight's as it
     == ["flute-kite-breeze.wav", "flute-kite-breeze-just-the-tune.wav", "flute-kite-breeze.wav"]
   is_same = files[2].body == files[0].body
   expect files[1].body.size == 44 + 10_700 * 96 and is_same
+}
+
+// Only a change to the sound should change these.
+test "a short piece's file stays the same, byte for byte" {
+  set_time_limit(3m)
+  (title, size, digest) = each(
+    ("First Breeze", 1_027_244, "2b8ca44bf22d753b"),
+    ("Harvest Moon", 2_006_444, "eb43da7d5da90bc7"),
+    ("Steps", 835_244, "d024c4702a80ceb5"),
+  )
+  tab = open_with([tune_of("Steps", sky: :lotus, text: "Hò Xự Xang | Xự Hò")])
+  for name in [title, "Listen first", switch, "Save as WAV"] { tab.click(name) }
+  wait(1s)
+  file = tab.downloads()[0].body
+  expect (file.size, codec.hex(sha256.sha256(file)[..8])) == (size, digest)
 }
 
 // Both ears of what the loudspeaker was asked for from this call on, at 8,000 samples a second.

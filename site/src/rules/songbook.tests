@@ -9,6 +9,15 @@ fn book_of(titles: [Text]) -> Songbook {
 
 fn titles_in(book: Songbook) -> List<Text> { book.tunes.map(tune => tune.title) }
 
+// Browsers have songbooks in this form, whatever the fields are called in the code.
+test "a songbook is stored and read in the form that it always has been" {
+  notes = `[{"flute":"ho","ends_phrase":false},{"flute":"xu","ends_phrase":false},`
+    + `{"flute":"xang","ends_phrase":true}]`
+  stored = `{"tunes":[{"title":"A","music":{"sky":"lotus","notes":` + notes + "}}]}"
+  book = Songbook.read(stored) else panic("it can't be read")
+  expect book.tunes == [tune_of("A", sky: :lotus)] and json.encode(book) == stored
+}
+
 test "the last tune that was added is first, and an edited one keeps its place" {
   var book = book_of(["A", "B", "C"])
   expect book.save(tune_of("D"), edited: tune_of("B")) and titles_in(book) == ["C", "D", "A"]

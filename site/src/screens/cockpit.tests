@@ -45,12 +45,12 @@ test "scrolling up lets out line" {
 }
 
 // test/real_wheel.mjs asks the same of the wheel.
-test "a key doesn't work the line while Ctrl or Meta is held" {
+test "a key doesn't work the line while Ctrl, Meta or Alt is held" {
   tab = take_off()
-  held = each("ctrl", "meta", "shift")
+  held = each("ctrl", "meta", "alt", "shift")
   tab.key_down(held)
   tab.key_down(each("up", "down", "w", "s"))
-  wait(300ms)
+  wait(500ms)
   expect (tab.value("Line") == "90") == (held != "shift")
 }
 

@@ -51,6 +51,21 @@ test "the editor plucks a note as it's written, and the first screen as it's mov
     == "Hò Xang Cống Xang Cống Xê Xang Xự Hò | Hò Xang Cống Xang Cống Xê Líu |"
 }
 
+test "a new tune begins under the sky of what's chosen, and Enter in its title saves it" {
+  (title, sky) = each(
+    ("Before the Rain", "Before the Rain"),
+    ("Tonight", "First Breeze"),
+    ("Steps", "Lotus Pond"),
+  )
+  tab = open_with([tune_of("Steps", sky: :lotus, text: "Hò Xự Xang | Xự Hò")])
+  for name in [title, "Write a tune"] { tab.click(name) }
+  expect tab.name_of(css(".skies [aria-pressed=true]")) == sky
+  pick_notes(tab, "Hò Xự Xang")
+  tab.type("Title", "Dusk")
+  tab.press("enter")
+  expect songs_listed(tab) == ["Dusk 0", "Steps 0"] and chosen(tab) == ["Dusk"]
+}
+
 test "the marks and the picture follow the sky" {
   tab = open_game()
   write(tab, "Low", "Before the Rain", "Hò Xự Xang | Xự Hò")

@@ -1,6 +1,6 @@
 import test_tabs { BoundingBox, BrowserTab, css, open_blank_tab, role, wait }
 import ../helpers {
-  Silent, chord_heard, fit, kite_at, land, open_game, play_notes, plucks_heard, take_off,
+  Silent, chord_heard, chosen, fit, kite_at, land, open_game, play_notes, plucks_heard, take_off,
 }
 import ../rules/geometry { at }
 import ../rules/helpers as samples { tune_of }
@@ -42,6 +42,21 @@ test "a tune that's flown by the keys is credited, and plays back note for note"
   expect tab.texts(css(".evening[aria-pressed=true] .title")) == ["The Buffalo Path"]
   tab.reload()
   expect tab.count(css("#won-breeze .lit")) == 3 and tab.count(css(".lit.lantern")) == 3
+}
+
+test "Harvest Moon leads on to Tonight, and Tonight to no other evening" {
+  set_time_limit(6m)
+  tab = open_game()
+  for name in ["Harvest Moon", "Fly the tune"] { tab.click(name) }
+  play_notes(tab, 16)
+  wait(3s)
+  tab.click("Next evening")
+  expect chosen(tab) == ["Tonight"]
+  tab.click("Fly the tune")
+  play_notes(tab, 12)
+  wait(3s)
+  expect tab.texts(css("h1")) == ["You played the whole tune"]
+    and not tab.is_visible("Next evening")
 }
 
 // This player wanders for a while, and meets one of the old trees.

@@ -1,4 +1,4 @@
-import test_tabs { BrowserTab, css, role, wait }
+import test_tabs { BrowserTab, css, open_blank_tab, role, wait }
 import ../helpers { Silent, chord_heard, fit, fitted, kite_at, open_game, plucks_heard, status }
 import ../speaker { Loudspeaker }
 
@@ -9,6 +9,20 @@ test "the pilot flies behind the first screen, in silence" {
   before = kite_at(tab)
   wait(5s)
   expect kite_at(tab) != before and chord_heard().is_empty() and plucks_heard().is_empty()
+}
+
+test "with reduced motion the kite behind the first screen stands still, but the example flies" {
+  set_time_limit(2m)
+  tab = open_blank_tab()
+  tab.set_reduced_motion(true)
+  tab.visit("/")
+  before = kite_at(tab)
+  wait(1s)
+  expect kite_at(tab) == before
+  tab.click("Listen first")
+  at_launch = kite_at(tab)
+  wait(1s)
+  expect kite_at(tab) != at_launch
 }
 
 test "an evening brings its own wind, flutes, tune and obstacles" {
