@@ -41,9 +41,12 @@ function connect(chromium) {
     });
 }
 
-// Runs `check` on the page, and fails the script if it throws. It's given `send`, for a DevTools
-// command, `run`, which calls a function in the page and gives its result, and `visit`, which loads
-// the page afresh.
+// Runs `check` on the page, and fails the script if it throws. It's given:
+// - `run`, which calls a function in the page and gives its result;
+// - `press`, which presses the buttons that it names, in turn;
+// - `visit`, which loads the page afresh;
+// - `resize`, which sets the window's size;
+// - `send`, for any other DevTools command.
 export async function checkPage(check) {
   const server = createServer(serve).listen(0, "127.0.0.1");
   await once(server, "listening");
@@ -74,6 +77,13 @@ export async function checkPage(check) {
     return result.value;
   };
 
+  const press = (...names) =>
+    run(async (names) => {
+      for (const name of names) await click(name);
+    }, names);
+
+  const resize = (width, height) => send("Emulation.setDeviceMetricsOverride", { width, height, deviceScaleFactor: 1, mobile: false });
+
   const visit = async (path = "/") => {
     await send("Page.navigate", { url: `http://127.0.0.1:${server.address().port}${path}` });
     await run(() => until("the first screen", () => button("Fly freely")));
@@ -81,7 +91,7 @@ export async function checkPage(check) {
 
   try {
     await visit();
-    await check({ send, run, visit });
+    await check({ run, press, visit, resize, send });
     process.exitCode = 0;
   } catch (error) {
     console.log(error.message);

@@ -28,7 +28,7 @@ function moveNeedle(x) {
   needle.style.left = `${x - needle.parentElement.getBoundingClientRect().x}px`;
 }
 
-await checkPage(async ({ send, run }) => {
+await checkPage(async ({ run, press, resize, send }) => {
   const picture = async (box, needleAt) => {
     await run(moveNeedle, needleAt);
     return (await send("Page.captureScreenshot", { clip: { ...box, scale: 1 } })).data;
@@ -36,7 +36,7 @@ await checkPage(async ({ send, run }) => {
 
   // Between them, these two evenings carry all seven flutes.
   for (const [evening, width] of [["First Breeze", 390], ["Before the Rain", 1024]]) {
-    await send("Emulation.setDeviceMetricsOverride", { width, height: 640, deviceScaleFactor: 1, mobile: false });
+    await resize(width, 640);
     await run(holdGauge, evening);
     const bars = await run(() => [...document.querySelectorAll(".bar:not(.drone)")].map((bar) => `.bar.${bar.className.match(/flute-\w+/)}`));
     ok(bars.length >= 4, "the gauge has lost its bars");
@@ -54,6 +54,6 @@ await checkPage(async ({ send, run }) => {
       ok((await picture(scale, name.x + name.width / 2)) !== (await picture(scale, null)), `${bar} hides the needle`);
     }
 
-    await run(() => click("Choose an evening"));
+    await press("Choose an evening");
   }
 });

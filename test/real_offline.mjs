@@ -35,10 +35,6 @@ function record() {
   };
 }
 
-async function press(...names) {
-  for (const name of names) await click(name);
-}
-
 const says = (words) => until(`“${words}”`, () => document.querySelector("small[role=alert]")?.textContent === words);
 
 async function hears(hertz) {
@@ -63,30 +59,30 @@ function underTheMessage() {
 
 const unloaded = "The sound couldn’t be loaded.";
 
-await checkPage(async ({ send, run, visit }) => {
+await checkPage(async ({ run, press, visit, resize }) => {
   const failAt = async (...names) => {
     await visit();
     await run(record);
     network.isCut = true;
-    await run(press, ...names);
+    await press(...names);
     await run(says, unloaded);
   };
 
   // A kite that climbs straight up sounds Hò.
   await failAt("Fly the tune");
-  await run(press, "Pause", "Start over");
+  await press("Pause", "Start over");
   await sleep(300);
   await run(says, unloaded);
   network.isCut = false;
-  await run(press, "Pause", "Start over");
+  await press("Pause", "Start over");
   await run(hears, 261.63);
-  await run(() => click("Turn sound off").then(() => click("Turn sound on")));
+  await press("Turn sound off", "Turn sound on");
 
   for (const delayMs of [0, 1200]) {
     await failAt("Hear the tune");
     await run(() => until("the tune's end", () => button("Hear the tune").ariaPressed === "false"));
     Object.assign(network, { isCut: false, delayMs });
-    await run(press, "Hear the tune");
+    await press("Hear the tune");
     const heard = await run(plucks);
     deepEqual(heard.map(({ name }) => name), ["Xự", "Xang", "Xê", "Xang", "Xang", "Xự", "Hò"]);
     ok(heard.every(({ time }, at) => at === 0 || time - heard[at - 1].time > 0.25), "the plucks are bunched");
@@ -102,19 +98,19 @@ await checkPage(async ({ send, run, visit }) => {
   ]) {
     await failAt("Cống");
     network.isCut = false;
-    await run(press, ...names);
+    await press(...names);
     await run(hears, hertz);
     deepEqual(await run(() => onsetsOf(880)), []);
   }
 
   // The browser would ask before leaving the editor's unsaved note.
-  await run(press, "Cancel", "Leave", "First Breeze");
+  await press("Cancel", "Leave", "First Breeze");
 
   // Presses that wait for a slow connection don't all sound at once when it comes.
   await visit();
   await run(record);
   network.delayMs = 1200;
-  await run(press, "Cống", "Cống", "Ú");
+  await press("Cống", "Cống", "Ú");
   await run(hears, 1174.66);
   deepEqual(await run(() => onsetsOf(880)), []);
   network.delayMs = 0;
@@ -123,15 +119,15 @@ await checkPage(async ({ send, run, visit }) => {
   await visit();
   await run(record);
   Object.assign(network, { isCut: true, delayMs: 1000 });
-  await run(press, "Fly the tune");
+  await press("Fly the tune");
   await sleep(300);
   Object.assign(network, { isCut: false, delayMs: 0 });
-  await run(press, "Pause", "Start over");
+  await press("Pause", "Start over");
   await run(hears, 261.63);
 
   await failAt("Listen first");
   for (const [width, height] of [[390, 844], [568, 280], [800, 600]]) {
-    await send("Emulation.setDeviceMetricsOverride", { width, height, deviceScaleFactor: 1, mobile: false });
+    await resize(width, height);
     deepEqual(await run(underTheMessage), []);
   }
   network.isCut = false;
@@ -140,7 +136,7 @@ await checkPage(async ({ send, run, visit }) => {
   for (const lack of [() => delete window.AudioContext, () => delete BaseAudioContext.prototype.audioWorklet]) {
     await visit();
     await run(lack);
-    await run(press, "Fly the tune");
+    await press("Fly the tune");
     await run(says, "This browser can’t play the flutes here.");
   }
 });

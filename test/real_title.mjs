@@ -5,10 +5,6 @@ import { equal, ok } from "node:assert/strict";
 import { checkPage } from "./chromium.mjs";
 
 // These run in the page.
-async function press(...names) {
-  for (const name of names) await click(name);
-}
-
 async function addStyle(css) {
   const sheet = new CSSStyleSheet();
   sheet.replaceSync(css);
@@ -62,7 +58,7 @@ const screens = [
   ["the question", "Choose an evening", "Delete"],
 ];
 
-await checkPage(async ({ send, run, visit }) => {
+await checkPage(async ({ run, press, visit, resize, send }) => {
   const picture = async (css = "") => {
     await run(addStyle, still + css);
     return (await send("Page.captureScreenshot", {})).data;
@@ -71,15 +67,15 @@ await checkPage(async ({ send, run, visit }) => {
   // Goes through every screen with a link to Hò Xự Xang, and then copies its link.
   const tour = async (title, [width, height], look) => {
     const path = `/?tune=${Buffer.from(title).toString("base64url")}.abC.breeze`;
-    await send("Emulation.setDeviceMetricsOverride", { width, height, deviceScaleFactor: 1, mobile: false });
+    await resize(width, height);
     await visit(path);
     for (const [screen, ...names] of screens) {
-      await run(press, ...names);
+      await press(...names);
       await look(screen);
     }
 
     await run(() => void (navigator.clipboard.writeText = async (text) => void (window.copied = text)));
-    await run(press, "Cancel", "Copy link");
+    await press("Cancel", "Copy link");
     await run(() => until("the link", () => window.copied).then(() => localStorage.clear()));
     equal(await run(() => copied.slice(origin.length)), path);
   };
