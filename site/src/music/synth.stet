@@ -2,12 +2,10 @@
 import random { Rng }
 import ../rules/flight { Frame }
 import ../rules/flutes { Airspeed, Flute, Kit }
-import ../rules/geometry { mix }
 import ../rules/piece { Outlook, Piece }
 import ../rules/sky
-import ./carry { Carry }
 import ./echo { Echo }
-import ./join { Join }
+import ./join { Joiner, is_what_remains }
 import ./voices { Pipe, Pluck }
 
 // The air across a kite's flutes, at one time in its flight. The side is where the kite is, from -1
@@ -47,10 +45,6 @@ pub fn Breath.in_piece(piece: Piece, ms: Int) -> Breath {
   Breath { ..breath, note, outlooks: piece.outlooks_at(ms) }
 }
 
-fn Breath.outlook_for(self, flute: Flute) -> Outlook? {
-  @outlooks.first_where(outlook => outlook.flute == flute)
-}
-
 // The breaths of a flight come at least this often. Any other change of time is a new flight, or a
 // leap within a playback.
 const longest_gap_ms = 100
@@ -78,7 +72,7 @@ pub type Synth {
   latest: F64 = 0.0,
   remnant: F64 = 0.0,
   pipes: List<Pipe>,
-  join: Join? = none,
+  joiner: Joiner,
   plucks: List<Pluck> = [],
   rng: Rng,
   rush: F64 = 0.0,
@@ -94,6 +88,7 @@ pub fn Synth.new(rate: F64) -> Synth {
     breath: Breath { fitted: [], airspeed: 0 },
     kit: Kit([]),
     pipes: Flute.all.map(flute => Pipe(flute)),
+    joiner: Joiner(),
     rng: random.new(1),
     left_echo: Echo(rate, 1.0),
     right_echo: Echo(rate, 1.07),
@@ -106,55 +101,48 @@ pub fn Synth.blow(edit self, breath: Breath?) {
   claim @is_blowing == (breath is not none)
   claim identical(@breath, breath else old @breath)
 
+  // The breath is unbroken unless there's been a silence or a leap in time.
+  spec latest = breath else old @breath
+  spec is_unbroken = old @is_blowing and 0 <= latest.clock_ms - old @breath.clock_ms <= 100
+  spec is_same_note = latest.note == old @breath.note
+
   // After a silence, a leap in time or a join, nothing is left of the airspeed before it.
   claim if breath is some(next) {
-    spec is_unbroken = old @is_blowing and 0 <= next.clock_ms - old @breath.clock_ms <= 100
-    spec is_same_note = next.note == old @breath.note
     identical(
       @airspeed,
       if is_unbroken and is_same_note { old @airspeed } else { F64(next.airspeed) },
     )
   }
 
-  // A join doesn't cut the sound off, and nothing else begins one. None outlasts a silence or a
-  // leap.
-  claim if breath is some(next) {
-    spec is_unbroken = old @is_blowing and 0 <= next.clock_ms - old @breath.clock_ms <= 100
-    if not is_unbroken {
-      @join is none and @pipes.all(pipe => pipe.carry is none)
-    } else {
+  // A join doesn't cut the sound off, and nothing of one outlasts a silence or a leap.
+  claim if breath is not none {
+    if is_unbroken {
       identical(@level, old @level)
-        and identical(waves_in(@pipes), waves_in(old @pipes))
-        and (next.note != old @breath.note or identical(@join, old @join))
+        and identical(@pipes, old @pipes)
+        and (not is_same_note or identical(@joiner.fade, old @joiner.fade))
+    } else {
+      @joiner.is_idle()
     }
   }
 
-  // What fades out at a join has the flutes and the airspeed from just before it.
-  claim if @join is some(join) {
-    if @breath.note == old @breath.note {
-      identical(@join, old @join)
+  // Only a join begins a fade, which has the flutes and the airspeed from just before it.
+  claim if @joiner.fade is some(fade) {
+    if is_same_note {
+      identical(@joiner.fade, old @joiner.fade)
     } else {
-      join.kit == Kit(old @breath.fitted)
-        and join.airspeed == (old @airspeed).round().to_int_clamped(0, 3000)
+      fade.kit == Kit(old @breath.fitted)
+        and fade.airspeed == (old @airspeed).round().to_int_clamped(0, 3000)
     }
   }
 
   if breath is some(next) {
     if not (@is_blowing and next.follows(@breath)) {
-      @airspeed = F64(next.airspeed)
-      @remnant = @latest
-      @level = 0.0
-      @join = none
-      for edit pipe in @pipes { pipe.carry = none }
+      @start_afresh(next.airspeed)
     } else if next.note != @breath.note {
-      @join = Join(@pipes, copy @kit, @smoothed_airspeed())
-      @carry_into(next)
+      @joiner.join(@pipes, @kit, @smoothed_airspeed(), next.outlooks)
       @airspeed = F64(next.airspeed)
     } else {
-      for edit pipe in @pipes {
-        outlook = next.outlook_for(pipe.flute)
-        if edit pipe.carry is some(carry) { carry.look_ahead(outlook) }
-      }
+      @joiner.look_ahead(next.outlooks)
     }
 
     @kit = Kit(next.fitted)
@@ -164,26 +152,12 @@ pub fn Synth.blow(edit self, breath: Breath?) {
   @is_blowing = breath is not none
 }
 
-spec fn waves_in(pipes: [Pipe]) -> [(Flute, F64, F64, F64)] {
-  pipes.map(pipe => (pipe.flute, pipe.phase, pipe.low, pipe.band))
-}
-
-// Each flute that sounds on both sides of a join goes on from just as it was.
-fn Synth.carry_into(edit self, next: Breath) {
-  airspeed = @smoothed_airspeed()
-  var xang_pressure: F64? = none
-  for edit pipe in @pipes {
-    var pressure = pipe.pressure(airspeed)
-    loudness = pipe.loudness(@kit, airspeed)
-    pipe.carry = none
-    outlook = next.outlook_for(pipe.flute) else continue
-    if loudness == 0.0 { continue }
-
-    // Mother's overtone is Xang's own note, and would beat against it unless they were in tune.
-    if pipe.flute == :xang { xang_pressure = pressure }
-    if pipe.flute == :mother { pressure = xang_pressure else pressure }
-    pipe.carry = Carry(pressure, loudness, outlook)
-  }
+// Cuts off whatever was sounding, and fades in at this airspeed.
+fn Synth.start_afresh(edit self, airspeed: Airspeed) {
+  @airspeed = F64(airspeed)
+  @remnant = @latest
+  @level = 0.0
+  @joiner = Joiner()
 }
 
 pub fn Synth.pluck(edit self, flute: Flute) { @plucks.push(Pluck(flute)) }
@@ -191,15 +165,15 @@ pub fn Synth.pluck(edit self, flute: Flute) { @plucks.push(Pluck(flute)) }
 // The samples alternate between the left ear and the right.
 pub fn Synth.fill(edit self, edit samples: [F32]) {
   claim identical(@breath, old @breath) and @is_blowing == old @is_blowing
-  claim is_what_remains(@join, old @join)
+  claim is_what_remains(@joiner.fade, old @joiner.fade)
 
   // A pipe is blown only by these two, whose claims say with what.
-  claim never uses Pipe.blow except [Synth.kite_sample, Synth.join_sample]
+  claim never uses Pipe.blow except [Synth.kite_sample, Joiner.fade_out]
 
   for index in 0..samples.size / 2 {
     @glide()
     noise = 2.0 * @rng.float() - 1.0
-    kite = @level * (@kite_sample(noise) + @join_sample(noise)) + @remnant
+    kite = @level * (@kite_sample(noise) + @joiner.fade_out(noise, @rate)) + @remnant
     @latest = kite
     var string = 0.0
     for edit pluck in @plucks { string += pluck.ring(@rate) }
@@ -210,13 +184,6 @@ pub fn Synth.fill(edit self, edit samples: [F32]) {
   }
 
   @plucks.retain(pluck => not pluck.has_faded())
-}
-
-// A join may end, but never takes on other flutes or another airspeed.
-spec fn is_what_remains(later: Join?, earlier: Join?) -> Bool {
-  if later is some(join) {
-    earlier?.kit == join.kit and earlier?.airspeed == join.airspeed
-  }
 }
 
 fn Synth.glide(edit self) {
@@ -230,28 +197,14 @@ fn Synth.glide(edit self) {
 fn Synth.smoothed_airspeed(self) -> Airspeed { @airspeed.round().to_int_clamped(0, 3000) }
 
 fn Synth.kite_sample(edit self, noise: F64) -> F64 {
-  claim before Pipe.blow(_, kit, speed, _, _) {
+  claim before Pipe.blow(_, kit, speed, _, _, _, _) {
     kit == Kit(old @breath.fitted) and speed == (old @airspeed).round().to_int_clamped(0, 3000)
   }
 
-  airspeed = @smoothed_airspeed()
-  share = @join?.new_share() else 1.0
-
   // The wind itself is a rush of noise, which grows louder and brighter with speed.
   @rush += (600.0 + 2.0 * @airspeed) / @rate * (noise - @rush)
-  wind = if @join is some(join) { mix(F64(join.airspeed), @airspeed, share) } else { @airspeed }
-  var sound = @rush * (0.02 + wind / 16_000.0)
-  for edit pipe in @pipes { sound += share * pipe.blow(@kit, airspeed, noise, @rate) }
-  sound
-}
-
-fn Synth.join_sample(edit self, noise: F64) -> F64 {
-  claim before Pipe.blow(_, kit, speed, _, _) {
-    old @join is some(join) and kit == join.kit and speed == join.airspeed
-  }
-
-  if @join is some(join) and join.is_over() { @join = none }
-  if edit @join is some(join) { join.fade(noise, @rate) } else { 0.0 }
+  rush = @rush * (0.02 + @joiner.rush_speed(@airspeed) / 16_000.0)
+  @joiner.blow(edit @pipes, @kit, @smoothed_airspeed(), noise, @rate, rush)
 }
 
 // Rounds off a loud peak, so that no sample is ever clipped.

@@ -292,7 +292,7 @@ test "a drone or a flute that's on both sides of a join keeps its level, whereve
 // Xê is at its loudest at 920, and has a fifth of that at 826.
 test "a flute that stays softer after a join comes down over 0.3 s, but only if it's in range" {
   loud = Breath { fitted: [:xe], airspeed: 920 }
-  soft = Breath { ..loud, airspeed: 826, outlooks: [Outlook { flute: :xe, loudest: 20 }] }
+  soft = Breath { ..loud, airspeed: 826, outlooks: [Outlook { flute: :xe, peak_gain: 0.2 }] }
   heard = levels(joined(loud, soft), :xe)
   unchanged = levels(joined(loud, loud), :xe)
   for (step, share) in [(3, 1.0), (18, 0.6), (36, 0.2)] {
@@ -308,7 +308,7 @@ test "a join doesn't click" (flutes: List<Flute>, from: Airspeed, to: Airspeed, 
   own_step = max(steepest_step(joined(before, before)), steepest_step(joined(after, after)))
   outlooks = Kit(fitted)
     .chord(after.airspeed)
-    .map(flute => Outlook { flute, loudest: Kit(fitted).loudness(flute, after.airspeed) })
+    .map(flute => Outlook { flute, peak_gain: Kit(fitted).gain(flute, after.airspeed) })
   held = Breath { ..after, outlooks }
   expect steepest_step(joined(before, held, extra_samples: extra)) < 1.25 * own_step
 }

@@ -1,55 +1,47 @@
 // The two instruments: a bamboo pipe, and the plucked string that answers a credited note.
 import math { tau }
 import ../rules/flutes { Airspeed, Flute, Kit }
-import ./carry { Carry }
 
-pub type Pipe {
-  pub readonly flute: Flute,
-  pub readonly phase: F64 = 0.0,
-  pub readonly low: F64 = 0.0,
-  pub readonly band: F64 = 0.0,
-  // This lasts from a join until the flute next stops.
-  pub carry: Carry? = none,
-}
+pub type Pipe { pub readonly flute: Flute, phase: F64 = 0.0, low: F64 = 0.0, band: F64 = 0.0 }
 
 pub fn Pipe.new(flute: Flute) -> Pipe { Pipe { flute } }
 
-// From 0 to 1. A carry can make a flute louder, but can't make a silent one sound.
-pub fn Pipe.loudness(self, kit: Kit, airspeed: Airspeed) -> F64 {
-  flown = kit.loudness(@flute, airspeed)
-  if flown == 0 { 0.0 } else { max(F64(flown) / 100.0, @carry?.least else 0.0) }
+// How hard a flute is blown, from -0.5 to 0.5 across its range. It goes a little sharp as it rises.
+pub fn pressure_at(flute: Flute, airspeed: Airspeed) -> F64 {
+  F64(airspeed - flute.sweet_spot()) / F64(flute.fastest - flute.slowest)
 }
 
-// A pipe goes a little sharp as it's blown harder.
-pub fn Pipe.pressure(self, airspeed: Airspeed) -> F64 {
-  @carry?.pressure else (F64(airspeed - @flute.sweet_spot()) / F64(@flute.fastest - @flute.slowest))
-}
-
-// The pipe's next sample. The noise is the turbulence of the air, from -1 to 1.
-pub fn Pipe.blow(edit self, kit: Kit, airspeed: Airspeed, noise: F64, rate: F64) -> F64 {
+// The pipe's next sample. The noise is the turbulence of the air, from -1 to 1. A least gain can
+// make a flute louder, and a fixed pressure holds its pitch, but neither makes a silent one sound.
+pub fn Pipe.blow(
+  edit self,
+  kit: Kit,
+  airspeed: Airspeed,
+  noise: F64,
+  rate: F64,
+  least_gain: F64 = 0.0,
+  fixed_pressure: F64? = none,
+) -> F64 {
   // The first rule holds for each sample that's made, and not just for the picture.
   claim if not (kit.carries(@flute) and @flute.slowest <= airspeed <= @flute.fastest) {
     result == 0.0
   }
 
-  if edit @carry is some(carry) { carry.advance(rate) }
-  loudness = @loudness(kit, airspeed)
-  if loudness == 0.0 {
-    @carry = none
-    return 0.0
-  }
-
-  stride = tau * @flute.hertz * (1.0 + 0.007 * @pressure(airspeed)) / rate
+  flown_gain = kit.gain(@flute, airspeed)
+  if flown_gain == 0.0 { return 0.0 }
+  gain = max(flown_gain, least_gain)
+  pressure = fixed_pressure else pressure_at(@flute, airspeed)
+  stride = tau * @flute.hertz * (1.0 + 0.007 * pressure) / rate
   @phase = (@phase + stride) % tau
   volume = if @flute.is_drone() { 0.085 } else { 0.2 }
-  volume * loudness * (@tone(loudness) + @breath(noise, stride))
+  volume * gain * (@tone(gain) + @breath(noise, stride))
 }
 
 // Bending a sine wave adds its second and third harmonics. A drone needs more of them, to be heard
 // from a small speaker.
-fn Pipe.tone(self, loudness: F64) -> F64 {
+fn Pipe.tone(self, gain: F64) -> F64 {
   sine = @phase.sin()
-  richness = if @flute.is_drone() { 0.45 } else { 0.08 + 0.12 * loudness }
+  richness = if @flute.is_drone() { 0.45 } else { 0.08 + 0.12 * gain }
   sine + richness * (2.0 * sine * sine - 1.0 + 0.5 * sine * (3.0 - 4.0 * sine * sine))
 }
 

@@ -102,7 +102,7 @@ fn Piece.recorded_ms(self, ms: Int) -> Int {
 pub fn Piece.frame_at(self, ms: Int) -> Frame { @flown.frame_at(@recorded_ms(ms)) }
 
 // What's to come for a flute that's sounding, until it stops or its note of a short piece ends.
-pub data Outlook { flute: Flute, loudest: Int, stops_in_ms: Int? = none }
+pub data Outlook { flute: Flute, peak_gain: F64, stops_in_ms: Int? = none }
 
 pub fn Piece.outlooks_at(self, ms: Int) -> List<Outlook> {
   note = @note_at(ms) else return []
@@ -110,10 +110,10 @@ pub fn Piece.outlooks_at(self, ms: Int) -> List<Outlook> {
   to_come = @flown.frames[now..@frames_of(note).1 + 1]
   kit.chord(to_come[0].airspeed).map(flute => {
     stop = to_come.find_where(frame => not flute.speaks_at(frame.airspeed))
-    sounding = to_come[..stop else to_come.size].map(frame => kit.loudness(flute, frame.airspeed))
+    sounding = to_come[..stop else to_come.size].map(frame => kit.gain(flute, frame.airspeed))
     Outlook {
       flute,
-      loudest: sounding.max() else panic("it's sounding now"),
+      peak_gain: sounding.max() else panic("it's sounding now"),
       // It may stop at any time after the last frame that it's heard in.
       stops_in_ms: stop.map(frames => (now + frames - 1) * frame_ms - @flight_ms(ms)),
     }

@@ -33,14 +33,14 @@ test "First Breeze's seven notes take 8.2 s" {
 // The fifth note begins low in Xang's range, where Xự speaks too, and then rises out of Xự's.
 test "a flute's outlook is its loudest before it stops, or before the note ends" {
   piece = Piece.just_the_tune(fly_through(launch(:breeze)))
-  xang = Outlook { flute: :xang, loudest: 98 }
+  xang = Outlook { flute: :xang, peak_gain: 0.98 }
   expect piece.outlooks_at(4600) == [
-    Outlook { flute: :xu, loudest: 84, stops_in_ms: 520 },
+    Outlook { flute: :xu, peak_gain: 0.84, stops_in_ms: 520 },
     xang,
     Outlook { ..xang, flute: :mother },
   ]
   expect piece.outlooks_at(5200).map(it => it.flute) == [:xang, :mother]
-  expect piece.outlooks_at(5200)[0] == xang and piece.outlooks_at(5200)[1].loudest < 92
+  expect piece.outlooks_at(5200)[0] == xang and piece.outlooks_at(5200)[1].peak_gain < 0.92
   expect piece.outlooks_at(2000).map(it => (it.flute, it.stops_in_ms))
     == [(:xe, none), (:mother, none), (:father, none)]
 }
