@@ -21,6 +21,7 @@ function underTheMessage() {
 }
 
 const unloaded = "The sound couldn’t be loaded.";
+const unplayable = "This browser can’t play the flutes here.";
 
 await checkPage(async ({ run, press, visit, resize }) => {
   const failAt = async (...names) => {
@@ -88,6 +89,22 @@ await checkPage(async ({ run, press, visit, resize }) => {
   await press("Pause", "Start over");
   await run(hears, 261.63);
 
+  // A busy device is told of before a cut connection, and the cut until the sound has really come.
+  await failAt("Fly the tune");
+  await run(() => {
+    window.realResume = AudioContext.prototype.resume;
+    AudioContext.prototype.resume = () => Promise.reject(new DOMException("The device is busy.", "InvalidStateError"));
+  });
+  await press("Pause", "Start over");
+  await sleep(300);
+  await run(says, unplayable);
+  await run(() => void (AudioContext.prototype.resume = realResume));
+  Object.assign(network, { isCut: false, delayMs: 3000 });
+  await press("Pause", "Start over");
+  await run(says, unloaded);
+  await run(hears, 261.63);
+  network.delayMs = 0;
+
   await failAt("Listen first");
   for (const [width, height] of [[390, 844], [568, 280], [800, 600]]) {
     await resize(width, height);
@@ -100,6 +117,6 @@ await checkPage(async ({ run, press, visit, resize }) => {
     await visit();
     await run(lack);
     await press("Fly the tune");
-    await run(says, "This browser can’t play the flutes here.");
+    await run(says, unplayable);
   }
 });

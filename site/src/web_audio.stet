@@ -5,21 +5,47 @@ import ./music/synth { Breath, Synth }
 import ./rules/flutes { Flute }
 import ./speaker { Loudspeaker }
 
-var context: AudioContext? = none
+// Why there's no sound: either the browser won't play it, or the synthesizer's script didn't come.
+pub type Trouble = cannot_play | not_loaded
 
-// The synthesizer is loaded for each context, and only then can anything be heard.
-var is_loaded = false
-var wakes = 0
+// How far the synthesizer has got. Only `start` and `feed_synth` move it on.
+type Stage =
+  // A wake leads from here to :loading, or to :failed if the browser has no sound at all.
+  | unasked
+  // This ends in :loaded or :failed.
+  | loading(Attempt)
+  // This lasts for the rest of the visit.
+  | loaded(AudioContext)
+  // A connection may come back, so a wake leads on from here as it does from :unasked.
+  | failed(Trouble)
 
-// A browser that can't run the synthesizer never will. But a device that's busy may be free later,
-// and a connection may come back.
-var is_unsupported = false
+data Attempt {
+  // A context remembers a script that it couldn't load, so each attempt has a new one.
+  context: AudioContext,
+  // The last attempt's trouble is still told of until this one is over.
+  earlier_trouble: Trouble?,
+  // The connection may have been back for a wake that came while this attempt was failing.
+  was_woken_again: Bool = false,
+}
+
+var stage = Stage.unasked
+
+// At any stage the device may refuse a wake, as a phone does in a call. That stands until it
+// accepts one.
 var is_refused = false
-pub var failed_to_load = false
-pub live cannot_play = @is_unsupported or @is_refused
 
-// The latest wake has brought the sound, or has failed to.
-live is_settled = (@is_loaded or @context is none) and not start.running
+live context: AudioContext? = match @stage {
+  :loading(attempt) => attempt.context
+  :loaded(audio) => audio
+  :unasked | :failed(_) => none
+}
+
+pub live trouble: Trouble? = match @stage {
+  _ if @is_refused => :cannot_play
+  :failed(reason) => reason
+  :loading(attempt) => attempt.earlier_trouble
+  :unasked | :loaded(_) => none
+}
 
 // These wait here until the audio thread has taken the last ones.
 var breath: Breath? = none
@@ -34,7 +60,7 @@ pub WebAudio is Loudspeaker {
   fn pluck(self, flute: Flute) { send_pluck(flute) }
 
   fn warm_up(self) -> Loudspeaker.warm_up {
-    await until web_audio.is_settled
+    await until web_audio.stage is not :loading(_) and not start.running
     :ok
   }
 }
@@ -45,24 +71,26 @@ fn send_breath(next: Breath?) {
 }
 
 fn send_pluck(flute: Flute) {
-  if not @is_loaded or @is_refused { return }
+  if @stage is not :loaded(_) or @is_refused { return }
   @plucks.push(flute)
   @has_news = true
 }
 
-// A phone suspends the sound for a call, so each wake resumes it.
+// Each wake runs this.
 action start() {
   overlap if running
 
-  if @context is none and window.supports("AudioContext") { @context = AudioContext() }
-  audio = @context else {
-    @is_unsupported = true
-    return
+  match @stage {
+    :unasked => @stage = begin_loading(none)
+    :failed(reason) => @stage = begin_loading(reason)
+    :loading(attempt) => @stage = :loading(Attempt { ..attempt, was_woken_again: true })
+    :loaded(_) => {}
   }
 
-  @wakes += 1
+  // A phone suspends the sound for a call, so each wake resumes it.
+  audio = @context else return
   await audio.resume() catch _ {
-    // One that has been given up refuses too, which isn't the browser's fault.
+    // One that has been closed refuses too, which isn't the device's fault.
     if @context == audio { @is_refused = true }
     return
   }
@@ -70,22 +98,27 @@ action start() {
   @is_refused = false
 }
 
+fn begin_loading(earlier_trouble: Trouble?) -> Stage {
+  if not window.supports("AudioContext") { return :failed(:cannot_play) }
+  :loading(Attempt { context: AudioContext(), earlier_trouble })
+}
+
 task feed_synth {
   restart on @context
 
   audio = @context else return
-  (rate, wakes_before) = (audio.sample_rate, @wakes)
+  rate = audio.sample_rate
   var (node, synth) = await sound.keep(audio, () => Synth(rate), Synth.fill, channels: 2) else {
-    give_up(audio)
-
-    // The connection may have been back for a press that came while this was failing.
-    if @wakes > wakes_before { start() }
+    is_retry_due = @stage is :loading(attempt) and attempt.was_woken_again
+    can_run_it = audio.supports("audioWorklet") and window.supports("AudioWorkletNode")
+    @stage = :failed(if can_run_it { :not_loaded } else { :cannot_play })
+    close(audio)
+    if is_retry_due { start() }
     return
   }
 
   node.connect(audio.destination)
-  @is_loaded = true
-  @failed_to_load = false
+  @stage = :loaded(audio)
   loop {
     await until @has_news
     (next, struck) = (@breath, @plucks)
@@ -98,12 +131,9 @@ task feed_synth {
   }
 }
 
-// A context remembers a script that it couldn't load, so the next wake begins with a new one.
-action give_up(audio: AudioContext) {
+// This is an action so that it outlasts the task, which starts over when the context goes.
+action close(audio: AudioContext) {
   overlap if running
 
-  @context = none
-  @is_unsupported = not (audio.supports("audioWorklet") and window.supports("AudioWorkletNode"))
-  @failed_to_load = not @is_unsupported
   await audio.close() catch _ {}
 }

@@ -3,10 +3,13 @@ import ../speaker
 import ../web_audio
 
 pub view MuteButton() {
-  if web_audio.cannot_play {
-    <small role="alert">"This browser can’t play the flutes here."</small>
-  } else if web_audio.failed_to_load {
-    <small role="alert">"The sound couldn’t be loaded."</small>
+  if web_audio.trouble is some(trouble) {
+    <small role="alert">
+      match trouble {
+        :cannot_play => "This browser can’t play the flutes here."
+        :not_loaded => "The sound couldn’t be loaded."
+      }
+    </small>
   } else {
     <button
       class="icon"
