@@ -1,5 +1,4 @@
 // The whole picture, at one moment of a flight.
-import page
 import ../rules/flight { Flight, Frame, nightfall_ms }
 import ../rules/geometry { Vector, at }
 import ../rules/sky
@@ -9,8 +8,7 @@ import ./obstacles { Obstacles }
 import ./ribbons { Ribbons }
 import ./shapes { placed }
 
-// `on.aim` gives the point of the sky that's under the pointer, or none when a mouse leaves it. It
-// goes on doing so as the picture pans, until a finger is lifted or `aim` is taken away.
+// Any other attributes and handlers are the sky's, which is the drawing that the kite is in.
 pub view Scene(
   flown: Flight,
   clock_ms: Int,
@@ -19,7 +17,7 @@ pub view Scene(
   shows_path: Bool = false,
   cue: Str = "",
   aim: Vector? = none,
-  on.aim: Vector?,
+  ...svg,
 ) {
   live credited = flown.credited_by(clock_ms)
 
@@ -32,32 +30,6 @@ pub view Scene(
   // A narrow screen looks a little ahead of the kite.
   live pan = ((frame.position.x + 70.0 * frame.heading.cos() - 350.0) / 900.0).clamp(0.0, 1.0)
 
-  // These are the fingers that are on the sky, or else the mouse. The last one to move leads.
-  var pointers = List<PointerEvent>()
-
-  fn point(event: PointerEvent) {
-    @pointers.retain(other => event.touch and other.touch and other.id != event.id)
-    @pointers.push(event)
-    on.aim(point_of(at(event.x, event.y), event.width))
-  }
-
-  // A finger leaves as it's lifted.
-  fn leave(event: PointerEvent) {
-    @pointers.retain(other => other.id != event.id)
-    if not event.touch and @pointers.is_empty() { on.aim(none) }
-  }
-
-  // A browser sends nothing when the picture moves under a pointer that's still.
-  task follow_pointer {
-    restart on frame, aim is none
-
-    if aim is none { @pointers.clear() }
-    pointer = @pointers.last() else return
-    await next_draw()
-    box = page.rect(".sky") else return
-    on.aim(point_of(at(pointer.client_x - box.x, pointer.client_y - box.y), box.width))
-  }
-
   <div class="world" class.whole={shows_path} style.--pan={@pan}>
     <Landscape dusk={@dusk}/>
     <Obstacles air={flown.air}/>
@@ -66,11 +38,9 @@ pub view Scene(
       viewBox="0 0 {sky.width} {sky.height}"
       role="img"
       aria-label="The sky"
-      on.pointerdown={point(event)}
-      on.pointermove={point(event)}
-      on.pointerleave={leave(event)}
+      ...
     >
-      // This hears the pointer wherever the window is larger than the world.
+      // With this the sky fills the window, even where that's larger than the world.
       <rect x="-3000" y="-3000" width="7600" height="6900" fill="transparent"/>
       <Breeze wind={flown.air.wind} clock_ms={clock_ms}/>
       <Child/>
@@ -90,9 +60,6 @@ pub view Scene(
     </svg>
   </div>
 }
-
-// Takes pixels from the corner of a sky that's drawn this wide.
-fn point_of(pixels: Vector, width: F64) -> Vector { pixels * (sky.width / max(width, 1.0)) }
 
 // Wisps drift across the sky, as fast as the evening's wind.
 view Breeze(wind: Int, clock_ms: Int) {

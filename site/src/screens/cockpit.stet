@@ -1,5 +1,6 @@
 // The screen of a flight: the sky, and the instruments over it.
 import icons { Icon }
+import page
 import widgets/dialog
 import ../game
 import ../hands
@@ -12,6 +13,15 @@ import ./mute { MuteButton }
 import ./to_beat { TimeToBeat }
 
 pub view Cockpit() {
+  // A browser sends nothing when the picture pans under a pointer that's still.
+  task follow_pointer {
+    run while hands.is_pointing
+    restart on game.flown.now()
+
+    await next_draw()
+    hands.follow_pointer(page.rect(".sky") else return)
+  }
+
   <div class="stage">
     <Scene
       flown={game.flown}
@@ -20,7 +30,9 @@ pub view Cockpit() {
       held_share={game.flown.tally.held_share()}
       cue={game.advice.cue()}
       aim={hands.aim}
-      on.aim={hands.aim_at(value)}
+      on.pointerdown={hands.point(event)}
+      on.pointermove={hands.point(event)}
+      on.pointerleave={hands.withdraw(event)}
     />
   </div>
   <header class="top-bar">
