@@ -73,6 +73,59 @@ body { margin: 0; background: var(--land); }
 .game dialog { width: 20rem; background: #151a33; overflow-wrap: anywhere; }
 .game h1, .game h2 { font-weight: 400; }
 
+/* The mute button is here on every screen but a flight's. */
+.corner { position: absolute; top: 0.9rem; right: 1.2rem; }
+
+/* A button in an evening's colors, for which it also has a class such as evening-rain. */
+.tile {
+  display: grid;
+  border-radius: var(--radius);
+  background: linear-gradient(165deg, var(--zenith), var(--upper) 75%, var(--lower) 140%);
+  color: var(--paper);
+  text-align: start;
+}
+
+.tile:hover { filter: brightness(1.2); }
+.tile[aria-pressed="true"] { box-shadow: inset 0 0 0 2px var(--gold); }
+.tile small { color: #e4e0f0; }
+.tile .title { grid-column: 1 / -1; }
+.tile .wind { display: flex; align-items: center; gap: 0.3rem; }
+
+/* The first screen and the editor are each a panel beside the sky, or on a phone below it. It
+   scrolls behind its footer. Each sets --footer-room, the height that's kept clear for that, and
+   --footer-bottom, the space under its buttons. */
+.panel {
+  --gutter: 1.6rem;
+  position: absolute;
+  inset: 0 auto 0 0;
+  display: flex;
+  flex-direction: column;
+  width: 26rem;
+  padding: 0 var(--gutter);
+  overflow-y: auto;
+  background: var(--panel);
+}
+
+.panel .heading { display: flex; justify-content: space-between; align-items: baseline; }
+.panel h2 small { margin-left: 0.4rem; color: var(--dim); font: 0.85rem var(--font-sans); }
+
+.panel > footer {
+  position: sticky;
+  bottom: 0;
+  display: grid;
+  margin-inline: calc(-1 * var(--gutter));
+  padding: 0.5rem var(--gutter) var(--footer-bottom);
+  backdrop-filter: blur(12px);
+}
+
+/* A panel's scroll padding keeps other things from behind these buttons, and isn't meant for them. */
+.panel > footer button { scroll-margin-block: var(--footer-room) calc(-1 * var(--footer-room)); }
+
+@media (max-width: 760px) and (orientation: portrait) {
+  .panel { --gutter: 1rem; right: 0; width: auto; background: var(--land); }
+  .panel > footer { padding-bottom: 0.5rem; background: var(--land); }
+}
+
 /* Any title that a player wrote goes in one of these, since accents can be piled up without end. Its
    lines are tall enough for the two on a Vietnamese capital. */
 .fenced { display: inline-block; max-width: 100%; padding-inline: 0.1em; overflow: clip; line-height: 1.7; overflow-wrap: anywhere; white-space: pre-wrap; }

@@ -54,7 +54,7 @@ pub view Editor() {
 
   <div class="stage"><Scene flown={@open_sky} clock_ms={0} frame={@open_sky.now()}/></div>
   <form
-    class="editor"
+    class="panel editor"
     tabindex="-1"
     aria-labelledby="editor-heading"
     on.submit={desk.save()}
@@ -100,7 +100,7 @@ view Skies() {
           on.click={desk.change(draft => draft.sky = sky)}
         >
           {sky.title}
-          <small>
+          <small class="wind">
             <Icon name={icons.wind}/>"{in_meters_a_second(sky.setting(0).sky.wind)} m/s"
           </small>
         </button>

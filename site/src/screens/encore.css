@@ -6,8 +6,6 @@
 /* The whole path gets just the room between the heading and the deck, however tall they are. */
 .stage.between { grid-row: 2 / 3; bottom: 0; }
 
-.corner { position: absolute; top: 0.9rem; right: 1.2rem; }
-
 /* Word that there's no sound is wider than the mute button, so the heading moves down for it. */
 .encore:has(.corner :global(small)) { --notice: 1.5rem; }
 

@@ -27,7 +27,7 @@ pub view Home() {
   }
 
   <div class="stage"><Preview/></div>
-  <div class="planner">
+  <div class="panel planner">
     <header>
       <h1>"The Flute Kite’s Tune"</h1>
       <p>
@@ -93,14 +93,14 @@ view Evenings() {
     <div class="evenings">
       for evening in Evening.all key evening.name {
         <button
-          class="plain evening evening-{evening.name}"
+          class="plain tile evening evening-{evening.name}"
           aria-label={evening.title}
           aria-describedby="won-{evening.name}"
           aria-pressed={plan.choice == :evening(evening)}
           on.click={plan.choose(:evening(evening))}
         >
           <span class="title">{evening.title}</span>
-          <small>
+          <small class="wind">
             <Icon name={icons.wind}/>"{in_meters_a_second(evening.setting(plan.day).sky.wind)} m/s"
           </small>
           <Won choice={:evening(evening)} id="won-{evening.name}"/>

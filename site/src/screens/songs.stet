@@ -67,7 +67,7 @@ view Offer(tune: Tune) {
 // Tunes may share a title, so each also shows its sky and its length.
 view Song(tune: Tune, name: HtmlName) {
   <button
-    class="plain song evening-{tune.music.sky.name}"
+    class="plain tile song evening-{tune.music.sky.name}"
     aria-label={tune.title}
     aria-describedby="about-{name} won-{name}"
     aria-pressed={is_chosen(tune)}
