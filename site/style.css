@@ -125,7 +125,3 @@ body { margin: 0; background: var(--land); }
   .panel { --gutter: 1rem; right: 0; width: auto; background: var(--land); }
   .panel > footer { padding-bottom: 0.5rem; background: var(--land); }
 }
-
-/* Any title that a player wrote goes in one of these, since accents can be piled up without end. Its
-   lines are tall enough for the two on a Vietnamese capital. */
-.fenced { display: inline-block; max-width: 100%; padding-inline: 0.1em; overflow: clip; line-height: 1.7; overflow-wrap: anywhere; white-space: pre-wrap; }

@@ -5,13 +5,6 @@ import ./tunes { Tune }
 
 pub type Choice = evening(Evening) | tune(Tune)
 
-pub fn Choice.title(self) -> Text {
-  match self {
-    :evening(evening) => evening.title
-    :tune(tune) => tune.title
-  }
-}
-
 // The evening whose sky it's flown under.
 pub fn Choice.sky(self) -> Evening {
   match self {

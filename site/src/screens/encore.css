@@ -62,7 +62,7 @@ h1 { margin: 0 2.8rem; font-size: clamp(1.4rem, 4vw, 2.1rem); }
 @media (max-height: 480px) {
   .stage { bottom: 7rem; }
   .verdict { margin-top: 0.3rem; }
-  .verdict p:not(.written) { display: none; }
+  .evening-title { display: none; }
   .lanterns { --lantern-height: 1.2rem; margin-top: 0; }
   .deck { row-gap: 0.4rem; padding-bottom: 0.4rem; }
 }

@@ -10,6 +10,7 @@ import ../words { minutes_and_seconds }
 import ./lantern { LanternIcon }
 import ./mute { MuteButton }
 import ./roll { Roll }
+import ./tune_title { TuneTitle }
 
 pub view Encore() {
   <div class="encore">
@@ -22,8 +23,10 @@ pub view Encore() {
       />
     </div>
     <header class="verdict">
-      is_written = plan.choice is :tune(_)
-      <p class.written={is_written}><bdi class.fenced={is_written}>{plan.choice.title()}</bdi></p>
+      match plan.choice {
+        :evening(evening) => <p class="evening-title"><bdi>{evening.title}</bdi></p>
+        :tune(tune) => <p><TuneTitle tune={tune}/></p>
+      }
       <h1>{heading()}</h1>
       if game.screen == :encore and not playback.flown.is_free() { <Lanterns/> }
     </header>

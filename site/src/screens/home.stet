@@ -14,6 +14,7 @@ import ./mute { MuteButton }
 import ./rack { Rack }
 import ./songs { Songs }
 import ./to_beat { TimeToBeat }
+import ./tune_title { TuneTitle }
 
 pub view Home() {
   // The day moves on only here, so that a flight and its lanterns belong to the night it began on.
@@ -111,7 +112,7 @@ view Evenings() {
       match plan.choice {
         :evening(evening) => "{evening.story}"
         :tune(tune) => {
-          <span class="fenced">"“" <bdi>{tune.title}</bdi> "”"</span>
+          <TuneTitle tune={tune} is_quoted={true}/>
           " is flown under the sky of {tune.music.sky.title}."
         }
       }

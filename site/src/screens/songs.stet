@@ -10,6 +10,7 @@ import ../rules/songbook { most_tunes }
 import ../rules/tunes { Tune }
 import ../shelf
 import ./lantern { Won }
+import ./tune_title { TuneTitle }
 
 fn is_chosen(tune: Tune) -> Bool { plan.choice is :tune(chosen) and chosen == tune }
 
@@ -73,7 +74,7 @@ view Song(tune: Tune, name: HtmlName) {
     aria-pressed={is_chosen(tune)}
     on.click={plan.choose(:tune(tune))}
   >
-    <bdi class="title fenced">{tune.title}</bdi>
+    <TuneTitle tune={tune} class="title"/>
     <small id="about-{name}">"{tune.music.sky.title}, {tune.music.notes.size} notes"</small>
     <Won choice={:tune(tune)} id="won-{name}"/>
   </button>
@@ -127,7 +128,7 @@ view DeleteQuestion(tune: Tune, on.close) {
 
   <dialog.AlertDialog aria-labelledby="delete-question" on.close={on.close()}>
     <h2 id="delete-question">
-      "Delete " <span class="fenced">"“" <bdi>{tune.title}</bdi> "”?"</span>
+      "Delete " <TuneTitle tune={tune} is_quoted={true} ending="?"/>
     </h2>
     <div class="answers">
       <button autofocus on.click={on.close()}>"Cancel"</button>
