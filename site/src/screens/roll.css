@@ -15,5 +15,3 @@
 .short .credit { stroke: var(--land); vector-effect: non-scaling-stroke; }
 
 .overlay { position: absolute; inset: 0 0 0 3rem; }
-
-@media (max-height: 480px) { .roll { height: 5rem; } }
