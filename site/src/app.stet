@@ -32,10 +32,14 @@ fn hear_wheel(event: PointerEvent) {
 }
 
 view Page() {
-  live sky: Evening = if game.screen == :editor { desk.draft.sky } else { plan.choice.sky() }
+  live evening: Evening = if game.screen == :editor {
+    desk.draft.evening
+  } else {
+    plan.choice.flown_under()
+  }
 
   <main
-    class="game dark evening-{@sky.name}"
+    class="game dark evening-{@evening.name}"
     on.keydown={hear_key(event)}
     on.keyup={hands.release(event.code)}
     on.wheel={hear_wheel(event)}

@@ -64,7 +64,7 @@ test "all 32 beads are in view, and clear of each other, the clock and the butto
 test "the widest title fits a small phone, wherever it's shown" {
   set_time_limit(2m)
   title = "W".repeat(40)
-  tab = open_with([tune_of(title, sky: :rain)])
+  tab = open_with([tune_of(title, evening: :rain)])
   tab.resize(340, 640)
   tab.click(title)
   expect fits_across(tab, 340) and not tab.overflows_horizontally(css(".planner"))

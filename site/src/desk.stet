@@ -4,8 +4,9 @@ import widgets/dialog
 import ./game
 import ./plan
 import ./rules/draft { Draft }
+import ./rules/evenings { WrittenEvening }
 import ./rules/flutes { Flute }
-import ./rules/tunes { Tune, WrittenEvening, most_notes }
+import ./rules/tunes { Tune, most_notes }
 import ./shelf
 import ./speaker
 
@@ -29,7 +30,7 @@ pub live complaints: List<Text> = if @refusal is some(reason) {
 }
 
 pub fn open(tune: Tune?) {
-  @draft = tune.map(Draft.of) else Draft(WrittenEvening.of(plan.choice.sky()) else :breeze)
+  @draft = tune.map(Draft.of) else Draft(WrittenEvening.of(plan.choice.flown_under()) else :breeze)
   @edited = tune
   @as_opened = @draft
   @was_tried = false

@@ -53,10 +53,10 @@ pub fn pick_notes(tab: BrowserTab, notes: Str) {
   }
 }
 
-pub fn write(tab: BrowserTab, title: Str, sky: Str, notes: Str) {
+pub fn write(tab: BrowserTab, title: Str, evening: Str, notes: Str) {
   tab.click("Write a tune")
   tab.type("Title", title)
-  tab.click(sky)
+  tab.click(evening)
   pick_notes(tab, notes)
 }
 

@@ -1,7 +1,7 @@
 // What's chosen before a flight: the evening or the tune, and the flutes.
 import time
 import ./rules/choice { Choice }
-import ./rules/evenings { Evening }
+import ./rules/evenings { written_setting }
 import ./rules/flight { Flight }
 import ./rules/flutes { Flute }
 import ./rules/lanterns { time_to_beat_ms }
@@ -11,11 +11,11 @@ import ./rules/rehearsal { rehearse }
 
 pub var choice = Choice.evening(:breeze)
 pub var day = today()
-pub var kit = Evening.breeze.setting(0).kit
+pub var kit = written_setting(:breeze).kit
 
 pub live setting = @choice.setting(@day)
-pub live melody = arrange(@setting.tune, @kit, @setting.sky.wind)
-live rehearsal = if @melody is some(tune) { rehearse(tune, @setting.sky) } else { none }
+pub live melody = arrange(@setting.phrases, @kit, @setting.sky.wind)
+live rehearsal = if @melody is some(melody) { rehearse(melody, @setting.sky) } else { none }
 pub live has_course = @rehearsal is not none
 
 // This waits to be launched. If there's no course for the flutes, it has no ribbons.

@@ -108,7 +108,7 @@ test "a short piece's file stays the same, byte for byte" {
     ("Harvest Moon", 2_006_444, "eb43da7d5da90bc7"),
     ("Steps", 835_244, "d024c4702a80ceb5"),
   )
-  tab = open_with([tune_of("Steps", sky: :lotus, text: "Hò Xự Xang | Xự Hò")])
+  tab = open_with([tune_of("Steps", evening: :lotus, text: "Hò Xự Xang | Xự Hò")])
   for name in [title, "Listen first", switch, "Save as WAV"] { tab.click(name) }
   wait(1s)
   file = tab.downloads()[0].body

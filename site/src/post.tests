@@ -10,7 +10,7 @@ with test_tabs, Loudspeaker = Silent {}
 
 const title = "Bèo & mây #1 <b>100%+</b>"
 const notes = "Hò Xang Cống Xang Cống Xê Xang Xự Hò | Hò Xang Cống Xang Cống Xê Líu"
-const pond = tune_of(title, sky: :lotus, text: notes)
+const pond = tune_of(title, evening: :lotus, text: notes)
 
 fn address_of(tune: Tune) -> Text { "/?tune={code_of(tune)}" }
 

@@ -1,6 +1,6 @@
 import codec
 import sha256
-import ../rules/evenings { Evening }
+import ../rules/evenings { WrittenEvening, written_setting }
 import ../rules/flight { Flight }
 import ../rules/flutes { Flute, Kit, rack }
 import ../rules/helpers as flights
@@ -105,7 +105,7 @@ fn least_share_at(file: [u8], flute: Flute, join_ms: Int) -> F64 {
 
 // A flute's breath and its echo make it waver by a fifth, even while it's blown steadily.
 test "in Steps, Mother sounds through all four joins" {
-  steps = flights.tune_of("Steps", sky: :lotus, text: "Hò Xự Xang | Xự Hò")
+  steps = flights.tune_of("Steps", evening: :lotus, text: "Hò Xự Xang | Xự Hò")
   file = record(Piece.just_the_tune(fly_through(flights.launch_tune(steps))))
   for ms in [1000, 2000, 3600, 4600] { expect least_share_at(file, :mother, ms) > 0.8 }
 }
@@ -139,7 +139,7 @@ test "in First Breeze, Xang carries on from one phrase into the next" {
 
 test "no note that's repeated in a written evening dips after its join" {
   set_time_limit(2m)
-  (evening, fitted): (Evening, List<Flute>?) = each(
+  (evening, fitted): (WrittenEvening, List<Flute>?) = each(
     (:breeze, none),
     (:buffalo, none),
     (:lotus, none),
@@ -148,14 +148,14 @@ test "no note that's repeated in a written evening dips after its join" {
     (:moon, [:xu, :liu, :u]),
     (:moon, [:xang, :xe, :liu]),
   )
-  setting = evening.setting(0)
-  tune = arrange(setting.tune, fitted.map(Kit.new) else setting.kit, setting.sky.wind)
+  setting = written_setting(evening)
+  melody = arrange(setting.phrases, fitted.map(Kit.new) else setting.kit, setting.sky.wind)
     else panic("it has no melody")
-  piece = Piece.just_the_tune(rehearse(tune, setting.sky)?.example else panic("it has no course"))
+  piece = Piece.just_the_tune(rehearse(melody, setting.sky)?.example else panic("it has no course"))
   file = record(piece)
   for credit in piece.credits[1..] {
-    flute = tune.notes[credit.note].flute
-    if flute != tune.notes[credit.note - 1].flute { continue }
+    flute = melody.notes[credit.note].flute
+    if flute != melody.notes[credit.note - 1].flute { continue }
     expect deepest_dip(levels_in(file, flute, credit.from_ms - 40, credit.to_ms - 40)) < 3.0
   }
 }

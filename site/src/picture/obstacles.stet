@@ -8,7 +8,7 @@ import ./shapes { pair, placed }
 
 const ground = 800.0
 
-pub view Obstacles(air: Sky) {
+pub view Obstacles(sky: Sky) {
   <svg viewBox="0 0 1600 900" aria-hidden="true">
     <defs>
       <radialGradient id="haze">
@@ -17,8 +17,8 @@ pub view Obstacles(air: Sky) {
         <stop offset="1" stop-color="#dfe6f5" stop-opacity="0.08"/>
       </radialGradient>
     </defs>
-    for index, calm in air.calms key index { <CalmPocket calm={calm}/> }
-    for index, tree in air.trees key index {
+    for index, calm in sky.calms key index { <CalmPocket calm={calm}/> }
+    for index, tree in sky.trees key index {
       <g class="tree {tree.species.name}" transform={placed(tree.crown.center)}>
         if tree.species == :palm { <Palm crown={tree.crown}/> } else { <Broadleaf tree={tree}/> }
       </g>

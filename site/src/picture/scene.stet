@@ -32,17 +32,11 @@ pub view Scene(
 
   <div class="world" class.whole={shows_path} style.--pan={@pan}>
     <Landscape dusk={@dusk}/>
-    <Obstacles air={flown.air}/>
-    <svg
-      class="sky"
-      viewBox="0 0 {sky.width} {sky.height}"
-      role="img"
-      aria-label="The sky"
-      ...
-    >
+    <Obstacles sky={flown.sky}/>
+    <svg class="sky" viewBox="0 0 {sky.width} {sky.height}" role="img" aria-label="The sky" ...>
       // With this the sky fills the window, even where that's larger than the world.
       <rect x="-3000" y="-3000" width="7600" height="6900" fill="transparent"/>
-      <Breeze wind={flown.air.wind} clock_ms={clock_ms}/>
+      <Breeze wind={flown.sky.wind} clock_ms={clock_ms}/>
       <Child/>
       if shows_path { <WholePath flown={flown}/> }
       <Ribbons

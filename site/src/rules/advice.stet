@@ -19,11 +19,11 @@ pub type Advice =
 pub fn advise(flown: Flight, line: Line) -> Advice {
   if flown.tally.is_complete() { return :finished }
   if flown.kite.footing != :flying { return :snagged }
-  if flown.air.is_calm_at(flown.kite.position) { return :becalmed }
+  if flown.sky.is_calm_at(flown.kite.position) { return :becalmed }
   note = flown.tally.due() else return :improvise
   if flown.tally.held_ms() > 0 { return :hold(note.flute) }
 
-  if not holds_note(flown.air.wind, Pose { ..note.pose, line }, note.flute) {
+  if not holds_note(flown.sky.wind, Pose { ..note.pose, line }, note.flute) {
     return if line < note.pose.line { :let_out(note.pose.line) } else { :take_in(note.pose.line) }
   }
 

@@ -6,10 +6,10 @@ import ./tunes { Tune }
 pub type Choice = evening(Evening) | tune(Tune)
 
 // The evening whose sky it's flown under.
-pub fn Choice.sky(self) -> Evening {
+pub fn Choice.flown_under(self) -> Evening {
   match self {
     :evening(evening) => evening
-    :tune(tune) => tune.music.sky
+    :tune(tune) => tune.music.evening
   }
 }
 

@@ -4,7 +4,7 @@ import math { pi, tau }
 import ./geometry { Vector, along, at }
 import ./kite { pace_at, reel_rate }
 import ./melody { Melody, Note }
-import ./sky { Sky }
+import ./sky { Sky, middle, room_at }
 import ./wind { Wind, steady_airspeed }
 
 // A kite is on a ribbon while it's this close to the ribbon's center line.
@@ -37,32 +37,33 @@ pub fn Ribbon.route(self) -> List<Vector> {
   @approach + List.filled_by(21, step => @point_at(F64(step) / 20.0))
 }
 
-// The best place for one ribbon can leave no good way to the next, so this many drafts are kept.
-const drafts_kept = 4
+// The best place for one ribbon can leave no good way to the next, so this many layouts are kept.
+const layouts_kept = 4
 
-data Draft { ribbons: List<Ribbon> = [], cost: Int = 0 }
+// The ribbons that have been placed so far.
+data Layout { ribbons: List<Ribbon> = [], cost: Int = 0 }
 
 // A route tries to keep this far from the edges of the sky, where the wind turns a kite off it.
 pub const usual_margin = 12.0
 
-pub fn lay_out(melody: Melody, air: Sky, margin: F64 = usual_margin) -> List<Ribbon> {
+pub fn lay_out(melody: Melody, sky: Sky, margin: F64 = usual_margin) -> List<Ribbon> {
   claim result.size == melody.notes.size
 
-  var drafts: List<Draft> = [Draft {}]
+  var layouts: List<Layout> = [Layout {}]
   for index, note in melody.notes {
-    invariant every draft in drafts { draft.ribbons.size == index }
+    invariant every layout in layouts { layout.ribbons.size == index }
 
     wish = wish_for(note, if index == 0 { none } else { melody.notes[index - 1] }, melody.wind)
-    drafts = cheapest(drafts.flat_map(draft => draft.continuations(wish, air, margin)))
+    layouts = cheapest(layouts.flat_map(layout => layout.continuations(wish, sky, margin)))
   }
 
-  drafts[0].ribbons
+  layouts[0].ribbons
 }
 
-fn cheapest(take drafts: List<Draft>) -> List<Draft> {
-  drafts.sort_by(draft => draft.cost)
-  drafts.truncate(drafts_kept)
-  drafts
+fn cheapest(take layouts: List<Layout>) -> List<Layout> {
+  layouts.sort_by(layout => layout.cost)
+  layouts.truncate(layouts_kept)
+  layouts
 }
 
 // What a note asks of its ribbon, which may run either to the left or to the right.
@@ -82,8 +83,8 @@ fn wish_for(note: Note, before: Note?, wind: Wind) -> Wish {
 }
 
 // The best few ways to add one more ribbon.
-fn Draft.continuations(self, wish: Wish, air: Sky, margin: F64) -> List<Draft> {
-  claim every draft in result { draft.ribbons.size == @ribbons.size + 1 }
+fn Layout.continuations(self, wish: Wish, sky: Sky, margin: F64) -> List<Layout> {
+  claim every layout in result { layout.ribbons.size == @ribbons.size + 1 }
 
   start = match @ribbons.last() {
     some(last) => Path { end: last.to, heading: last.heading() }
@@ -92,10 +93,10 @@ fn Draft.continuations(self, wish: Wish, air: Sky, margin: F64) -> List<Draft> {
 
   neighbors = @ribbons[max(@ribbons.size - 2, 0)..]
   var priced = candidates(start, wish)
-    .map(ribbon => (cost_of(ribbon, wish, neighbors, air, margin).to_int_clamped(), ribbon))
+    .map(ribbon => (cost_of(ribbon, wish, neighbors, sky, margin).to_int_clamped(), ribbon))
   priced.sort_by(((cost, _)) => cost)
-  priced.truncate(drafts_kept - 1)
-  priced.map(((cost, ribbon)) => Draft { ribbons: @ribbons + [ribbon], cost: @cost + cost })
+  priced.truncate(layouts_kept - 1)
+  priced.map(((cost, ribbon)) => Layout { ribbons: @ribbons + [ribbon], cost: @cost + cost })
 }
 
 // Every approach is a turn, a straight run, and a second turn onto the ribbon.
@@ -123,17 +124,17 @@ fn candidates(start: Path, wish: Wish) -> List<Ribbon> {
 }
 
 // A good ribbon comes soon, is safe to reach and to leave, and doesn't lie over its neighbors.
-fn cost_of(ribbon: Ribbon, wish: Wish, neighbors: [Ribbon], air: Sky, margin: F64) -> F64 {
+fn cost_of(ribbon: Ribbon, wish: Wish, neighbors: [Ribbon], sky: Sky, margin: F64) -> F64 {
   // Most candidates leave the sky altogether, and aren't worth measuring.
-  overshoot = -min(sky.room_at(ribbon.from), sky.room_at(ribbon.to))
+  overshoot = -min(room_at(ribbon.from), room_at(ribbon.to))
   if overshoot > 0.0 { return 1e9 + overshoot }
 
   distance = F64(ribbon.approach.size) * point_spacing
   body = Path { end: ribbon.from, heading: ribbon.heading() }.continued(wish.length)
   onward = Path { end: body.end, heading: body.heading }
   exit_danger = min(
-    danger(onward.turned(1.3 * pi).points, air, margin),
-    danger(onward.turned(-1.3 * pi).points, air, margin),
+    danger(onward.turned(1.3 * pi).points, sky, margin),
+    danger(onward.turned(-1.3 * pi).points, sky, margin),
   )
   crowding = body.points.sum(point => {
     neighbors.sum(other => max(0.0, 110.0 - point.distance_to_segment(other.from, other.to)))
@@ -141,16 +142,16 @@ fn cost_of(ribbon: Ribbon, wish: Wish, neighbors: [Ribbon], air: Sky, margin: F6
 
   distance
     + 4.0 * max(0.0, wish.least_approach - distance)
-    + 20.0 * danger(body.points, air, margin)
-    + 2.0 * (danger(ribbon.approach, air, margin) + exit_danger)
+    + 20.0 * danger(body.points, sky, margin)
+    + 2.0 * (danger(ribbon.approach, sky, margin) + exit_danger)
     + 0.5 * crowding
-    + 0.15 * ribbon.to.distance_to(sky.middle)
+    + 0.15 * ribbon.to.distance_to(middle)
 }
 
 // How far these points stray toward a tree, a calm pocket or the edge of the sky.
-fn danger(points: [Vector], air: Sky, margin: F64) -> F64 {
+fn danger(points: [Vector], sky: Sky, margin: F64) -> F64 {
   points.sum(point => {
-    depth = max(0.0, max(ribbon_reach - air.clearance_at(point), margin - sky.room_at(point)))
+    depth = max(0.0, max(ribbon_reach - sky.clearance_at(point), margin - room_at(point)))
     depth * depth
   })
 }

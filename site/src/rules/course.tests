@@ -8,12 +8,12 @@ import ./wind { Gust }
 test "each ribbon slopes as its note needs, in clear air" {
   for evening in Evening.all {
     setting = evening.setting(0)
-    melody = arrange(setting.tune, setting.kit, setting.sky.wind) else panic("it has no melody")
+    melody = arrange(setting.phrases, setting.kit, setting.sky.wind) else panic("it has no melody")
     for index, ribbon in lay_out(melody, setting.sky) {
       expect (100.0 * ribbon.heading().sin()).is_near(F64(melody.notes[index].pose.dive), 0.01)
       for tenth in 0..=10 {
         point = ribbon.point_at(F64(tenth) / 10.0)
-        expect setting.sky.clearance_at(point) > 30.0 and sky.room_at(point) > 0.0
+        expect setting.sky.clearance_at(point) > 30.0 and room_at(point) > 0.0
       }
     }
   }

@@ -1,15 +1,15 @@
 // A tune while it's being written, which may not be within the limits yet.
 import unicode
+import ./evenings { WrittenEvening }
 import ./flutes { Flute }
 import ./melody { arrange, fewest_flutes }
 import ./tunes {
-  Music, Notes, Title, Tune, WrittenEvening, WrittenNote, count_different, longest_title,
-  most_notes, setting_for,
+  Music, Notes, Title, Tune, WrittenNote, count_different, longest_title, most_notes, setting_for,
 }
 
 pub type Draft {
   pub title: Text = "",
-  pub sky: WrittenEvening,
+  pub evening: WrittenEvening,
   // The last note ends a phrase whether it's marked or not, so writing on doesn't leave ends
   // behind.
   entered: List<WrittenNote> = [],
@@ -20,11 +20,11 @@ pub type Draft {
   claim @entered.size <= most_notes
   claim 0 <= @place <= @entered.size - (if @is_on_note { 1 } else { 0 })
 
-pub fn Draft.new(sky: WrittenEvening) -> Draft { Draft { sky } }
+pub fn Draft.new(evening: WrittenEvening) -> Draft { Draft { evening } }
 
 pub fn Draft.of(tune: Tune) -> Draft {
   notes = ending_with(tune.music.notes, false)
-  Draft { title: tune.title, sky: tune.music.sky, place: notes.size, entered: notes }
+  Draft { title: tune.title, evening: tune.music.evening, place: notes.size, entered: notes }
 }
 
 fn ending_with(take notes: List<WrittenNote>, ends_phrase: Bool) -> List<WrittenNote> {
@@ -37,7 +37,7 @@ pub fn Draft.notes(self) -> List<WrittenNote> { ending_with(@entered, true) }
 pub fn Draft.tune(self) -> Tune? {
   Tune {
     title: try Title.of(unicode.trim(@title)),
-    music: Music { sky: @sky, notes: try Notes.of(@notes()) },
+    music: Music { evening: @evening, notes: try Notes.of(@notes()) },
   }
 }
 
@@ -59,13 +59,13 @@ pub fn Draft.problems(self) -> List<Text> {
 
 // All that saving would keep.
 pub fn Draft.writing(self) -> (Text, WrittenEvening, List<WrittenNote>) {
-  (unicode.trim(@title), @sky, @notes())
+  (unicode.trim(@title), @evening, @notes())
 }
 
 // For each note, the flute that the tune's own flutes will move it to, if they move it.
 pub fn Draft.moves(self) -> List<Flute?> {
-  setting = setting_for(@sky, @entered)
-  melody = arrange(setting.tune, setting.kit, setting.sky.wind)
+  setting = setting_for(@evening, @entered)
+  melody = arrange(setting.phrases, setting.kit, setting.sky.wind)
     else panic("every sky has three flutes in reach")
   List.filled_by(@entered.size, place => {
     flown = melody.notes[place].flute

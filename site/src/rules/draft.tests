@@ -1,7 +1,7 @@
 import ./helpers { music_from, notes_in, tune_of }
 
-fn written(text: Str, sky: WrittenEvening = :breeze) -> Draft {
-  var draft = Draft(sky)
+fn written(text: Str, evening: WrittenEvening = :breeze) -> Draft {
+  var draft = Draft(evening)
   for note in notes_in(text) {
     expect draft.pick(note.flute)
     if note.ends_phrase { draft.toggle_end() }
@@ -47,11 +47,11 @@ test "the notes that the tune's own flutes will move are marked" {
   expect written("").moves().is_empty()
   expect written("Xự Xang Xê Xang | Xang Xự Hò").moves().all(flute => flute is none)
   long =
-    written("Hò Xang Cống Xang Cống Xê Xang Xự Hò | Hò Xang Cống Xang Cống Xê Líu", sky: :lotus)
+    written("Hò Xang Cống Xang Cống Xê Xang Xự Hò | Hò Xang Cống Xang Cống Xê Líu", evening: :lotus)
   expect long.moves()[..15].all(flute => flute is none) and long.moves()[15] == :cong
-  expect written("Hò Xự Xang | Xự Hò", sky: :rain).moves().filter_map(flute => flute)
+  expect written("Hò Xự Xang | Xự Hò", evening: :rain).moves().filter_map(flute => flute)
     == [:xang, :xe, :cong, :xe, :xang]
-  expect written("Hò Xự Xang | Xự Hò", sky: :lotus).moves().all(flute => flute is none)
+  expect written("Hò Xự Xang | Xự Hò", evening: :lotus).moves().all(flute => flute is none)
 }
 
 test "a title loses the spaces at its ends, and a draft says what keeps it from being a tune" {
@@ -66,10 +66,10 @@ test "a title loses the spaces at its ends, and a draft says what keeps it from 
 }
 
 test "a tune that's opened and not changed is the same tune" (
-  sky: WrittenEvening,
+  evening: WrittenEvening,
   drawn: List<WrittenNote>,
 ) {
-  tune = Tune { title: "A", music: music_from(sky, drawn) }
+  tune = Tune { title: "A", music: music_from(evening, drawn) }
   expect Draft.of(tune).tune() == tune
 }
 
@@ -77,10 +77,10 @@ type Step = pick(WrittenNote) | go_to(u8) | left | right | open_gap | remove | t
 
 test "after any steps, a draft is either a tune or has a problem to tell of" (
   title: Text,
-  sky: WrittenEvening,
+  evening: WrittenEvening,
   steps: List<Step>,
 ) {
-  var draft = Draft(sky)
+  var draft = Draft(evening)
   draft.title = title
   for step in steps {
     match step {

@@ -18,18 +18,32 @@ pub table Evening | title: Str         | story: Str {
 
 pub Evening is Json
 
+// Tonight has another sky tomorrow, so a tune can't be written under it.
+pub type WrittenEvening = Evening where it != :tonight
+
 // The kit is the one that the tune was written for.
-pub data Setting { sky: Sky, tune: List<Phrase>, kit: Kit }
+pub data Setting { sky: Sky, phrases: List<Phrase>, kit: Kit }
 
 // The day is any number that changes daily, and matters only to :tonight.
 pub fn Evening.setting(self, day: Int) -> Setting {
   // Every tune is written with three different notes or more, and so is played on three flutes.
-  claim has_three_different(result.tune.flat_map(phrase => phrase))
+  claim has_three_different(result.phrases.flat_map(phrase => phrase))
 
-  match self {
+  if WrittenEvening.of(self) is some(evening) {
+    written_setting(evening)
+  } else {
+    invent_setting(day)
+  }
+}
+
+// A written evening is the same on every day.
+pub fn written_setting(evening: WrittenEvening) -> Setting {
+  claim has_three_different(result.phrases.flat_map(phrase => phrase))
+
+  match evening {
     :breeze => Setting {
       sky: Sky { wind: 500, gustiness: 0.2, trees: [tree(:banyan, 150.0, 650.0, 95.0)] },
-      tune: [[:xu, :xang, :xe, :xang], [:xang, :xu, :ho]],
+      phrases: [[:xu, :xang, :xe, :xang], [:xang, :xu, :ho]],
       kit: Kit([:ho, :xu, :xang, :xe]),
     }
     :buffalo => Setting {
@@ -41,7 +55,7 @@ pub fn Evening.setting(self, day: Int) -> Setting {
           tree(:palm, 1240.0, 585.0, 54.0),
         ],
       },
-      tune: [[:ho, :xu, :xang, :xang], [:xe, :xang, :xu], [:xang, :xu, :ho]],
+      phrases: [[:ho, :xu, :xang, :xang], [:xe, :xang, :xu], [:xang, :xu, :ho]],
       kit: Kit([:ho, :xu, :xang, :xe]),
     }
     :lotus => Setting {
@@ -51,7 +65,7 @@ pub fn Evening.setting(self, day: Int) -> Setting {
         trees: [tree(:kapok, 1430.0, 590.0, 100.0)],
         calms: [calm(450.0, 400.0, 80.0), calm(1090.0, 300.0, 70.0)],
       },
-      tune: [[:cong, :xe, :xang, :xe], [:cong, :liu, :cong, :xe], [:xang, :xe, :xang, :xu]],
+      phrases: [[:cong, :xe, :xang, :xe], [:cong, :liu, :cong, :xe], [:xang, :xe, :xang, :xu]],
       kit: Kit([:xu, :xang, :xe, :cong, :liu]),
     }
     :rain => Setting {
@@ -61,7 +75,7 @@ pub fn Evening.setting(self, day: Int) -> Setting {
         trees: [tree(:palm, 200.0, 520.0, 64.0), tree(:banyan, 1180.0, 635.0, 110.0)],
         calms: [calm(640.0, 200.0, 65.0)],
       },
-      tune: [
+      phrases: [
         [:cong, :liu, :u, :u],
         [:liu, :cong, :xe, :cong],
         [:u, :liu, :cong],
@@ -79,7 +93,7 @@ pub fn Evening.setting(self, day: Int) -> Setting {
         ],
         calms: [calm(560.0, 290.0, 65.0), calm(1330.0, 210.0, 70.0)],
       },
-      tune: [
+      phrases: [
         [:xu, :cong, :xe, :cong],
         [:u, :cong, :xe, :xang],
         [:xe, :cong, :xang, :xu],
@@ -87,7 +101,7 @@ pub fn Evening.setting(self, day: Int) -> Setting {
       ],
       kit: Kit([:xu, :xang, :xe, :cong, :u]),
     }
-    :tonight => invent_setting(day)
+    :tonight => panic("the parameter's type rules it out")
   }
 }
 
@@ -98,7 +112,7 @@ fn tree(species: Species, x: F64, y: F64, radius: F64) -> Tree {
 fn calm(x: F64, y: F64, radius: F64) -> Circle { Circle { center: at(x, y), radius } }
 
 fn invent_setting(day: Int) -> Setting {
-  claim has_three_different(result.tune.flat_map(phrase => phrase))
+  claim has_three_different(result.phrases.flat_map(phrase => phrase))
 
   var rng = random.new(day)
   wind = Wind(rng.between(45, 85) * 10)
@@ -119,7 +133,7 @@ fn invent_setting(day: Int) -> Setting {
     and kit.fitted.has(drawn[1])
     and kit.fitted.has(drawn[2])
     and kit.fitted.has(drawn[3])
-  Setting { sky: invent_sky(edit rng, wind), tune: compose(edit rng, kit.fitted), kit }
+  Setting { sky: invent_sky(edit rng, wind), phrases: compose(edit rng, kit.fitted), kit }
 }
 
 // The trees keep to the two sides, which leaves the launch clear.
@@ -144,10 +158,10 @@ fn compose(edit rng: Rng, flutes: [Flute]) -> List<Phrase> {
 
   call = wander(edit rng, flutes, 1)
   answer = wander(edit rng, flutes, flutes.size - 2)
-  tune: List<Phrase> = [call, answer, call[..2] + [flutes[1], flutes[0]]]
-  spec notes = tune.flat_map(phrase => phrase)
+  phrases: List<Phrase> = [call, answer, call[..2] + [flutes[1], flutes[0]]]
+  spec notes = phrases.flat_map(phrase => phrase)
   prove notes.has(flutes[0]) and notes.has(flutes[1]) and notes.has(flutes[flutes.size - 2])
-  tune
+  phrases
 }
 
 // Four notes that move by a step or two, and never stay where they are.

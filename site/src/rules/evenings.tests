@@ -3,15 +3,15 @@ import ./melody { arrange }
 
 test "with its own kit, an evening's tune is played as it's written" (evening: Evening, day: u16) {
   setting = evening.setting(day)
-  melody = arrange(setting.tune, setting.kit, setting.sky.wind) else panic("it has no melody")
-  expect melody.notes.map(note => note.flute) == setting.tune.flat_map(phrase => phrase)
+  melody = arrange(setting.phrases, setting.kit, setting.sky.wind) else panic("it has no melody")
+  expect melody.notes.map(note => note.flute) == setting.phrases.flat_map(phrase => phrase)
 }
 
 test "on any flutes that it's offered for, an evening's tune uses at least three" (day: u16) {
   for evening in Evening.all {
     setting = evening.setting(day)
     for kit in every_kit() {
-      melody = arrange(setting.tune, kit, setting.sky.wind) else continue
+      melody = arrange(setting.phrases, kit, setting.sky.wind) else continue
       expect Set.of(melody.notes.map(note => note.flute)).size >= 3
     }
   }
@@ -25,7 +25,7 @@ test "only tonight changes with the day" {
 // Day 20,840 is 2027-01-22.
 fn tune_on(evening: Evening, flutes: List<Flute>) -> Text {
   setting = evening.setting(20_840)
-  melody = arrange(setting.tune, Kit(flutes), setting.sky.wind) else panic("it has no melody")
+  melody = arrange(setting.phrases, Kit(flutes), setting.sky.wind) else panic("it has no melody")
   melody.notes.map(note => note.flute.label).join(" ")
 }
 

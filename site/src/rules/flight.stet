@@ -18,7 +18,7 @@ pub const frame_ms = 40
 pub data Frame { position: Vector, heading: F64, line: F64, airspeed: Airspeed }
 
 pub type Flight {
-  pub readonly air: Sky,
+  pub readonly sky: Sky,
   pub readonly ribbons: List<Ribbon>,
   pub readonly tally: Tally,
   pub readonly kite: Kite,
@@ -29,7 +29,7 @@ pub type Flight {
 }
   claim @ribbons.size == @tally.melody.notes.size
   // The kite flies in the wind that its melody was arranged for.
-  claim @air.wind == @tally.melody.wind
+  claim @sky.wind == @tally.melody.wind
   claim @frames.size == 1 + @tally.clock_ms / frame_ms
   // The recording never has a note being won, or held, in silence or away from its ribbon.
   claim every credit in @tally.credits { @shows_note(credit.note, credit.from_ms, credit.to_ms) }
@@ -46,17 +46,17 @@ spec fn Flight.shows_note(self, note: Int, from_ms: Int, to_ms: Int) -> Bool {
   }
 }
 
-pub fn Flight.new(take melody: Melody, place: Sky, margin: F64 = course.usual_margin) -> Flight {
+pub fn Flight.new(take melody: Melody, sky: Sky, margin: F64 = course.usual_margin) -> Flight {
   claim result.tally.melody == melody
   claim result.tally.clock_ms == 0 and result.tally.credits.is_empty() and result.mishaps == 0
 
-  ribbons = course.lay_out(melody, place, margin: margin)
+  ribbons = course.lay_out(melody, sky, margin: margin)
 
   // Now and then the layout finds no way around an obstacle, and it's the obstacle that gives way.
-  air = Sky { ..place.cleared_for(ribbons.flat_map(ribbon => ribbon.route())), wind: melody.wind }
+  cleared = Sky { ..sky.cleared_for(ribbons.flat_map(ribbon => ribbon.route())), wind: melody.wind }
   line = F64(melody.notes.first()?.pose.line else 60)
   kite = Kite { position: course.launch_point, heading: course.launch_heading, line }
-  Flight { ribbons, air, tally: Tally(melody), frames: [frame_of(kite)], kite }
+  Flight { ribbons, sky: cleared, tally: Tally(melody), frames: [frame_of(kite)], kite }
 }
 
 fn frame_of(kite: Kite) -> Frame {
@@ -93,7 +93,7 @@ pub fn Flight.is_over(self) -> Bool {
 
 pub spec fn Flight.has_course_of(self, other: Flight) -> Bool {
   identical(@ribbons, other.ribbons)
-    and identical(@air, other.air)
+    and identical(@sky, other.sky)
     and @tally.melody == other.tally.melody
 }
 
@@ -130,7 +130,7 @@ fn Flight.step(edit self, ms: StepMs, controls: Controls) {
   }
 
   was_in_trouble = @is_in_trouble()
-  @kite.fly(ms, controls, @air, @air.gust_at(@tally.clock_ms))
+  @kite.fly(ms, controls, @sky, @sky.gust_at(@tally.clock_ms))
   if @is_in_trouble() and not was_in_trouble and not @tally.is_complete() { @mishaps += 1 }
   @tally.listen(ms, @kite.airspeed(), @is_on_ribbon())
   if @tally.clock_ms % frame_ms == 0 { @frames.push(frame_of(@kite)) }
@@ -142,7 +142,7 @@ spec fn Flight.plays_note(self, index: Int) -> Bool {
 }
 
 fn Flight.is_in_trouble(self) -> Bool {
-  @kite.footing != :flying or @air.is_calm_at(@kite.position)
+  @kite.footing != :flying or @sky.is_calm_at(@kite.position)
 }
 
 // Where the kite was at any time, which is worked out from the frames on either side.

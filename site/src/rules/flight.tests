@@ -1,4 +1,4 @@
-import ./evenings { Evening }
+import ./evenings { Evening, WrittenEvening, written_setting }
 import ./flutes { Kit }
 import ./geometry { Circle, at }
 import ./helpers { launch }
@@ -7,7 +7,7 @@ import ./sky { Tree }
 
 const hands_off = Controls { line: 60 }
 
-fn free_flight(air: Sky) -> Flight { Flight(Melody.empty(Kit([:ho]), air.wind), air) }
+fn free_flight(sky: Sky) -> Flight { Flight(Melody.empty(Kit([:ho]), sky.wind), sky) }
 
 test "a flight is recorded 25 times a second, whatever the screen's rate" (steps: List<u8>) {
   var flown = free_flight(Sky { wind: 500 })
@@ -64,7 +64,7 @@ test "the recording has each credited note sounding on its ribbon for the whole 
 
 test "with its own flutes, no written evening loses a tree or a calm pocket" {
   for evening in Evening.all.filter(it => it != :tonight) {
-    expect launch(evening).air == evening.setting(0).sky
+    expect launch(evening).sky == written_setting(WrittenEvening(evening)).sky
   }
 }
 
@@ -78,7 +78,7 @@ test "however time is cut up, each credited note is announced once" {
 test "a tree or a calm gives way only if the route comes within 18 of it" {
   (y, is_kept) = each((431.0, false), (429.0, true))
   circle = Circle { center: at(800.0, y), radius: 52.0 }
-  air = Sky { wind: 500, trees: [Tree { species: :palm, crown: circle }], calms: [circle] }
-  expect air.cleared_for([at(0.0, 0.0), at(800.0, 500.0)])
-    == if is_kept { air } else { Sky { wind: 500 } }
+  sky = Sky { wind: 500, trees: [Tree { species: :palm, crown: circle }], calms: [circle] }
+  expect sky.cleared_for([at(0.0, 0.0), at(800.0, 500.0)])
+    == if is_kept { sky } else { Sky { wind: 500 } }
 }

@@ -1,22 +1,21 @@
 import random
-import ./choice { Choice }
-import ./evenings { Evening, Setting }
+import ./evenings { Evening, Setting, WrittenEvening }
 import ./flight { Flight }
 import ./flutes { Kit, most_fitted, rack }
 import ./geometry { at }
 import ./melody { arrange }
 import ./pilot { Pilot }
-import ./tunes { Music, Notes, Title, Tune, WrittenEvening, WrittenNote }
+import ./tunes { Music, Notes, Title, Tune, WrittenNote }
 
 // A flight that's about to be launched, with the evening's own flutes.
 pub fn launch(evening: Evening, day: Int = 0) -> Flight { launch_in(evening.setting(day)) }
 
 // The same for a player's tune, with its own flutes.
-pub fn launch_tune(tune: Tune) -> Flight { launch_in(Choice.tune(tune).setting(0)) }
+pub fn launch_tune(tune: Tune) -> Flight { launch_in(tune.music.setting()) }
 
 fn launch_in(setting: Setting) -> Flight {
   Flight(
-    arrange(setting.tune, setting.kit, setting.sky.wind) else panic("it has no melody"),
+    arrange(setting.phrases, setting.kit, setting.sky.wind) else panic("it has no melody"),
     setting.sky,
   )
 }
@@ -55,21 +54,21 @@ pub fn notes_in(text: Str) -> List<WrittenNote> {
   notes
 }
 
-pub fn music_of(sky: WrittenEvening, text: Str) -> Music {
-  Music { sky, notes: Notes.of(notes_in("{text} |")) else panic("it's outside the limits") }
+pub fn music_of(evening: WrittenEvening, text: Str) -> Music {
+  Music { evening, notes: Notes.of(notes_in("{text} |")) else panic("it's outside the limits") }
 }
 
-pub fn tune_of(title: Str, sky: WrittenEvening = :breeze, text: Str = "Hò Xự Xang") -> Tune {
-  Tune { title: Title.of(title) else panic("it isn't a title"), music: music_of(sky, text) }
+pub fn tune_of(title: Str, evening: WrittenEvening = :breeze, text: Str = "Hò Xự Xang") -> Tune {
+  Tune { title: Title.of(title) else panic("it isn't a title"), music: music_of(evening, text) }
 }
 
 // Makes music of any generated values, by filling in the rest of a tune with Xự, Xê and Líu.
-pub fn music_from(sky: WrittenEvening, drawn: [WrittenNote]) -> Music {
+pub fn music_from(evening: WrittenEvening, drawn: [WrittenNote]) -> Music {
   var notes = drawn[..min(drawn.size, 32)].map(note => note)
   if tunes.count_different(notes) < 3 {
     notes = notes[..min(notes.size, 29)] + notes_in("Xự Xê Líu")
   }
 
   notes[notes.size - 1].ends_phrase = true
-  Music { sky, notes: Notes.of(notes) else panic("it's outside the limits") }
+  Music { evening, notes: Notes.of(notes) else panic("it's outside the limits") }
 }

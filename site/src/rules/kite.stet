@@ -2,7 +2,7 @@
 import math { pi }
 import ./flutes { Airspeed }
 import ./geometry { Vector, along, at, mix, turn_between }
-import ./sky { Sky }
+import ./sky { Sky, kept_in_sight, middle, room_at }
 import ./wind { Gust, Line, Pose, longest_line, shortest_line, steady_airspeed }
 
 const turn_rate = 3.1       // This is in radians a second, at full rudder.
@@ -43,30 +43,30 @@ pub fn Kite.pose(self) -> Pose {
 // How far across the picture a kite moves in a second. Even becalmed, it drifts.
 pub fn pace_at(airspeed: F64) -> F64 { 50.0 + 0.115 * airspeed }
 
-pub fn Kite.fly(edit self, ms: Int, controls: Controls, air: Sky, gust: Gust) {
+pub fn Kite.fly(edit self, ms: Int, controls: Controls, sky: Sky, gust: Gust) {
   seconds = F64(ms) / 1000.0
   @line += (F64(controls.line) - @line).clamp(-reel_rate * seconds, reel_rate * seconds)
-  @exact_airspeed = ease(@exact_airspeed, @airspeed_wanted(air, gust), seconds / airspeed_lag)
+  @exact_airspeed = ease(@exact_airspeed, @airspeed_wanted(sky, gust), seconds / airspeed_lag)
   if @footing is :snagged(_) { @swing_upright(seconds) } else { @move(seconds, controls.steering) }
-  @footing = next_footing(@footing, ms, air.has_tree_at(@position))
+  @footing = next_footing(@footing, ms, sky.has_tree_at(@position))
 }
 
-fn Kite.airspeed_wanted(self, air: Sky, gust: Gust) -> F64 {
+fn Kite.airspeed_wanted(self, sky: Sky, gust: Gust) -> F64 {
   if @footing is :snagged(_) { return 0.0 }
-  if air.is_calm_at(@position) { return calm_airspeed }
-  F64(steady_airspeed(air.wind, @pose(), gust: gust)) - airspeed_lost_in_turn * @rudder.abs()
+  if sky.is_calm_at(@position) { return calm_airspeed }
+  F64(steady_airspeed(sky.wind, @pose(), gust: gust)) - airspeed_lost_in_turn * @rudder.abs()
 }
 
 fn Kite.move(edit self, seconds: F64, steering: Steering) {
   @rudder = ease(@rudder, @rudder_wanted(steering), seconds / rudder_lag)
   @heading += @rudder * turn_rate * seconds
-  @position = sky.kept_in_sight(@position + along(@heading) * (pace_at(@exact_airspeed) * seconds))
+  @position = kept_in_sight(@position + along(@heading) * (pace_at(@exact_airspeed) * seconds))
 }
 
 fn Kite.rudder_wanted(self, steering: Steering) -> F64 {
   // Climbing out ignores the player, who could otherwise fly through the tree unharmed.
   if @footing == :climbing_out { return @rudder_toward(@position + at(0.0, -100.0)) }
-  if @is_leaving_sky() { return @rudder_toward(sky.middle) }
+  if @is_leaving_sky() { return @rudder_toward(middle) }
   match steering {
     :rudder(amount) => amount.clamp(-1.0, 1.0)
     :toward(target) => @rudder_toward(target)
@@ -74,8 +74,8 @@ fn Kite.rudder_wanted(self, steering: Steering) -> F64 {
 }
 
 fn Kite.is_leaving_sky(self) -> Bool {
-  room = sky.room_at(@position)
-  room < 0.0 and sky.room_at(@position + along(@heading)) < room + 0.2
+  room = room_at(@position)
+  room < 0.0 and room_at(@position + along(@heading)) < room + 0.2
 }
 
 fn Kite.rudder_toward(self, target: Vector) -> F64 {

@@ -1,10 +1,10 @@
-// A tune as it's carried by a link: its title, its notes and its sky, as in
-// "Q29weQ.bcdCcbA.breeze". The sky is last, and no sky's name begins another's, so a code that's
-// cut short can't be read.
+// A tune as it's carried by a link: its title, its notes and its evening, as in
+// "Q29weQ.bcdCcbA.breeze". The evening is last, and no evening's name begins another's, so a code
+// that's cut short can't be read.
 import codec { base64_url_safe }
-import ./evenings { Evening }
+import ./evenings { Evening, WrittenEvening }
 import ./flutes { rack }
-import ./tunes { Music, Notes, Title, Tune, WrittenEvening, WrittenNote }
+import ./tunes { Music, Notes, Title, Tune, WrittenNote }
 
 // A tune comes back exactly as it was written.
 pub proof fn reads_back(tune: Tune) { claim tune_in(code_of(tune)) == tune }
@@ -19,11 +19,11 @@ pub fn code_of(tune: Tune) -> Text { "{codec.base64_url(tune.title)}.{music_code
 
 pub fn music_code(music: Music) -> Text {
   claim result.bytes.cut('.').0 == music.notes.map(letter_of)
-  claim result.bytes.cut('.').1 == some(music.sky.name.bytes)
+  claim result.bytes.cut('.').1 == some(music.evening.name.bytes)
 
   var code = ""
   for note in music.notes { code.push(letter_of(note)) }
-  "{code}.{music.sky.name}"
+  "{code}.{music.evening.name}"
 }
 
 pub fn tune_in(code: Str) -> Tune? {
@@ -33,10 +33,10 @@ pub fn tune_in(code: Str) -> Tune? {
 }
 
 fn music_in(code: Str) -> Music? {
-  claim if result is some(music) { code.bytes.cut('.').1 == some(music.sky.name.bytes) }
+  claim if result is some(music) { code.bytes.cut('.').1 == some(music.evening.name.bytes) }
   claim every music: Music {
     if code.bytes.cut('.').0 == music.notes.map(letter_of)
-        and code.bytes.cut('.').1 == some(music.sky.name.bytes) {
+        and code.bytes.cut('.').1 == some(music.evening.name.bytes) {
       result == music
     }
   }
@@ -44,7 +44,7 @@ fn music_in(code: Str) -> Music? {
   (letters, some(name)) = code.cut('.') else return none
   var notes = List<WrittenNote>()
   for letter in letters.bytes { notes.push(try note_of(letter)) }
-  Music { sky: try WrittenEvening.of(try Evening.from_name(name)), notes: try Notes.of(notes) }
+  Music { evening: try WrittenEvening.of(try Evening.from_name(name)), notes: try Notes.of(notes) }
 }
 
 // The flutes are a to g, lowest first, and a capital ends a phrase.

@@ -3,20 +3,20 @@ import ./helpers { music_from, tune_of }
 
 // Links that have been sent have to go on opening, and lanterns are stored under the music's code.
 test "a tune's code is its title, its notes and its sky" {
-  tune = tune_of("Copy", sky: :breeze, text: "Xự Xang Xê Xang | Xang Xự Hò")
+  tune = tune_of("Copy", evening: :breeze, text: "Xự Xang Xê Xang | Xang Xự Hò")
   expect code_of(tune) == "Q29weQ.bcdCcbA.breeze" and tune_in("Q29weQ.bcdCcbA.breeze") == tune
-  expect ["breeze", "buffalo", "lotus", "rain", "moon"].map(sky => {
-    tune_in("Q29weQ.efG.{sky}")?.music.sky.title else "none"
+  expect ["breeze", "buffalo", "lotus", "rain", "moon"].map(name => {
+    tune_in("Q29weQ.efG.{name}")?.music.evening.title else "none"
   }) == ["First Breeze", "The Buffalo Path", "Lotus Pond", "Before the Rain", "Harvest Moon"]
 }
 
 test "any tune comes back from its code, which needs no escapes, and from no part of it" (
   typed: Text,
-  sky: WrittenEvening,
+  evening: WrittenEvening,
   drawn: List<WrittenNote>,
 ) {
   title = unicode.trim(unicode.first_graphemes("🪁{typed}", 40))
-  tune = Tune { title: Title(title), music: music_from(sky, drawn) }
+  tune = Tune { title: Title(title), music: music_from(evening, drawn) }
   code = code_of(tune)
   expect tune_in(code) == tune
   expect code.bytes.all(c => c is 'a'..='z' | 'A'..='Z' | '0'..='9' | '-' | '_' | '.')

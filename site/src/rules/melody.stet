@@ -51,15 +51,15 @@ proof fn keeps_three(fewer: [Flute], more: [Flute]) {
 }
 
 // Sets a tune for this kite and this wind, by moving each note to a flute that can be played.
-pub fn arrange(tune: [Phrase], kit: Kit, wind: Wind) -> Melody? {
+pub fn arrange(phrases: [Phrase], kit: Kit, wind: Wind) -> Melody? {
   claim if result is some(melody) { melody.kit == kit and melody.wind == wind }
 
   // A tune is refused only for want of flutes, and never loses a note.
   claim (result is none) == (kit.fitted.count(flute => can_hold(wind, flute)) < 3)
-  claim if result is some(melody) { melody.notes.size == tune.sum(phrase => phrase.size) }
+  claim if result is some(melody) { melody.notes.size == phrases.sum(phrase => phrase.size) }
 
   // A tune stays a tune: if it was written with three different notes, it's played on three flutes.
-  spec written_notes = tune.flat_map(phrase => phrase)
+  spec written_notes = phrases.flat_map(phrase => phrase)
   claim if result is some(melody) and has_three_different(written_notes) {
     has_three_different(melody.notes.map(note => note.flute))
   }
@@ -77,12 +77,12 @@ pub fn arrange(tune: [Phrase], kit: Kit, wind: Wind) -> Melody? {
   choices = playable(kit, wind)
   if choices.size < fewest_flutes { return none }
 
-  scale = different(tune.flat_map(phrase => phrase))
+  scale = different(phrases.flat_map(phrase => phrase))
   flutes = flutes_for(scale, choices)
   var notes = List<Note>()
-  for done, written in tune {
+  for done, written in phrases {
     invariant notes.map(note => note.flute)
-      == tune[..done].flat_map(phrase => phrase).map(note => flutes[place_in(scale, note)])
+      == phrases[..done].flat_map(phrase => phrase).map(note => flutes[place_in(scale, note)])
 
     phrase = written.map(note => flutes[place_in(scale, note)])
 

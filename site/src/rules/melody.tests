@@ -1,21 +1,21 @@
-const tune: List<Phrase> = [[:ho, :xang, :xe], [:u, :xu]]
+const phrases: List<Phrase> = [[:ho, :xang, :xe], [:u, :xu]]
 
 fn flutes_of(melody: Melody?) -> List<Flute> { (melody?.notes else []).map(note => note.flute) }
 
 test "a tune that can be played is left as it's written" {
-  melody = arrange(tune, Kit([:ho, :xu, :xang, :xe, :u]), 680) else panic("it's playable")
+  melody = arrange(phrases, Kit([:ho, :xu, :xang, :xe, :u]), 680) else panic("it's playable")
   expect flutes_of(melody) == [:ho, :xang, :xe, :u, :xu]
   expect melody.notes.map(note => note.length) == [:short, :short, :long, :short, :long]
 }
 
 test "a note moves to the nearest flute that's fitted" {
-  expect flutes_of(arrange(tune, Kit([:xu, :xe, :liu]), 680)) == [:xu, :xu, :xe, :liu, :xu]
+  expect flutes_of(arrange(phrases, Kit([:xu, :xe, :liu]), 680)) == [:xu, :xu, :xe, :liu, :xu]
 }
 
 test "a fitted flute isn't used if the wind can't reach it" {
   kit = Kit([:ho, :xu, :xang, :xe, :u])
-  expect flutes_of(arrange(tune, kit, 400)) == [:ho, :xang, :xe, :xe, :xu]
-  expect flutes_of(arrange(tune, kit, 850)) == [:xang, :xang, :xe, :u, :xang]
+  expect flutes_of(arrange(phrases, kit, 400)) == [:ho, :xang, :xe, :xe, :xu]
+  expect flutes_of(arrange(phrases, kit, 850)) == [:xang, :xang, :xe, :u, :xang]
 }
 
 // Three notes on five flutes go to flutes 0, 5 ÷ 3 and 10 ÷ 3.
@@ -31,7 +31,7 @@ test "a tune that's written on two notes isn't spread" {
 }
 
 test "there's no melody for two flutes" {
-  expect arrange(tune, Kit([:ho, :xu, :liu, :u]), 400) is none
+  expect arrange(phrases, Kit([:ho, :xu, :liu, :u]), 400) is none
 }
 
 test "with three flutes in reach, no note is dropped" (

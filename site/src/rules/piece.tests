@@ -46,7 +46,7 @@ test "a flute's outlook is its loudest before it stops, or before the note ends"
 }
 
 test "a player's tune has its long notes at the ends of its phrases" {
-  flown = fly_through(launch_tune(tune_of("Steps", sky: :lotus, text: "Hò Xự Xang | Xự Hò")))
+  flown = fly_through(launch_tune(tune_of("Steps", evening: :lotus, text: "Hò Xự Xang | Xự Hò")))
   piece = Piece.just_the_tune(flown)
   expect piece.length_ms == 6200
   expect plucks_in(piece) == ["Hò 1000", "Xự 2000", "Xang 3600", "Xự 4600", "Hò 6200"]

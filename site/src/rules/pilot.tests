@@ -1,4 +1,4 @@
-import ./evenings { Evening }
+import ./evenings { Evening, WrittenEvening, written_setting }
 import ./helpers { every_kit, launch }
 import ./melody { arrange }
 
@@ -12,9 +12,9 @@ test "every written evening can be flown with every kit that gives a melody" {
   set_time_limit(5m)
   var failures = List<Text>()
   for evening in Evening.all.filter(it => it != :tonight) {
-    setting = evening.setting(0)
+    setting = written_setting(WrittenEvening(evening))
     for kit in every_kit() {
-      melody = arrange(setting.tune, kit, setting.sky.wind) else continue
+      melody = arrange(setting.phrases, kit, setting.sky.wind) else continue
       if not is_flown_cleanly(Flight(melody, setting.sky)) {
         failures.push("{evening.name} {kit.fitted.map(flute => flute.name).join(" ")}")
       }

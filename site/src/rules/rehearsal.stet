@@ -18,22 +18,22 @@ pub type Rehearsal { pub readonly fresh: Flight, pub readonly example: Flight }
   claim @example.tally.credits.size == @fresh.tally.melody.notes.size > 0
   claim @example.mishaps == 0
 
-fn Rehearsal.obstacle_count(self) -> Int { @fresh.air.obstacle_count() }
+fn Rehearsal.obstacle_count(self) -> Int { @fresh.sky.obstacle_count() }
 
-pub fn rehearse(melody: Melody, place: Sky) -> Rehearsal? {
+pub fn rehearse(melody: Melody, sky: Sky) -> Rehearsal? {
   claim if result is some(found) { found.fresh.tally.melody == melody }
 
   // If she can fly any layout then a course is offered, and with no fewer trees and calms.
   claim every margin in margins {
-    if try_layout(melody, place, margin) is some(other) {
+    if try_layout(melody, sky, margin) is some(other) {
       result is some(found) and found.obstacle_count() >= other.obstacle_count()
     }
   }
 
   var best: Rehearsal? = none
   for margin in margins {
-    found = try_layout(melody, place, margin) else continue
-    if found.obstacle_count() == place.obstacle_count() { return found }
+    found = try_layout(melody, sky, margin) else continue
+    if found.obstacle_count() == sky.obstacle_count() { return found }
     if best is some(earlier) and earlier.obstacle_count() >= found.obstacle_count() { continue }
     best = found
   }
@@ -41,11 +41,11 @@ pub fn rehearse(melody: Melody, place: Sky) -> Rehearsal? {
   best
 }
 
-fn try_layout(melody: Melody, place: Sky, margin: F64) -> Rehearsal? {
+fn try_layout(melody: Melody, sky: Sky, margin: F64) -> Rehearsal? {
   claim if result is some(found) { found.fresh.tally.melody == melody }
-  claim if result is some(found) { found.obstacle_count() <= place.obstacle_count() }
+  claim if result is some(found) { found.obstacle_count() <= sky.obstacle_count() }
 
-  fresh = Flight(melody, place, margin: margin)
+  fresh = Flight(melody, sky, margin: margin)
   example = fly_through(fresh)
   if example.tally.is_complete() and example.mishaps == 0 { return Rehearsal { fresh, example } }
   none

@@ -1,5 +1,6 @@
+import ./evenings { WrittenEvening }
 import ./helpers { music_from, tune_of }
-import ./tunes { Title, WrittenEvening, WrittenNote }
+import ./tunes { Title, WrittenNote }
 
 fn book_of(titles: [Text]) -> Songbook {
   var book = Songbook()
@@ -15,7 +16,7 @@ test "a songbook is stored and read in the form that it always has been" {
     + `{"flute":"xang","ends_phrase":true}]`
   stored = `{"tunes":[{"title":"A","music":{"sky":"lotus","notes":` + notes + "}}]}"
   book = Songbook.read(stored) else panic("it can't be read")
-  expect book.tunes == [tune_of("A", sky: :lotus)] and json.encode(book) == stored
+  expect book.tunes == [tune_of("A", evening: :lotus)] and json.encode(book) == stored
 }
 
 test "the last tune that was added is first, and an edited one keeps its place" {
@@ -30,9 +31,9 @@ test "a title and music that are already there leave one, but tunes may share ei
   var book = book_of(["A", "B", "C", "A"])
   expect titles_in(book) == ["C", "B", "A"]
   expect book.save(tune_of("A"), edited: tune_of("C")) and titles_in(book) == ["B", "A"]
-  expect book.save(tune_of("A", sky: :moon)) and titles_in(book) == ["A", "B", "A"]
+  expect book.save(tune_of("A", evening: :moon)) and titles_in(book) == ["A", "B", "A"]
   book.delete(tune_of("A"))
-  expect book.tunes == [tune_of("A", sky: :moon), tune_of("B")]
+  expect book.tunes == [tune_of("A", evening: :moon), tune_of("B")]
 }
 
 test "an edit of a tune that has since gone is saved as a new one" {
@@ -54,9 +55,9 @@ test "a songbook is read back as it was stored" (
   drawn: List<(Text, WrittenEvening, List<WrittenNote>)>,
 ) {
   var book = Songbook()
-  for (typed, sky, notes) in drawn {
+  for (typed, evening, notes) in drawn {
     title = Title.of("<{typed}>") else continue
-    _ = book.save(Tune { title, music: music_from(sky, notes) })
+    _ = book.save(Tune { title, music: music_from(evening, notes) })
   }
 
   expect Songbook.read(json.encode(book)) == book
@@ -64,7 +65,7 @@ test "a songbook is read back as it was stored" (
 
 test "a stored tune that's damaged, or breaks a limit, is left out, and the others are kept" {
   var book = book_of(["A"])
-  expect book.save(tune_of("B", sky: :moon, text: "Hò Xự Ú")) and book.save(tune_of("C"))
+  expect book.save(tune_of("B", evening: :moon, text: "Hò Xự Ú")) and book.save(tune_of("C"))
   (sound, damaged) =
     each((`"B"`, `""`), (`"B"`, `7`), (`"moon"`, `"tonight"`), (`"u"`, `"xu"`), (`"u"`, `"mother"`))
   expect Songbook.read(json.encode(book).replace(sound, damaged)) == book_of(["A", "C"])

@@ -1,7 +1,7 @@
 // A tune that a player wrote. Its limits are in its types, so they hold wherever it came from.
 import json { Json }
 import unicode
-import ./evenings { Evening, Setting }
+import ./evenings { Setting, WrittenEvening, written_setting }
 import ./flutes { Flute, Kit, most_fitted, rack }
 import ./melody { Phrase, fewest_flutes, has_three_different }
 import ./wind { Wind, can_hold, three_flutes_are_in_reach, reach }
@@ -13,9 +13,6 @@ pub const most_notes = 32
 pub type Title = Text
   where it == unicode.trim(it) and 1 <= unicode.grapheme_count(it) <= longest_title
 
-// Tonight has another sky tomorrow, so a tune can't be written under it.
-pub type WrittenEvening = Evening where it != :tonight
-
 pub data WrittenNote { flute: Flute, ends_phrase: Bool = false } where not flute.is_drone()
 
 pub type Notes = List<WrittenNote>
@@ -23,13 +20,15 @@ pub type Notes = List<WrittenNote>
     and count_different(it) >= fewest_flutes
     and it[it.size - 1].ends_phrase
 
-// This is all of a tune that's flown.
-pub data Music { sky: WrittenEvening, notes: Notes }
+// This is all of a tune that's flown. It borrows the evening's sky, and none of its notes.
+pub data Music { evening: WrittenEvening, notes: Notes }
 pub data Tune { title: Title, music: Music }
 
 pub WrittenNote is Json
-pub Music is Json
 pub Tune is Json
+
+// The songbooks that are already in browsers call it that.
+pub Music is Json { evening as "sky" }
 
 pub fn count_different(notes: [WrittenNote]) -> Int {
   claim (result >= 3) == has_three_different(notes.map(note => note.flute))
@@ -40,25 +39,25 @@ pub fn count_different(notes: [WrittenNote]) -> Int {
 
 pub fn Music.setting(self) -> Setting {
   // It's flown as it's written, and has the three different notes that keep it on three flutes.
-  claim result.tune.flat_map(phrase => phrase) == @notes.map(note => note.flute)
-  claim has_three_different(result.tune.flat_map(phrase => phrase))
+  claim result.phrases.flat_map(phrase => phrase) == @notes.map(note => note.flute)
+  claim has_three_different(result.phrases.flat_map(phrase => phrase))
 
   // Its own flutes are all in reach, and are enough for it to be arranged.
   claim result.kit.fitted.size >= 3
   claim every flute in result.kit.fitted { can_hold(result.sky.wind, flute) }
 
-  setting_for(@sky, @notes)
+  setting_for(@evening, @notes)
 }
 
 // The notes needn't make a tune yet, so that the editor can ask what will become of them.
 pub fn setting_for(evening: WrittenEvening, notes: [WrittenNote]) -> Setting {
-  claim result.tune.flat_map(phrase => phrase) == notes.map(note => note.flute)
+  claim result.phrases.flat_map(phrase => phrase) == notes.map(note => note.flute)
   claim result.kit.fitted.size >= 3
   claim every flute in result.kit.fitted { can_hold(result.sky.wind, flute) }
 
-  sky = evening.setting(0).sky
+  sky = written_setting(evening).sky
   proof three_flutes_are_in_reach(sky.wind)
-  Setting { tune: phrases_of(notes), kit: own_flutes(notes, sky.wind), sky }
+  Setting { phrases: phrases_of(notes), kit: own_flutes(notes, sky.wind), sky }
 }
 
 fn phrases_of(notes: [WrittenNote]) -> List<Phrase> {

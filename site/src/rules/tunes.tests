@@ -1,4 +1,5 @@
 import random
+import ./evenings { Evening }
 import ./helpers { every_kit, music_from, music_of, notes_in }
 import ./lanterns { time_to_beat_ms }
 import ./melody { Melody, arrange }
@@ -6,7 +7,7 @@ import ./rehearsal { Rehearsal, rehearse }
 
 fn own_melody(music: Music) -> Melody {
   setting = music.setting()
-  arrange(setting.tune, setting.kit, setting.sky.wind) else panic("it has no melody")
+  arrange(setting.phrases, setting.kit, setting.sky.wind) else panic("it has no melody")
 }
 
 fn own_course(music: Music) -> Rehearsal {
@@ -40,7 +41,7 @@ test "a tune has up to 32 notes, three of them different, and its last ends a ph
 
 test "First Breeze's notes under its sky have its flutes and its time to beat" {
   music = music_of(:breeze, "Xự Xang Xê Xang | Xang Xự Hò")
-  expect music.setting() == Evening.breeze.setting(0)
+  expect music.setting() == written_setting(:breeze)
   expect time_to_beat_ms(own_course(music).example) == 35_000
 }
 
@@ -55,7 +56,7 @@ test "a tune that uses too few flutes in reach is given the lowest of the others
   stormy = music_of(:rain, "Hò Xự Xang | Xự Hò")
   expect stormy.setting().kit.fitted == [:xang, :xe, :cong]
   expect flown_as(stormy) == "Xang Xê Cống | Xê Xang |"
-  expect flown_as(Music { ..stormy, sky: :lotus }) == "Hò Xự Xang | Xự Hò |"
+  expect flown_as(Music { ..stormy, evening: :lotus }) == "Hò Xự Xang | Xự Hò |"
   expect music_of(:rain, "Hò Xự Ú").setting().kit.fitted == [:xang, :xe, :u]
 }
 
@@ -72,9 +73,9 @@ test "the slowest tune that's known has a course, though night falls before its 
 
 test "long random tunes have a course on their own flutes, and on others" {
   set_time_limit(2m)
-  sky = WrittenEvening(Evening.all[each(0..5)])
-  var rng = random.new(Int(sky) * 10 + each(0..4))
-  music = music_from(sky, List.filled_by(32, _ => WrittenNote {
+  evening = WrittenEvening(Evening.all[each(0..5)])
+  var rng = random.new(Int(evening) * 10 + each(0..4))
+  music = music_from(evening, List.filled_by(32, _ => WrittenNote {
     flute: rack[rng.below(7)],
     ends_phrase: rng.chance(0.3),
   }))
@@ -82,7 +83,7 @@ test "long random tunes have a course on their own flutes, and on others" {
   expect own_course(music).example.tally.credits.size == 32
 
   setting = music.setting()
-  melodies = every_kit().filter_map(kit => arrange(setting.tune, kit, setting.sky.wind))
+  melodies = every_kit().filter_map(kit => arrange(setting.phrases, kit, setting.sky.wind))
   expect rehearse(melodies[rng.below(melodies.size)], setting.sky) is not none
 }
 
@@ -105,10 +106,10 @@ fn own_flutes_by_hand(music: Music) -> List<Flute> {
 }
 
 test "any tune has the flutes that the rule gives, and keeps its phrases" (
-  sky: WrittenEvening,
+  evening: WrittenEvening,
   drawn: List<WrittenNote>,
 ) {
-  music = music_from(sky, drawn)
+  music = music_from(evening, drawn)
   expect music.setting().kit.fitted == own_flutes_by_hand(music)
   expect own_melody(music).notes.map(note => note.length == :long)
     == music.notes.map(note => note.ends_phrase)

@@ -3,17 +3,17 @@ import icons { Icon }
 import widgets/shortcuts { Command }
 import ../desk
 import ../picture/scene { Scene }
+import ../rules/evenings { Evening, WrittenEvening, written_setting }
 import ../rules/flight { Flight }
 import ../rules/flutes { Flute, in_meters_a_second, rack }
 import ../rules/melody { Melody }
-import ../rules/tunes { WrittenEvening, most_notes, setting_for }
-import ../rules/evenings { Evening }
+import ../rules/tunes { most_notes, setting_for }
 import ../speaker
 import ./hear { HearButton }
 import ./mute { MuteButton }
 
 live notes = desk.draft.notes()
-live setting = setting_for(desk.draft.sky, @notes)
+live setting = setting_for(desk.draft.evening, @notes)
 
 type Order = pick(Flute) | left | right | insert | toggle_end | remove
 
@@ -90,18 +90,18 @@ view Skies() {
   <section aria-label="Sky">
     <h2 class="part">"Sky"</h2>
     <div class="skies">
-      for evening in Evening.all key evening.name {
-        sky = WrittenEvening.of(evening) else continue
+      for offered in Evening.all key offered.name {
+        evening = WrittenEvening.of(offered) else continue
         <button
           type="button"
-          class="plain tile evening-{sky.name}"
-          aria-label={sky.title}
-          aria-pressed={sky == desk.draft.sky}
-          on.click={desk.change(draft => draft.sky = sky)}
+          class="plain tile evening-{evening.name}"
+          aria-label={evening.title}
+          aria-pressed={evening == desk.draft.evening}
+          on.click={desk.change(draft => draft.evening = evening)}
         >
-          {sky.title}
+          {evening.title}
           <small class="wind">
-            <Icon name={icons.wind}/>"{in_meters_a_second(sky.setting(0).sky.wind)} m/s"
+            <Icon name={icons.wind}/>"{in_meters_a_second(written_setting(evening).sky.wind)} m/s"
           </small>
         </button>
       }

@@ -52,14 +52,14 @@ test "the editor plucks a note as it's written, and the first screen as it's mov
 }
 
 test "a new tune begins under the sky of what's chosen, and Enter in its title saves it" {
-  (title, sky) = each(
+  (title, evening) = each(
     ("Before the Rain", "Before the Rain"),
     ("Tonight", "First Breeze"),
     ("Steps", "Lotus Pond"),
   )
-  tab = open_with([tune_of("Steps", sky: :lotus, text: "Hò Xự Xang | Xự Hò")])
+  tab = open_with([tune_of("Steps", evening: :lotus, text: "Hò Xự Xang | Xự Hò")])
   for name in [title, "Write a tune"] { tab.click(name) }
-  expect tab.name_of(css(".skies [aria-pressed=true]")) == sky
+  expect tab.name_of(css(".skies [aria-pressed=true]")) == evening
   pick_notes(tab, "Hò Xự Xang")
   tab.type("Title", "Dusk")
   tab.press("enter")

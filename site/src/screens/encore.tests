@@ -313,7 +313,7 @@ test "wherever a kite went, its whole path is in view in a window of any shape" 
 fn finish_on_a_touch_screen(title: Str?) -> BrowserTab {
   tab = open_blank_tab()
   tab.add_touch_screen()
-  tune = title.map(it => tune_of(it, sky: :lotus, text: "Hò Xự Xang | Xự Hò"))
+  tune = title.map(it => tune_of(it, evening: :lotus, text: "Hò Xự Xang | Xự Hò"))
   tab.visit(tune.map(it => "/?tune={code_of(it)}") else "/")
   tab.set_frame_rate(10)
   tab.click("Fly the tune")

@@ -113,7 +113,7 @@ view Evenings() {
         :evening(evening) => "{evening.story}"
         :tune(tune) => {
           <TuneTitle tune={tune} is_quoted={true}/>
-          " is flown under the sky of {tune.music.sky.title}."
+          " is flown under the sky of {tune.music.evening.title}."
         }
       }
     </p>

@@ -68,14 +68,14 @@ view Offer(tune: Tune) {
 // Tunes may share a title, so each also shows its sky and its length.
 view Song(tune: Tune, name: HtmlName) {
   <button
-    class="plain tile song evening-{tune.music.sky.name}"
+    class="plain tile song evening-{tune.music.evening.name}"
     aria-label={tune.title}
     aria-describedby="about-{name} won-{name}"
     aria-pressed={is_chosen(tune)}
     on.click={plan.choose(:tune(tune))}
   >
     <TuneTitle tune={tune} class="title"/>
-    <small id="about-{name}">"{tune.music.sky.title}, {tune.music.notes.size} notes"</small>
+    <small id="about-{name}">"{tune.music.evening.title}, {tune.music.notes.size} notes"</small>
     <Won choice={:tune(tune)} id="won-{name}"/>
   </button>
 }

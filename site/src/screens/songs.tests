@@ -8,7 +8,7 @@ import ../speaker { Loudspeaker }
 with test_tabs, Loudspeaker = Silent {}
 
 test "a tune is chosen like an evening, and brings its sky and its own flutes" {
-  tab = open_with([tune_of("Storm", sky: :rain, text: "Hò Xự Xang | Xự Hò"), tune_of("Other")])
+  tab = open_with([tune_of("Storm", evening: :rain, text: "Hò Xự Xang | Xự Hò"), tune_of("Other")])
   expect songs_listed(tab) == ["Storm 0", "Other 0"] and chosen(tab) == ["First Breeze"]
   tab.click("Storm")
   expect chosen(tab) == ["Storm"] and fitted(tab) == ["Xang", "Xê", "Cống"]
@@ -18,7 +18,7 @@ test "a tune is chosen like an evening, and brings its sky and its own flutes" {
 }
 
 test "refitting rearranges a tune and doesn't change it, and pressing it brings its flutes back" {
-  tab = open_with([tune_of("Storm", sky: :rain, text: "Hò Xự Xang | Xự Hò")])
+  tab = open_with([tune_of("Storm", evening: :rain, text: "Hò Xự Xang | Xự Hò")])
   stored = tab.stored(:local, "songbook")
   tab.click("Storm")
   fit(tab, [:cong, :liu, :u])
@@ -34,7 +34,7 @@ test "a flight lights the lanterns of its music, under any title, and of nothing
   tab = open_with([
     tune_of("Copy", text: notes),
     tune_of("Twin", text: notes),
-    tune_of("Other sky", sky: :buffalo, text: notes),
+    tune_of("Other sky", evening: :buffalo, text: notes),
     tune_of("Other ends", text: "Xự Xang Xê Xang Xang Xự Hò"),
     tune_of("Other note", text: "Xự Xang Ú Xang | Xang Xự Hò"),
   ])
@@ -102,7 +102,7 @@ test "a new tune goes to the top, unless its title and music are there already" 
 }
 
 test "a tune is deleted after a question, and another with its title stays" {
-  tab = open_with([tune_of("A", sky: :moon), tune_of("B"), tune_of("A")])
+  tab = open_with([tune_of("A", evening: :moon), tune_of("B"), tune_of("A")])
   tab.click(css(".song.evening-moon"))
   tab.click("Delete")
   expect tab.has_text(css("dialog"), "Delete “A”?")
@@ -140,7 +140,7 @@ test "a tab that hasn't heard of another's tune doesn't save over it" {
 }
 
 test "a damaged songbook shows what can be read, and is set aside at the next save" {
-  tab = open_with([tune_of("B", sky: :moon), tune_of("A")])
+  tab = open_with([tune_of("B", evening: :moon), tune_of("A")])
   damaged = (tab.stored(:local, "songbook") else "").replace("moon", "fog")
   tab.store(:local, "songbook", damaged)
   write(tab, "C", "First Breeze", "Hò Xự Xê")
