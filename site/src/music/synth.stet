@@ -45,12 +45,12 @@ pub fn Breath.in_piece(piece: Piece, ms: Int) -> Breath {
   Breath { ..breath, note, outlooks: piece.outlooks_at(ms) }
 }
 
-// The breaths of a flight come at least this often. Any other change of time is a new flight, or a
-// leap within a playback.
-const longest_gap_ms = 100
+// The breaths of a flight come at least this often, as FrameClock.tick claims. Any other change of
+// time is a new flight, or a leap within a playback.
+pub const longest_breath_gap_ms = 100
 
 fn Breath.follows(self, earlier: Breath) -> Bool {
-  0 <= @clock_ms - earlier.clock_ms <= longest_gap_ms
+  0 <= @clock_ms - earlier.clock_ms <= longest_breath_gap_ms
 }
 
 // A breath changes in steps, which would click if they weren't smoothed over this long.
