@@ -1,5 +1,5 @@
 import test_tabs { BrowserTab, css, open_blank_tab, open_tab, wait }
-import ./helpers { Silent, button_names, fit, open_game, open_with, write }
+import ./helpers { Silent, button_names, fit, land, open_game, open_with, slider_end, write }
 import ./rules/helpers as samples { tune_of }
 
 with test_tabs, Loudspeaker = Silent {}
@@ -22,8 +22,7 @@ test "each screen fits a small phone" {
   expect fits_across(tab, 340)
   tab.click("Fly the tune")
   expect fits_across(tab, 340)
-  tab.click("Pause")
-  tab.click("Land and listen")
+  land(tab)
   expect fits_across(tab, 340)
 }
 
@@ -36,7 +35,7 @@ test "a tune of 32 notes is written on a phone, and the pilot wins them all" {
   tab.click("Save")
   expect times_to_beat(tab) == ["Time to beat 3:53"]
   tab.click("Listen first")
-  tab.type("Position", tab.attribute("Position", "max") else panic("the slider has no end"))
+  tab.type("Position", slider_end(tab))
   expect tab.count(css(".star")) == 32
 }
 
@@ -129,8 +128,7 @@ test "Harvest Moon's time to beat is shown before, during and after a flight" {
   tab.click("Fly the tune")
   wait(1s)
   expect times_to_beat(tab) == ["Time to beat 1:39"]
-  tab.click("Pause")
-  tab.click("Land and listen")
+  land(tab)
   expect tab.texts(css(".lanterns li"))[2] == "Not lit: Under 1:39"
 }
 
@@ -140,8 +138,7 @@ test "there's no time to beat in a free flight, or without a course" {
   expect times_to_beat(tab).size == 1
   tab.click("Fly freely")
   expect times_to_beat(tab) == []
-  tab.click("Pause")
-  tab.click("Land and listen")
+  land(tab)
   expect not tab.screen().contains("1:39")
   tab.click("Choose an evening")
   fit(tab, [:xu, :xang])
@@ -157,8 +154,7 @@ test "the time that's shown beforehand is the one that the lantern asks for" {
   promised = times_to_beat(tab)
   tab.click("Fly the tune")
   expect times_to_beat(tab) == promised
-  tab.click("Pause")
-  tab.click("Land and listen")
+  land(tab)
   expect promised == [tab.texts(css(".lanterns li"))[2].replace("Not lit: Under", "Time to beat")]
 }
 

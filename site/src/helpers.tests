@@ -82,6 +82,11 @@ pub fn land(tab: BrowserTab) {
   tab.click("Land and listen")
 }
 
+// What to type into the playback's slider to go to its end.
+pub fn slider_end(tab: BrowserTab) -> Text {
+  tab.attribute("Position", "max") else panic("the slider has no end")
+}
+
 // The screen's text has each button as "[Name]", "[Name: its text, on]" or "[Name, disabled]".
 pub fn button_names(tab: BrowserTab) -> List<Text> {
   buttons = tab.screen().split('[').list()[1..].map(part => Text(part.cut(']').0))
@@ -144,7 +149,8 @@ pub fn play_notes(tab: BrowserTab, count: Int, then_hold: Int = 0) {
   }
 }
 
-fn percent_held(tab: BrowserTab) -> Int {
+// How far the ring around the kite has closed.
+pub fn percent_held(tab: BrowserTab) -> Int {
   if tab.count(css(".hold")) == 0 { return 0 }
   tab.attribute(css(".hold"), "stroke-dasharray")?.cut(' ').0.to_int() else panic("it has no ring")
 }

@@ -3,20 +3,16 @@ import sha256
 import test_tabs { BrowserTab, css, role, wait }
 import ./helpers {
   Silent, chord_heard, kite_at, land, open_game, open_with, play_notes, plucks_heard, points_of,
-  take_off, write,
+  slider_end, take_off, write,
 }
 import ./music/helpers as sounds { strength }
 import ./music/synth { Synth }
 import ./rules/flutes { Flute }
-import ./rules/helpers as samples { tune_of }
+import ./rules/helpers as samples { breeze_plucks, tune_of }
 
 with test_tabs, Loudspeaker = Silent {}
 
 const switch = "Just the tune"
-
-const breeze_plucks: List<Text> = [
-  "Xự 1000", "Xang 2000", "Xê 3000", "Xang 4600", "Xang 5600", "Xự 6600", "Hò 8200",
-]
 
 fn clock(tab: BrowserTab) -> Text { tab.texts(role(:timer)).join("") }
 fn verdict(tab: BrowserTab) -> List<Text> { tab.texts(css("h1, .lanterns li")) }
@@ -71,8 +67,7 @@ test "the roll has the notes end to end, and the slider goes to each one's ribbo
   expect tab.attribute(css(".lane.flute-ho"), "viewBox") == "0 0 8200 10"
   expect [Flute.ho, :xu, :xang, :xe].map(flute => blocks(tab, flute, "credit").join(" "))
     == ["6600+1600", "0+1000 5600+1000", "1000+1000 3000+1600 4600+1000", "2000+1000"]
-  expect blocks(tab, :father, "span") == ["2000+1000"]
-    and tab.attribute("Position", "max") == "8200"
+  expect blocks(tab, :father, "span") == ["2000+1000"] and slider_end(tab) == "8200"
 
   tab.type("Position", "2400")
   ends = points_of(tab, ".due .lane")

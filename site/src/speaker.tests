@@ -1,5 +1,5 @@
-import test_tabs { BrowserTab, css, wait }
-import ./helpers { Silent, button_names, chord_heard, fit, open_game, plucks_heard, take_off }
+import test_tabs { css, wait }
+import ./helpers { Silent, button_names, chord_heard, fit, land, open_game, plucks_heard, take_off }
 import ./music/synth { Breath, Synth }
 import ./rules/flutes { Flute }
 
@@ -44,8 +44,7 @@ fn sound_after(breaths: [Breath?]) -> List<F32> {
 test "each breath of a flight, and of its playback, has the time of its frame" {
   tab = take_off()
   wait(1s)
-  tab.click("Pause")
-  tab.click("Land and listen")
+  land(tab)
   tab.click("Play it back")
   wait(2s)
   times = Loudspeaker.blow.calls.filter_map(call => call.args.breath?.clock_ms)
@@ -79,8 +78,7 @@ test "a flight and its playback sound the flutes that the player fitted, in the 
   tab.type("Line", "120")
   wait(3s)
   expect chord_heard() == chord
-  tab.click("Pause")
-  tab.click("Land and listen")
+  land(tab)
   tab.click("Play it back")
   wait(2800ms)
   expect chord_heard() == chord

@@ -72,3 +72,8 @@ pub fn music_from(evening: WrittenEvening, drawn: [WrittenNote]) -> Music {
   notes[notes.size - 1].ends_phrase = true
   Music { evening, notes: Notes.of(notes) else panic("it's outside the limits") }
 }
+
+// Each pluck of First Breeze's short piece, with its time.
+pub const breeze_plucks: List<Text> = [
+  "Xự 1000", "Xang 2000", "Xê 3000", "Xang 4600", "Xang 5600", "Xự 6600", "Hò 8200",
+]

@@ -1,5 +1,5 @@
 import ./evenings { Evening }
-import ./helpers { launch, launch_tune, tune_of }
+import ./helpers { breeze_plucks, launch, launch_tune, tune_of }
 import ./kite { Controls }
 import ./pilot { Pilot, fly_through }
 
@@ -12,10 +12,6 @@ fn plucks_in(piece: Piece) -> List<Text> {
 
   plucks
 }
-
-const breeze_plucks: List<Text> = [
-  "Xự 1000", "Xang 2000", "Xê 3000", "Xang 4600", "Xang 5600", "Xự 6600", "Hò 8200",
-]
 
 // The pilot flies until she has won this many notes, and has held half of the next.
 fn fly_into_note(edit flown: Flight, won: Int) {

@@ -1,5 +1,5 @@
 import test_tabs { BrowserTab, becomes_true, css, role, wait }
-import ../helpers { Silent, kite_at, open_game, play_notes, take_off }
+import ../helpers { Silent, kite_at, open_game, percent_held, play_notes, take_off }
 import ../speaker { Loudspeaker }
 
 with test_tabs, Loudspeaker = Silent {}
@@ -130,17 +130,12 @@ test "the ring fills while a note is held, and is gone when the note breaks" {
   tab.click("Fly the tune")
   tab.type("Line", "50")
   expect becomes_true(5s, () => tab.count(css(".hold")) == 1)
-  before = ring_percent(tab)
+  before = percent_held(tab)
   wait(200ms)
-  expect ring_percent(tab) == before + 20 and advice(tab) == ["Hold Xự…"]
+  expect percent_held(tab) == before + 20 and advice(tab) == ["Hold Xự…"]
   tab.type("Line", "20")
   expect becomes_true(1s, () => tab.count(css(".hold")) == 0)
   expect tab.is_visible("0 of 16 notes")
-}
-
-fn ring_percent(tab: BrowserTab) -> Int {
-  dashes = tab.attribute(css(".hold"), "stroke-dasharray") else panic("the ring has no dashes")
-  dashes.cut(' ').0.to_int() else panic("the ring's dash isn't a number")
 }
 
 test "the beads show the melody, with a long one at the end of each phrase" {

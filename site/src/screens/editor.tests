@@ -1,4 +1,4 @@
-import test_tabs { BrowserTab, css, role, wait }
+import test_tabs { BrowserTab, css, wait }
 import ../helpers {
   Silent, chosen, fit, fitted, hear_the_tune, notes_shown, open_game, open_with, pick_notes,
   plucks_heard, songs_listed, status, write,

@@ -1,6 +1,7 @@
 import test_tabs { BoundingBox, BrowserTab, css, open_blank_tab, role, wait }
 import ../helpers {
-  Silent, chord_heard, chosen, fit, kite_at, land, open_game, play_notes, plucks_heard, take_off,
+  Silent, chord_heard, chosen, fit, kite_at, land, open_game, play_notes, plucks_heard, slider_end,
+  take_off,
 }
 import ../rules/geometry { at }
 import ../rules/helpers as samples { tune_of }
@@ -292,7 +293,7 @@ test "wherever a kite went, its whole path is in view in a window of any shape" 
   way_in = each("Listen first", "Fly freely", "Fly the tune")
   tab.click(way_in)
   if way_in == "Listen first" {
-    tab.type("Position", tab.attribute("Position", "max") else panic("the slider has no end"))
+    tab.type("Position", slider_end(tab))
   } else {
     if way_in == "Fly the tune" { play_notes(tab, each(0, 7)) }
     land(tab)
@@ -328,9 +329,9 @@ test "on a phone the switch and the buttons are in view, and hide neither the pa
   tab = finish_on_a_touch_screen(none)
   for (width, height) in [(390, 844), (340, 640), (844, 390)] {
     tab.resize(width, height)
-    for end_ms in ["8200", tab.attribute("Position", "max") else panic("the slider has no end")] {
+    for end_ms in ["8200", slider_end(tab)] {
       tab.tap(css(".just-the-tune"))
-      expect tab.attribute("Position", "max") == end_ms
+      expect slider_end(tab) == end_ms
       expect is_in_view(tab, reach_on_screen(tab)) and not tab.overflows_horizontally(css(".deck"))
       controls = tab.bounding_boxes(css(".deck button, .just-the-tune, .roll"))
       expect not tab.bounding_box(role(:timer)).overlaps(tab.bounding_box(css(".just-the-tune")))
@@ -369,7 +370,7 @@ fn is_inside(box: BoundingBox, width: Int, height: Int) -> Bool {
 // Everything is in view and apart, and clear of wherever a kite can go, at the end and on the way.
 fn expect_to_fit(tab: BrowserTab, width: Int, height: Int) {
   tab.resize(width, height)
-  for position in ["2400", tab.attribute("Position", "max") else panic("the slider has no end")] {
+  for position in ["2400", slider_end(tab)] {
     tab.type("Position", position)
     controls = tab.bounding_boxes(css("button, .just-the-tune, .roll"))
     words = tab.bounding_boxes(css(".verdict p, h1, .lanterns li, [role=timer]"))

@@ -1,5 +1,7 @@
 import test_tabs { BrowserTab, css, open_blank_tab, role, wait }
-import ../helpers { Silent, chord_heard, fit, fitted, kite_at, open_game, plucks_heard, status }
+import ../helpers {
+  Silent, chord_heard, fit, fitted, kite_at, open_game, plucks_heard, slider_end, status,
+}
 import ../speaker { Loudspeaker }
 
 with test_tabs, Loudspeaker = Silent {}
@@ -106,7 +108,7 @@ test "Harvest Moon is still a tune on the three highest flutes, and keeps its la
     == ["The tune: Cống Líu Líu Líu Ú Líu Líu Cống Líu Líu Cống Cống Cống Líu Cống Cống"]
   expect tab.name_of(css("#won-moon")) == "2 of 3 lanterns"
   tab.click("Listen first")
-  tab.type("Position", tab.attribute("Position", "max") else panic("the slider has no end"))
+  tab.type("Position", slider_end(tab))
   expect tab.count(css(".star")) == 16
 }
 

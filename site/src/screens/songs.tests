@@ -1,6 +1,6 @@
 import test_tabs { css, wait }
 import ../helpers {
-  Silent, chosen, fit, fitted, open_game, open_with, play_notes, songs_listed, status, write,
+  Silent, chosen, fit, fitted, land, open_game, open_with, play_notes, songs_listed, status, write,
 }
 import ../rules/helpers as samples { tune_of }
 import ../speaker { Loudspeaker }
@@ -62,7 +62,8 @@ test "a tune's flight is saved in a file that's named for the words of its title
   tab.click(title)
   tab.click("Fly the tune")
   wait(1s)
-  for button in ["Pause", "Land and listen", "Save as WAV"] { tab.click(button) }
+  land(tab)
+  tab.click("Save as WAV")
   wait(1s)
   expect tab.downloads().map(file => (file.name, file.body.size)) == [(name, 336_044)]
 }
