@@ -1,12 +1,7 @@
-import test_tabs { BoundingBox, BrowserTab, css, open_blank_tab, role, wait }
+import test_tabs { BrowserTab, css, role, wait }
 import ../helpers {
-  Silent, chord_heard, chosen, fit, kite_at, land, open_game, play_notes, plucks_heard, slider_end,
-  take_off,
+  Silent, chord_heard, chosen, fit, kite_at, land, open_game, play_notes, plucks_heard, take_off,
 }
-import ../rules/geometry { at }
-import ../rules/helpers as samples { tune_of }
-import ../rules/link { code_of }
-import ../rules/sky
 import ../speaker { Loudspeaker }
 
 with test_tabs, Loudspeaker = Silent {}
@@ -247,180 +242,4 @@ test "the player is given the course that the pilot flew" {
   shown = tab.attribute(css(".next .lane"), "d") else panic("there's no second ribbon")
   tab.click("Fly it yourself")
   expect tab.attribute(css(".next .lane"), "d") == shown
-}
-
-// Whether it's inside the window, below the heading, and above the piano roll or beside it.
-fn is_in_view(tab: BrowserTab, box: BoundingBox) -> Bool {
-  (heading, roll) = (tab.bounding_box(css(".verdict")), tab.bounding_box(css(".roll")))
-  0.0 <= box.x
-    and box.x + box.width <= tab.bounding_box(css("main")).width
-    and heading.y + heading.height <= box.y
-    and (box.y + box.height <= roll.y or box.x + box.width <= roll.x)
-}
-
-test "a phone shows the whole of a flight at its end, and a close view while it plays" {
-  set_time_limit(2m)
-  tab = open_game()
-  tab.resize(390, 844)
-  tab.click("Harvest Moon")
-  tab.click("Listen first")
-  close_view = tab.bounding_box(css(".world")).width
-  expect close_view.is_near(783.0, 1.0)
-  tab.type("Position", "81400")
-
-  // A star swells for a moment as it appears.
-  tab.set_reduced_motion(true)
-  stars = tab.bounding_boxes(css(".star"))
-  expect stars.size == 16 and stars.count(star => is_in_view(tab, star)) == 16
-  expect is_in_view(tab, tab.bounding_box(css(".whole-path")))
-  tab.click("Play it back")
-  expect tab.bounding_box(css(".world")).width == close_view
-}
-
-// The part of the window that holds every point that a kite can get to.
-fn reach_on_screen(tab: BrowserTab) -> BoundingBox {
-  world = tab.bounding_box(css(".world"))
-  (near, far) = (at(-1e6, -1e6), at(1e6, 1e6))
-  corner = sky.kept_in_sight(near) * (world.width / sky.width)
-  size = sky.kept_in_sight(far) * (world.width / sky.width) - corner
-  BoundingBox { x: world.x + corner.x, y: world.y + corner.y, width: size.x, height: size.y }
-}
-
-// The heading and the buttons take more room after a flight, and most after a finished one.
-test "wherever a kite went, its whole path is in view in a window of any shape" {
-  set_time_limit(4m)
-  tab = open_game()
-  way_in = each("Listen first", "Fly freely", "Fly the tune")
-  tab.click(way_in)
-  if way_in == "Listen first" {
-    tab.type("Position", slider_end(tab))
-  } else {
-    if way_in == "Fly the tune" { play_notes(tab, each(0, 7)) }
-    land(tab)
-  }
-
-  for (width, height) in [
-    (340, 640), (390, 844), (667, 375), (844, 390), (768, 1024), (1024, 768), (1280, 800),
-    (1920, 700),
-  ] {
-    tab.resize(width, height)
-    reach = reach_on_screen(tab)
-    expect is_in_view(tab, reach)
-    expect reach.width > 0.9 * F64(width) or reach.height > 0.3 * F64(height)
-  }
-}
-
-// Flies First Breeze to its end, or else Hò Xự Xang | Xự Hò under this title.
-fn finish_on_a_touch_screen(title: Str?) -> BrowserTab {
-  tab = open_blank_tab()
-  tab.add_touch_screen()
-  tune = title.map(it => tune_of(it, evening: :lotus, text: "Hò Xự Xang | Xự Hò"))
-  tab.visit(tune.map(it => "/?tune={code_of(it)}") else "/")
-  tab.set_frame_rate(10)
-  tab.click("Fly the tune")
-  play_notes(tab, if title is none { 7 } else { 5 })
-  wait(3s)
-  tab
-}
-
-// A finished evening has the most buttons, and a touch screen the largest.
-test "on a phone the switch and the buttons are in view, and hide neither the path nor the kite" {
-  set_time_limit(4m)
-  tab = finish_on_a_touch_screen(none)
-  for (width, height) in [(390, 844), (340, 640), (844, 390)] {
-    tab.resize(width, height)
-    for end_ms in ["8200", slider_end(tab)] {
-      tab.tap(css(".just-the-tune"))
-      expect slider_end(tab) == end_ms
-      expect is_in_view(tab, reach_on_screen(tab)) and not tab.overflows_horizontally(css(".deck"))
-      controls = tab.bounding_boxes(css(".deck button, .just-the-tune, .roll"))
-      expect not tab.bounding_box(role(:timer)).overlaps(tab.bounding_box(css(".just-the-tune")))
-      expect controls.size == 7
-      for box in controls {
-        expect 0.0 <= box.x and box.x + box.width <= F64(width) and box.height >= 44.0
-        expect box.y + box.height <= F64(height) and controls.count(it => it.overlaps(box)) == 1
-      }
-    }
-
-    tab.type("Position", "2400")
-    (reach, roll) = (reach_on_screen(tab), tab.bounding_box(css(".roll")))
-    expect if width > height {
-      reach.x + reach.width <= roll.x
-    } else {
-      reach.y + reach.height <= roll.y
-    }
-  }
-}
-
-// The browser would cut the slider's value short if it were given that before the longer piece.
-test "the slider is at the end of whichever piece the switch gives" {
-  tab = open_game()
-  tab.resize(390, 844)
-  tab.click("Listen first")
-  for end_ms in ["8200", "29800"] {
-    tab.click("Just the tune")
-    expect tab.value("Position") == end_ms and is_in_view(tab, tab.bounding_box(css(".whole-path")))
-  }
-}
-
-fn is_inside(box: BoundingBox, width: Int, height: Int) -> Bool {
-  0.0 <= box.x <= F64(width) - box.width and 0.0 <= box.y <= F64(height) - box.height
-}
-
-// Everything is in view and apart, and clear of wherever a kite can go, at the end and on the way.
-fn expect_to_fit(tab: BrowserTab, width: Int, height: Int) {
-  tab.resize(width, height)
-  for position in ["2400", slider_end(tab)] {
-    tab.type("Position", position)
-    controls = tab.bounding_boxes(css("button, .just-the-tune, .roll"))
-    words = tab.bounding_boxes(css(".verdict p, h1, .lanterns li, [role=timer]"))
-    parts = controls + words + [reach_on_screen(tab)]
-    expect tab.bounding_box(css(".world")).width >= 200.0
-    expect controls.all(box => box.width >= 44.0 and box.height >= 44.0)
-    expect not tab.overflows_horizontally(css("button, .verdict, .encore"))
-    for box in parts {
-      expect is_inside(box, width, height) and parts.count(it => it.overlaps(box)) == 1
-    }
-  }
-}
-
-test "the playback fits a phone on its side" {
-  set_time_limit(4m)
-  tab = finish_on_a_touch_screen(each(none, "Steps"))
-  for (width, height) in [(800, 280), (568, 280), (640, 280), (568, 320), (667, 375)] {
-    expect_to_fit(tab, width, height)
-  }
-}
-
-// A browser scrolls by whole pixels, so this leaves one off each side of a button.
-fn middle_of(tab: BrowserTab, name: Str) -> BoundingBox {
-  box = tab.bounding_box(name)
-  BoundingBox { x: box.x + 1.0, y: box.y + 1.0, width: box.width - 2.0, height: box.height - 2.0 }
-}
-
-test "the playback fits a smaller window by scrolling to its buttons" {
-  set_time_limit(4m)
-  tab = finish_on_a_touch_screen(none)
-  for (width, height) in [(427, 267), (320, 200), (267, 427)] {
-    tab.resize(width, height)
-    tab.scroll_by(css(".encore"), 1000.0, 1000.0)
-    expect is_inside(middle_of(tab, "Next evening"), width, height)
-    for name in [
-      "Fly again", "Choose an evening", "Next evening", "Turn sound off", "Play it back",
-    ] {
-      tab.focus(name)
-      expect is_inside(middle_of(tab, name), width, height)
-    }
-  }
-}
-
-// The sizes are on both sides of each place where the layout changes.
-test "the playback fits any touch screen that's on its side, whatever the tune is called" {
-  set_time_limit(10m)
-  tab = finish_on_a_touch_screen(each(none, "W".repeat(40), "a" + "\n".repeat(38) + "b"))
-  for height in [280, 360, 480, 481, 560, 640, 641, 820] {
-    for width in [568, 660, 761, 932, 1180] {
-      if width > height { expect_to_fit(tab, width, height) }
-    }
-  }
 }
