@@ -179,3 +179,7 @@ pub fn hear_the_tune(tab: BrowserTab) -> List<Text> {
 
   heard
 }
+
+pub fn number_in(tab: BrowserTab, selector: Str, name: Str) -> Int {
+  tab.attribute(css(selector), name)?.to_int() else panic("it has no such number")
+}

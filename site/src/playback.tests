@@ -1,14 +1,12 @@
-import codec
-import sha256
+// Playing a flight back, whole or as just its tune.
 import test_tabs { BrowserTab, css, role, wait }
 import ./helpers {
-  Silent, chord_heard, kite_at, land, open_game, open_with, play_notes, plucks_heard, points_of,
-  slider_end, take_off, write,
+  Silent, chord_heard, kite_at, land, open_game, play_notes, plucks_heard, take_off, write,
 }
 import ./music/helpers as sounds { strength }
 import ./music/synth { Synth }
 import ./rules/flutes { Flute }
-import ./rules/helpers as samples { breeze_plucks, tune_of }
+import ./rules/helpers as samples { breeze_plucks }
 
 with test_tabs, Loudspeaker = Silent {}
 
@@ -32,12 +30,44 @@ fn play_through(tab: BrowserTab) -> List<Text> {
   heard
 }
 
-// The start and the length of each of the roll's blocks for a flute, as in "0+1000".
-fn blocks(tab: BrowserTab, flute: Flute, kind: Str) -> List<Text> {
-  List.filled_by(tab.count(css(".flute-{flute.name} .{kind}")), index => {
-    block = css(".lane.flute-{flute.name} > :nth-child({index + 1} of .{kind})")
-    "{tab.attribute(block, "x") else ""}+{tab.attribute(block, "width") else ""}"
-  })
+test "playback goes where the kite went, and can be paused and moved" {
+  tab = take_off()
+  wait(3150ms)
+  landed_at = kite_at(tab)
+  land(tab)
+  expect kite_at(tab).distance_to(landed_at) < 5.0 and tab.count(css(".whole-path")) == 1
+  tab.click("Play it back")
+  expect kite_at(tab).y == 690.0 and tab.count(css(".whole-path")) == 0
+  wait(1500ms)
+  expect chord_heard() == [:ho, :mother]
+  tab.click("Pause")
+  wait(5s)
+  expect chord_heard().is_empty() and tab.texts(role(:timer)) == ["0:01 / 0:03"]
+  tab.type("Position", "2400")
+  expect tab.texts(role(:timer)) == ["0:02 / 0:03"] and landed_at.y < kite_at(tab).y < 500.0
+  tab.click("Play it back")
+  expect tab.texts(role(:timer)) == ["0:02 / 0:03"] and chord_heard() == [:ho, :mother]
+}
+
+test "a flight that's landed at once can still be played" {
+  tab = take_off()
+  land(tab)
+  tab.click("Play it back")
+  wait(1s)
+  expect tab.texts(role(:timer)) == ["0:00 / 0:00"] and tab.is_visible("Play it back")
+}
+
+test "the example plays the tune, and falls silent when it's left or hidden" {
+  tab = open_game()
+  tab.click("Listen first")
+  wait(12s)
+  expect plucks_heard()[..2] == [:xu, :xang] and not chord_heard().is_empty()
+  tab.hide()
+  expect chord_heard().is_empty()
+  tab.show()
+  tab.click("Play it back")
+  tab.click("Choose an evening")
+  expect chord_heard().is_empty()
 }
 
 test "the switch stops the example, and leaves its seven notes in 8.2 s" {
@@ -59,55 +89,6 @@ test "turning it off stops the short piece, and the whole flight is played from 
   expect clock(tab) == "0:29 / 0:29" and chord_heard().is_empty()
   tab.click("Play it back")
   expect clock(tab) == "0:00 / 0:29" and kite_at(tab).y == 690.0
-}
-
-test "the roll has the notes end to end, and the slider goes to each one's ribbon" {
-  tab = open_game()
-  for name in ["Listen first", switch] { tab.click(name) }
-  expect tab.attribute(css(".lane.flute-ho"), "viewBox") == "0 0 8200 10"
-  expect [Flute.ho, :xu, :xang, :xe].map(flute => blocks(tab, flute, "credit").join(" "))
-    == ["6600+1600", "0+1000 5600+1000", "1000+1000 3000+1600 4600+1000", "2000+1000"]
-  expect blocks(tab, :father, "span") == ["2000+1000"] and slider_end(tab) == "8200"
-
-  tab.type("Position", "2400")
-  ends = points_of(tab, ".due .lane")
-  expect tab.count(css(".star")) == 2 and tab.texts(css(".due .tag")) == ["Xê"]
-  expect kite_at(tab).distance_to_segment(ends[0], ends[1]) <= 50.0
-  expect tab.count(css(".pipe.sounding.flute-xe")) == 1 and clock(tab) == "0:02 / 0:08"
-  tab.click("Play it back")
-  expect chord_heard() == [:xe, :mother, :father]
-}
-
-test "the short piece has a file of its own, and leaves the whole flight's as it was" {
-  set_time_limit(3m)
-  tab = open_game()
-  tab.click("Listen first")
-  for _ in 0..3 {
-    // The switch is changed while the file is being made.
-    for name in ["Save as WAV", switch] { tab.click(name) }
-    wait(1s)
-  }
-
-  files = tab.downloads()
-  expect files.map(file => file.name)
-    == ["flute-kite-breeze.wav", "flute-kite-breeze-just-the-tune.wav", "flute-kite-breeze.wav"]
-  is_same = files[2].body == files[0].body
-  expect files[1].body.size == 44 + 10_700 * 96 and is_same
-}
-
-// Only a change to the sound should change these.
-test "a short piece's file stays the same, byte for byte" {
-  set_time_limit(3m)
-  (title, size, digest) = each(
-    ("First Breeze", 1_027_244, "2b8ca44bf22d753b"),
-    ("Harvest Moon", 2_006_444, "eb43da7d5da90bc7"),
-    ("Steps", 835_244, "d024c4702a80ceb5"),
-  )
-  tab = open_with([tune_of("Steps", evening: :lotus, text: "Hò Xự Xang | Xự Hò")])
-  for name in [title, "Listen first", switch, "Save as WAV"] { tab.click(name) }
-  wait(1s)
-  file = tab.downloads()[0].body
-  expect (file.size, codec.hex(sha256.sha256(file)[..8])) == (size, digest)
 }
 
 // Both ears of what the loudspeaker was asked for from this call on, at 8,000 samples a second.

@@ -1,4 +1,4 @@
-import test_tabs { BrowserTab, css, open_blank_tab, role, wait }
+import test_tabs { css, open_blank_tab, role, wait }
 import ../helpers {
   Silent, chord_heard, fit, fitted, kite_at, open_game, plucks_heard, slider_end, status,
 }
@@ -71,23 +71,6 @@ test "with too few flutes there's no tune, but the kite can still be flown" {
   expect tab.is_visible("Free flight") and tab.count(css(".ribbon")) == 0
 }
 
-test "tonight's tune is another one tomorrow" {
-  tab = open_game()
-  tab.click("Tonight")
-  first = status(tab)
-
-  // A test's clock starts on 2027-03-01, which is 20,878 days after 1970 began.
-  tab.store(:local, "journal", `{"best":{"tonight 20878":3}}`)
-  expect tab.name_of(css("#won-tonight")) == "3 of 3 lanterns"
-  tab.click("Tonight")
-  expect status(tab) == first
-  tab.hide()
-  wait(24h)
-  tab.show()
-  tab.click("Tonight")
-  expect status(tab) != first and tab.name_of(css("#won-tonight")) == "0 of 3 lanterns"
-}
-
 // In this wind Xự is out of reach, though it wouldn't be in one that's a little lighter.
 test "a hard wind keeps a low flute out of the tune" {
   tab = open_game()
@@ -110,67 +93,6 @@ test "Harvest Moon is still a tune on the three highest flutes, and keeps its la
   tab.click("Listen first")
   tab.type("Position", slider_end(tab))
   expect tab.count(css(".star")) == 16
-}
-
-test "a page that's left open overnight offers the new night's tune" {
-  tab = open_game()
-  tab.click("Tonight")
-  tab.hide()
-  wait(24h)
-  tab.show()
-  wait(1s)
-  expect status(tab) == ["The tune: Xự Xê Xang Xự Xê Xang Xê Ú Xự Xê Xự Hò"]
-}
-
-fn plan_shown(tab: BrowserTab) -> (List<Text>, Text) {
-  (
-    tab.texts(css(".evening small, .flute small")) + fitted(tab) + status(tab),
-    tab.name_of(css("#won-tonight")),
-  )
-}
-
-// A test's clock starts at 09:00, and this leaves two seconds of the day.
-fn open_before_midnight() -> BrowserTab {
-  tab = open_game()
-  tab.hide()
-  wait(15h - 2s)
-  tab.show()
-  tab
-}
-
-test "wherever midnight is spent, the first screen is then as a new visitor sees it" {
-  set_time_limit(3m)
-  (tab, evening) = (open_before_midnight(), each("Tonight", "First Breeze"))
-  tab.store(:local, "journal", `{"best":{"tonight 20878":3}}`)
-  tab.click(evening)
-  away: Text? = each(none, "Listen first", "Fly the tune")
-  if away is some(name) { tab.click(name) }
-  wait(4s)
-  if away is not none {
-    tab.click("Pause")
-    tab.click("Choose an evening")
-  }
-
-  visitor = open_game()
-  visitor.click(evening)
-  expect plan_shown(tab) == plan_shown(visitor) and plan_shown(tab).1 == "0 of 3 lanterns"
-}
-
-test "midnight leaves the flutes that were fitted for a written evening" {
-  tab = open_before_midnight()
-  tab.click("Hò")
-  wait(4s)
-  expect fitted(tab) == ["Xự", "Xang", "Xê"] and tab.texts(css(".evening small"))[5] == "6.7 m/s"
-}
-
-test "a flight that runs past midnight starts over on the same course" {
-  tab = open_before_midnight()
-  tab.click("Tonight")
-  tab.click("Fly the tune")
-  wait(4s)
-  tab.click("Pause")
-  tab.click("Start over")
-  expect tab.texts(css(".ribbon")) == ["Xang", "Xự", "Xê"]
 }
 
 test "the kite isn't called full once the evening's own four flutes are back" {

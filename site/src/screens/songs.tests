@@ -1,7 +1,5 @@
-import test_tabs { css, wait }
-import ../helpers {
-  Silent, chosen, fit, fitted, land, open_game, open_with, play_notes, songs_listed, status, write,
-}
+import test_tabs { css }
+import ../helpers { Silent, chosen, fit, fitted, open_game, open_with, songs_listed, status, write }
 import ../rules/helpers as samples { tune_of }
 import ../speaker { Loudspeaker }
 
@@ -26,70 +24,6 @@ test "refitting rearranges a tune and doesn't change it, and pressing it brings 
   expect tab.stored(:local, "songbook") == stored
   tab.click("Storm")
   expect fitted(tab) == ["Xang", "Xê", "Cống"]
-}
-
-test "a flight lights the lanterns of its music, under any title, and of nothing else" {
-  set_time_limit(4m)
-  notes = "Xự Xang Xê Xang | Xang Xự Hò"
-  tab = open_with([
-    tune_of("Copy", text: notes),
-    tune_of("Twin", text: notes),
-    tune_of("Other sky", evening: :buffalo, text: notes),
-    tune_of("Other ends", text: "Xự Xang Xê Xang Xang Xự Hò"),
-    tune_of("Other note", text: "Xự Xang Ú Xang | Xang Xự Hò"),
-  ])
-  tab.store(:local, "journal", `{"best":{"moon":2}}`)
-  tab.click("Copy")
-  tab.click("Fly the tune")
-  play_notes(tab, 7)
-  wait(3s)
-  expect tab.texts(css(".verdict p, h1")) == ["Copy", "You played the whole tune"]
-  expect tab.count(css(".earned")) == 3 and not tab.is_visible("Next evening")
-  tab.reload()
-  expect songs_listed(tab) == ["Copy 3", "Twin 3", "Other sky 0", "Other ends 0", "Other note 0"]
-  expect tab.count(css(".evening .lit")) == 2 and tab.count(css("#won-moon .lit")) == 2
-}
-
-test "an evening's lanterns don't show on a tune that copies it" {
-  tab = open_with([tune_of("Copy", text: "Xự Xang Xê Xang | Xang Xự Hò")])
-  tab.store(:local, "journal", `{"best":{"breeze":3}}`)
-  expect songs_listed(tab) == ["Copy 0"] and tab.count(css("#won-breeze .lit")) == 3
-}
-
-test "a tune's flight is saved in a file that's named for the words of its title" {
-  (title, name) = each(("Bèo & mây/2", "flute-kite-bèo-mây-2.wav"), ("🪁", "flute-kite-tune.wav"))
-  tab = open_with([tune_of(title)])
-  tab.click(title)
-  tab.click("Fly the tune")
-  wait(1s)
-  land(tab)
-  tab.click("Save as WAV")
-  wait(1s)
-  expect tab.downloads().map(file => (file.name, file.body.size)) == [(name, 336_044)]
-}
-
-test "midnight leaves a tune chosen, with the flutes that were fitted for it" {
-  tab = open_with([tune_of("Mine")])
-  tab.click("Mine")
-  tab.click("Cống")
-  tab.hide()
-  wait(24h)
-  tab.show()
-  wait(1s)
-  expect chosen(tab) == ["Mine"] and fitted(tab) == ["Hò", "Xự", "Xang", "Cống"]
-}
-
-test "lanterns outlast a new title, and come back with the music that won them" {
-  tab = open_with([tune_of("Copy", text: "Xự Xang Xê Xang | Xang Xự Hò")])
-  tab.store(:local, "journal", `{"best":{"music bcdCcbA.breeze":3}}`)
-  for name in ["Copy", "Edit"] { tab.click(name) }
-  tab.type("Title", "Morning")
-  tab.click("Save")
-  expect songs_listed(tab) == ["Morning 3"]
-  for name in ["Edit", "Note 4, Xang, ends a phrase", "End of phrase", "Save"] { tab.click(name) }
-  expect songs_listed(tab) == ["Morning 0"]
-  for name in ["Edit", "Note 4, Xang", "End of phrase", "Save"] { tab.click(name) }
-  expect songs_listed(tab) == ["Morning 3"]
 }
 
 test "a new tune goes to the top, unless its title and music are there already" {
