@@ -39,6 +39,14 @@ test "a link carries the tune as it's written to a browser that has never seen t
   expect friend.attribute("Lotus Pond", "aria-pressed") == "true"
 }
 
+test "the README's link opens Steps" {
+  tab = open_tab("/?tune=U3RlcHM.abCbA.lotus")
+  expect chosen(tab) == ["Steps"] and status(tab) == ["The tune: Hò Xự Xang Xự Hò"]
+  expect tab.count(css("main.evening-lotus")) == 1 and tab.is_enabled("Fly the tune")
+  tab.click("Keep it")
+  expect songs_listed(tab) == ["Steps 0"]
+}
+
 test "a tune that's kept leaves other music that has its title" {
   tab = open_with([tune_of(title)])
   tab.visit(address_of(pond))
