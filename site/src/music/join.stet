@@ -146,7 +146,7 @@ fn blow_all(
 ) -> F64 {
   var sound = added_to
   for edit pipe in pipes {
-    if not kit.sounds(pipe.flute, airspeed) {
+    if not pipe.flute.speaks_at(airspeed) {
       carries[Int(pipe.flute)] = none
     } else if edit carries[Int(pipe.flute)] is some(carry) {
       carry.advance(rate)

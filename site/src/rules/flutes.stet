@@ -71,16 +71,12 @@ pub fn Kit.toggled(self, flute: Flute) -> Kit {
   if @is_full() { self } else { Kit(@fitted + [flute]) }
 }
 
-pub fn Kit.sounds(self, flute: Flute, airspeed: Airspeed) -> Bool {
-  flute.speaks_at(airspeed) and @carries(flute)
-}
-
 // How loudly a flute sounds, from 0 to 100. It swells toward the middle of its range.
 pub fn Kit.loudness(self, flute: Flute, airspeed: Airspeed) -> Int {
   claim (result > 0) == (@carries(flute) and flute.slowest <= airspeed <= flute.fastest)
   claim 0 <= result <= 100
 
-  if not @sounds(flute, airspeed) { return 0 }
+  if not flute.speaks_at(airspeed) or not @carries(flute) { return 0 }
   width = flute.fastest - flute.slowest
   1 + 396 * (airspeed - flute.slowest) * (flute.fastest - airspeed) / (width * width)
 }

@@ -110,10 +110,12 @@ pub fn Piece.outlooks_at(self, ms: Int) -> List<Outlook> {
   to_come = @flown.frames[now..@frames_of(note).1 + 1]
   kit.chord(to_come[0].airspeed).map(flute => {
     stop = to_come.find_where(frame => not flute.speaks_at(frame.airspeed))
-    sounding = to_come[..stop else to_come.size].map(frame => kit.gain(flute, frame.airspeed))
+    sounding = to_come[..stop else to_come.size]
+    loudest =
+      sounding.max_by(frame => kit.loudness(flute, frame.airspeed)) else panic("it's sounding now")
     Outlook {
       flute,
-      peak_gain: sounding.max() else panic("it's sounding now"),
+      peak_gain: kit.gain(flute, loudest.airspeed),
       // It may stop at any time after the last frame that it's heard in.
       stops_in_ms: stop.map(frames => (now + frames - 1) * frame_ms - @flight_ms(ms)),
     }
